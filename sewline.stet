@@ -1,0 +1,1 @@
+// Simulates a sewing line whose operators walk back to take over one another's bundles.
