@@ -1,0 +1,51 @@
+// What the planner supplies. Machines, operations and operators are named by their positions in
+// their lists, from 0. The ranges are far wider than any factory needs, and keep the simulation's
+// whole-number arithmetic from overflowing.
+
+pub type Part = body | sleeve | collar
+
+pub type Centimeters = Int where 0 <= it <= 1_000_000
+pub type StandardMs = Int where 1 <= it <= 86_400_000
+pub type PerGarment = Int where 1 <= it <= 100
+
+// A machine or a table, which one operator can use at a time. Several operations may share it.
+pub data Machine {
+  // How far along the aisle it stands.
+  position_cm: Centimeters,
+}
+
+// The pieces that are sewn onto each body, such as two sleeves.
+pub data Join { part: Part, per_garment: PerGarment }
+
+pub type Task = sew | join(Join) | inspect
+
+pub data Operation {
+  // The bundles that it works on. A join works on bodies.
+  part: Part,
+  task: Task = :sew,
+  machine: Int,
+  // The time for one piece, at a speed of 100%.
+  standard_ms: StandardMs,
+}
+
+pub fn Operation.joins(self, part: Part) -> Bool { @task is :join(join) and join.part == part }
+
+// Why a plan was refused. A number is the position of the operation or operator at fault.
+pub type BadPlan =
+  | no_body_operation
+  | unknown_machine(Int)
+  | not_joined_to_body(Int)
+  | joined_twice(Int)
+  | never_joined(Int)
+
+BadPlan is Shown {
+  fn text(self) -> Text {
+    match self {
+      :no_body_operation => "no operation works on bodies"
+      :unknown_machine(at) => "operation {at} names a machine that isn't in the plan"
+      :not_joined_to_body(at) => "operation {at} has to join sleeves or collars to bodies"
+      :joined_twice(at) => "operation {at} joins a part that's already joined"
+      :never_joined(at) => "operation {at} works on a part that no later operation joins"
+    }
+  }
+}

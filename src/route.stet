@@ -1,0 +1,79 @@
+// The way that each part takes through the line. A body visits every operation on bodies. A sleeve
+// or a collar visits those on its own part, and ends at the operation that joins it to a body.
+
+import ./plan { BadPlan, Machine, Operation, Part }
+
+pub type Route { pub readonly operations: List<Operation>, machines: List<Machine> }
+  claim every operation in @operations { 0 <= operation.machine < @machines.size }
+  // A join adds another part to a body, once all the work on that part is over.
+  claim every at, operation in @operations {
+    if operation.task is :join(join) {
+      operation.part == :body
+        and join.part != :body
+        and every later in at..@operations.size { @operations[later].part != join.part }
+    }
+  }
+
+pub fn Route.new(operations: [Operation], machines: [Machine]) -> Route fails BadPlan {
+  claim if succeeds { identical(result.operations[..], operations) }
+
+  if not operations.any(operation => operation.part == :body) { fail :no_body_operation }
+  for at, operation in operations {
+    if not 0 <= operation.machine < machines.size { fail :unknown_machine(at) }
+    if operation.task is :join(join) {
+      if operation.part != :body or join.part == :body { fail :not_joined_to_body(at) }
+      if operations[..at].any(earlier => earlier.joins(join.part)) { fail :joined_twice(at) }
+      if operations[at..].find_where(later => later.part == join.part) is some(offset) {
+        fail :never_joined(at + offset)
+      }
+    }
+  }
+
+  for at, operation in operations {
+    is_joined = operation.part == :body or operations.any(other => other.joins(operation.part))
+    if not is_joined { fail :never_joined(at) }
+  }
+
+  Route { operations, machines }
+}
+
+// The number of operations, which also stands for the end of the line.
+pub fn Route.end(self) -> Size { @operations.size }
+
+// Returns the first operation at or after `from` that a part has to visit, or else the end.
+pub fn Route.next_stop(self, part: Part, from: Size) -> Size {
+  require from <= @operations.size
+  claim from <= result <= @operations.size
+  claim every at in from..result {
+    @operations[at].part != part and not @operations[at].joins(part)
+  }
+
+  claim if result < @operations.size {
+    @operations[result].part == part or @operations[result].joins(part)
+  }
+
+  for at in from..@operations.size {
+    if @operations[at].part == part or @operations[at].joins(part) { return at }
+  }
+
+  @operations.size
+}
+
+// Returns how many pieces of a part go into a garment, or none if this style doesn't have it.
+pub fn Route.per_garment(self, part: Part) -> Int? {
+  if part == :body { return 1 }
+  for operation in @operations {
+    if operation.task is :join(join) and join.part == part { return join.per_garment }
+  }
+
+  none
+}
+
+// Returns the distance between two operations' machines.
+pub fn Route.distance_cm(self, from: Size, to: Size) -> Int {
+  (@position_cm(from) - @position_cm(to)).abs()
+}
+
+fn Route.position_cm(self, operation: Size) -> Int {
+  @machines[@operations[operation].machine].position_cm
+}

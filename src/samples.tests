@@ -1,0 +1,30 @@
+// Small plans that several modules' tests share.
+
+import ./plan { Join, Machine, Operation, Part, PerGarment }
+import ./route { Route }
+
+pub fn sew(part: Part) -> Operation { Operation { part, machine: 0, standard_ms: 1000 } }
+
+pub fn join(part: Part, per_garment: PerGarment) -> Operation {
+  Operation { ..sew(:body), task: :join(Join { part, per_garment }) }
+}
+
+pub fn inspect(part: Part) -> Operation { Operation { ..sew(part), task: :inspect } }
+
+pub fn shirt() -> List<Operation> {
+  [sew(:collar), sew(:sleeve), sew(:body), join(:collar, 1), join(:sleeve, 2), inspect(:body)]
+}
+
+// Gives each operation a machine of its own.
+pub fn on_own_machines(operations: [Operation]) -> List<Operation> {
+  List.filled_by(operations.size, at => Operation { ..operations[at], machine: at })
+}
+
+pub fn machines(count: Size, gap_cm: Size) -> List<Machine> {
+  List.filled_by(count, at => Machine { position_cm: at * gap_cm })
+}
+
+// The machines stand a meter apart.
+pub fn route_of(operations: [Operation]) -> Route {
+  Route.new(on_own_machines(operations), machines(operations.size, 100))
+}
