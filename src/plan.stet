@@ -7,6 +7,8 @@ pub type Part = body | sleeve | collar
 pub type Centimeters = Int where 0 <= it <= 1_000_000
 pub type StandardMs = Int where 1 <= it <= 86_400_000
 pub type PerGarment = Int where 1 <= it <= 100
+pub type Percent = Int where 1 <= it <= 10_000
+pub type PieceCount = Int where 0 <= it <= 1_000_000_000
 
 // A machine or a table, which one operator can use at a time. Several operations may share it.
 pub data Machine {
@@ -30,6 +32,19 @@ pub data Operation {
 
 pub fn Operation.joins(self, part: Part) -> Bool { @task is :join(join) and join.part == part }
 
+// An operator's training for one operation.
+pub data Skill {
+  operation: Int,
+  // Her speed at first. At 200% a piece takes half of its standard time.
+  speed_percent: Percent,
+  // The speed that practice brings her toward. It's no less than her speed at first.
+  best_speed_percent: Percent,
+  // How many pieces it takes her to get halfway there. With 0, one piece gets her all the way.
+  pieces_to_halfway: PieceCount = 0,
+}
+
+pub data Operator { skills: List<Skill> }
+
 // Why a plan was refused. A number is the position of the operation or operator at fault.
 pub type BadPlan =
   | no_body_operation
@@ -37,6 +52,10 @@ pub type BadPlan =
   | not_joined_to_body(Int)
   | joined_twice(Int)
   | never_joined(Int)
+  | skill_for_unknown_operation(Int)
+  | repeated_skill(Int)
+  | slower_with_practice(Int)
+  | nobody_trained(Int)
 
 BadPlan is Shown {
   fn text(self) -> Text {
@@ -46,6 +65,10 @@ BadPlan is Shown {
       :not_joined_to_body(at) => "operation {at} has to join sleeves or collars to bodies"
       :joined_twice(at) => "operation {at} joins a part that's already joined"
       :never_joined(at) => "operation {at} works on a part that no later operation joins"
+      :skill_for_unknown_operation(at) => "operator {at} has a skill for an unknown operation"
+      :repeated_skill(at) => "operator {at} has two skills for one operation"
+      :slower_with_practice(at) => "operator {at} has a best speed below her first speed"
+      :nobody_trained(at) => "nobody is trained for operation {at}"
     }
   }
 }

@@ -1,6 +1,6 @@
 // Small plans that several modules' tests share.
 
-import ./plan { Join, Machine, Operation, Part, PerGarment }
+import ./plan { Join, Machine, Operation, Operator, Part, Percent, PerGarment, Skill }
 import ./route { Route }
 
 pub fn sew(part: Part) -> Operation { Operation { part, machine: 0, standard_ms: 1000 } }
@@ -27,4 +27,17 @@ pub fn machines(count: Size, gap_cm: Size) -> List<Machine> {
 // The machines stand a meter apart.
 pub fn route_of(operations: [Operation]) -> Route {
   Route.new(on_own_machines(operations), machines(operations.size, 100))
+}
+
+// An operator whose speed never changes.
+pub fn trained_for(operations: [Int], speed_percent: Percent = 100) -> Operator {
+  Operator {
+    skills: operations.map(operation => {
+      Skill { operation, speed_percent, best_speed_percent: speed_percent }
+    }),
+  }
+}
+
+pub fn all_rounder(operation_count: Size, speed_percent: Percent = 100) -> Operator {
+  trained_for(List.filled_by(operation_count, at => at), speed_percent)
 }

@@ -1,0 +1,86 @@
+// Who is trained for what, and how practice speeds them up.
+
+import ./plan { BadPlan, Operator, Skill }
+
+// A speed is in hundredths of a percent, so that practice raises it smoothly.
+pub const speed_per_percent = 100
+
+// Has a row for each operator, with a place in it for each operation.
+pub type Crew { skills: List<List<Skill?>> }
+
+pub fn Crew.new(operators: [Operator], operation_count: Size) -> Crew fails BadPlan {
+  // An operator counts as trained for just those operations that the planner gave her skills for.
+  claim if succeeds {
+    result.size() == operators.size and every who, operator in operators {
+      every at in 0..operation_count {
+        result.is_trained(who, at) == operator.skills.any(skill => skill.operation == at)
+      }
+    }
+  }
+
+  var skills = List<List<Skill?>>()
+  for who, operator in operators { skills.push(skill_row(operator, who, operation_count)) }
+
+  crew = Crew { skills }
+  for at in 0..operation_count {
+    if crew.last_trained(at) is none { fail :nobody_trained(at) }
+  }
+
+  crew
+}
+
+fn skill_row(operator: Operator, who: Size, operation_count: Size) -> List<Skill?> fails BadPlan {
+  claim if succeeds {
+    result.size == operation_count and every at in 0..operation_count {
+      (result[at] is not none) == operator.skills.any(skill => skill.operation == at)
+    }
+  }
+
+  var row = List<Skill?>.filled(operation_count, none)
+  for skill in operator.skills {
+    if not 0 <= skill.operation < operation_count { fail :skill_for_unknown_operation(who) }
+    if row[skill.operation] is not none { fail :repeated_skill(who) }
+    if skill.best_speed_percent < skill.speed_percent { fail :slower_with_practice(who) }
+    row[skill.operation] = skill
+  }
+
+  row
+}
+
+pub fn Crew.size(self) -> Size { @skills.size }
+
+pub fn Crew.skill(self, operator: Size, operation: Size) -> Skill? {
+  row = try @skills.get(operator)
+  try row.get(operation)
+}
+
+pub fn Crew.is_trained(self, operator: Size, operation: Size) -> Bool {
+  @skill(operator, operation) is not none
+}
+
+// Returns the last operator in the chain who is trained for an operation.
+pub fn Crew.last_trained(self, operation: Size) -> Size? {
+  for operator in reverse 0..@size() {
+    if @is_trained(operator, operation) { return operator }
+  }
+
+  none
+}
+
+// Returns an operator's speed once she has finished this many pieces at the skill's operation. It
+// follows a hyperbolic learning curve, which is steep at first and then levels off.
+pub fn speed_after(skill: Skill, pieces: Size) -> Int {
+  require skill.speed_percent <= skill.best_speed_percent
+  claim skill.speed_percent * 100 <= result <= skill.best_speed_percent * 100
+
+  first = skill.speed_percent * speed_per_percent
+  if pieces == 0 { return first }
+
+  gain = (skill.best_speed_percent - skill.speed_percent) * speed_per_percent
+  first + gain * pieces / (pieces + skill.pieces_to_halfway)
+}
+
+pub proof fn practice_never_slows_anyone(skill: Skill, fewer: Size, more: Size) {
+  require skill.speed_percent <= skill.best_speed_percent, fewer <= more
+  claim speed_after(skill, fewer) <= speed_after(skill, more)
+}
