@@ -1,0 +1,151 @@
+// The record of every bundle: where it is, who holds it, and what has been done to it. Other
+// modules decide what should happen next, and only this one can make it happen, so the rules that
+// are claimed here hold whatever they decide.
+
+import ./crew { Crew }
+import ./plan { Part }
+import ./route { Route }
+
+// The pieces of one cutting batch and one size. The numbers are the planner's own.
+pub data Lot { batch: Int, size: Int }
+
+pub data Label { lot: Lot, part: Part }
+
+// An `unmatched` bundle is at a join, and waits for the other parts of its lot.
+pub type Place = cut | piled | unmatched | held(Size) | finished
+
+// A bundle's position in the ledger. It never changes.
+pub type BundleId = Size
+
+pub data Bundle {
+  label: Label,
+  count: Size,
+  // The operation that it's at or waiting for.
+  next: Size,
+  // How many of its pieces have had that operation.
+  done: Size = 0,
+  place: Place,
+}
+
+pub type Ledger {
+  pub readonly route: Route,
+  pub readonly crew: Crew,
+  pub readonly bundles: List<Bundle> = [],
+  // How many pieces the planner has cut.
+  pub readonly cut_counts: Map<Label, Size> = Map(),
+  // For each operation, how many pieces each operator has been credited with.
+  pub readonly credits: List<List<Size>>,
+}
+  // **No piece lost.** The bundles hold exactly the pieces that were cut.
+  claim every label: Label {
+    (@cut_counts.get(label) else 0) == @bundles.sum(bundle => pieces_with(bundle, label))
+  }
+  // **Trained hands only.**
+  claim every bundle in @bundles {
+    if bundle.place is :held(operator) { @crew.is_trained(operator, bundle.next) }
+  }
+  claim @credits.size == @route.operations.size
+  // **Each operation once.** An operation has one credit for each piece that's beyond it.
+  claim every at, operation in @route.operations {
+    @credits[at].sum() == @bundles.sum(bundle => pieces_beyond(bundle, at, operation.part))
+  }
+  claim every bundle in @bundles { is_on_route(bundle, @route) }
+
+spec fn pieces_with(bundle: Bundle, label: Label) -> Int {
+  if bundle.label == label { bundle.count } else { 0 }
+}
+
+// Counts a bundle's pieces that are beyond the operation `at`, which works on `part`.
+spec fn pieces_beyond(bundle: Bundle, at: Int, part: Part) -> Int {
+  if bundle.label.part != part or bundle.next < at { return 0 }
+  if bundle.next == at { bundle.done } else { bundle.count }
+}
+
+// Says that a bundle is at one of its own operations, at its join, or at the end of the line.
+spec fn is_on_route(bundle: Bundle, route: Route) -> Bool {
+  if bundle.done > bundle.count or bundle.next > route.operations.size { return false }
+  if bundle.next == route.operations.size { return bundle.place == :finished and bundle.done == 0 }
+
+  operation = route.operations[bundle.next]
+  match bundle.place {
+    :cut | :piled => operation.part == bundle.label.part and bundle.done == 0
+    :held(_) => operation.part == bundle.label.part
+    :unmatched => operation.task is :join(_) and bundle.done == 0
+    :finished => false
+  }
+}
+
+pub fn Ledger.new(take route: Route, take crew: Crew) -> Ledger {
+  credits = List.filled(route.end(), List<Size>.filled(crew.size(), 0))
+  Ledger { route, crew, credits }
+}
+
+// Adds a newly cut bundle, of a part that the style has.
+pub fn Ledger.cut(edit self, label: Label, count: Size) -> BundleId {
+  require @route.next_stop(label.part, 0) < @route.end()
+  claim @cut_counts.get(label) == ((old @cut_counts).get(label) else 0) + count
+  claim every other: Label {
+    other == label or @cut_counts.get(other) == (old @cut_counts).get(other)
+  }
+
+  next = @route.next_stop(label.part, 0)
+  place: Place = if @route.operations[next].task is :join(_) { :unmatched } else { :cut }
+  @bundles.push(Bundle { label, count, next, place })
+  @cut_counts.get_or_insert(label, 0) += count
+  @bundles.size - 1
+}
+
+// Puts a bundle in an operator's hands, from a pile or from someone else's. Returns false, and
+// changes nothing, if she isn't trained for its operation or it isn't ready for one.
+pub fn Ledger.hand_to(edit self, id: BundleId, operator: Size) -> Bool {
+  require id < @bundles.size
+
+  spec before = old @bundles[id]
+  claim result
+    == (before.place is :cut | :piled | :held(_) and @crew.is_trained(operator, before.next))
+
+  // A handover changes who holds the bundle, and neither its progress nor anyone's credits.
+  claim if result {
+    @bundles == (old @bundles).with_item_at(id, Bundle { ..before, place: :held(operator) })
+  } else {
+    @bundles == old @bundles
+  }
+
+  claim @credits == old @credits
+
+  edit bundle = @bundles[id]
+  if bundle.place is :unmatched | :finished { return false }
+  if not @crew.is_trained(operator, bundle.next) { return false }
+  bundle.place = :held(operator)
+  true
+}
+
+// Records that a bundle's holder has finished its next piece, and credits her with it.
+pub fn Ledger.finish_piece(edit self, id: BundleId) {
+  require id < @bundles.size, @bundles[id].done < @bundles[id].count
+
+  spec before = old @bundles[id]
+  claim before.place is :held(holder)
+    and @credits[before.next][holder] == (old @credits)[before.next][holder] + 1
+
+  edit bundle = @bundles[id]
+  :held(operator) = bundle.place else panic("only a bundle that's held is worked on")
+  bundle.done += 1
+  @credits[bundle.next][operator] += 1
+}
+
+// Sends a bundle on to its next operation, once every piece has had this one.
+pub fn Ledger.set_down(edit self, id: BundleId) {
+  require id < @bundles.size, @bundles[id].place is :held(_)
+  require @bundles[id].done == @bundles[id].count
+
+  edit bundle = @bundles[id]
+  bundle.next = @route.next_stop(bundle.label.part, bundle.next + 1)
+  bundle.done = 0
+  bundle.place = place_on_arrival(@route, bundle.next)
+}
+
+fn place_on_arrival(route: Route, at: Size) -> Place {
+  operation = route.operations.get(at) else return :finished
+  if operation.task is :join(_) { :unmatched } else { :piled }
+}

@@ -1,0 +1,56 @@
+import ./samples { all_rounder, route_of, sew, shirt, trained_for }
+
+const lot = Lot { batch: 7, size: 40 }
+const bodies = Label { lot, part: :body }
+const collars = Label { lot, part: :collar }
+
+// Operators 0 and 1 can do everything, and operator 2 only the first operation.
+fn ledger_for(route: Route) -> Ledger {
+  operators = [all_rounder(route.end()), all_rounder(route.end()), trained_for([0])]
+  Ledger.new(route, Crew.new(operators, route.end()))
+}
+
+fn Ledger.do_operation(edit self, id: BundleId) {
+  expect @hand_to(id, 0)
+  for _ in 0..@bundles[id].count { @finish_piece(id) }
+  @set_down(id)
+}
+
+test "a bundle goes through its operations to the end of the line" {
+  var ledger = ledger_for(route_of([sew(:body), sew(:body)]))
+  id = ledger.cut(bodies, 3)
+  expect ledger.bundles[id].place == :cut
+
+  ledger.do_operation(id)
+  expect ledger.bundles[id] == Bundle { label: bodies, count: 3, next: 1, place: :piled }
+
+  ledger.do_operation(id)
+  expect ledger.bundles[id].place == :finished and not ledger.hand_to(id, 0)
+}
+
+test "a bundle that changes hands has each piece credited to the one who finished it" {
+  var ledger = ledger_for(route_of([sew(:body)]))
+  id = ledger.cut(bodies, 3)
+  expect ledger.hand_to(id, 0)
+  ledger.finish_piece(id)
+  expect ledger.hand_to(id, 1)
+  ledger.finish_piece(id)
+  ledger.finish_piece(id)
+  expect ledger.credits[0] == [1, 2, 0]
+}
+
+test "a bundle stays where it is if the operator isn't trained for it" {
+  var ledger = ledger_for(route_of([sew(:body), sew(:body)]))
+  id = ledger.cut(bodies, 1)
+  ledger.do_operation(id)
+  expect ledger.hand_to(id, 0) and not ledger.hand_to(id, each(2, 3))
+  expect ledger.bundles[id].place == :held(0)
+}
+
+test "nobody can work on a bundle that waits at a join" {
+  var ledger = ledger_for(route_of(shirt()))
+  id = ledger.cut(each(bodies, collars), 2)
+  ledger.do_operation(id)
+  expect ledger.bundles[id].next == 3 and ledger.bundles[id].place == :unmatched
+  expect not ledger.hand_to(id, 0)
+}
