@@ -3,7 +3,7 @@
 // are claimed here hold whatever they decide.
 
 import ./crew { Crew }
-import ./plan { Part }
+import ./plan { Operation, Part }
 import ./route { Route }
 
 // The pieces of one cutting batch and one size. The numbers are the planner's own.
@@ -11,8 +11,9 @@ pub data Lot { batch: Int, size: Int }
 
 pub data Label { lot: Lot, part: Part }
 
-// An `unmatched` bundle is at a join, and waits for the other parts of its lot.
-pub type Place = cut | piled | unmatched | held(Size) | finished
+// An `unmatched` bundle is at a join, and waits for the other parts of its lot. A `joined` one is
+// sleeves or collars that now travel with their bodies.
+pub type Place = cut | piled | unmatched | held(Size) | joined | finished
 
 // A bundle's position in the ledger. It never changes.
 pub type BundleId = Size
@@ -40,6 +41,15 @@ pub type Ledger {
   claim every label: Label {
     (@cut_counts.get(label) else 0) == @bundles.sum(bundle => pieces_with(bundle, label))
   }
+  // **No mixed garments.** Within each lot, a join has used up exactly what its bodies needed.
+  claim every lot: Lot {
+    every at, operation in @route.operations {
+      if operation.task is :join(join) {
+        @bundles.sum(bundle => pieces_joined(bundle, lot, at))
+          == join.per_garment * @bundles.sum(bundle => bodies_matched(bundle, lot, at))
+      }
+    }
+  }
   // **Trained hands only.**
   claim every bundle in @bundles {
     if bundle.place is :held(operator) { @crew.is_trained(operator, bundle.next) }
@@ -53,6 +63,19 @@ pub type Ledger {
 
 spec fn pieces_with(bundle: Bundle, label: Label) -> Int {
   if bundle.label == label { bundle.count } else { 0 }
+}
+
+spec fn pieces_joined(bundle: Bundle, lot: Lot, at: Int) -> Int {
+  if bundle.label.lot == lot and bundle.next == at and bundle.place == :joined {
+    bundle.count
+  } else {
+    0
+  }
+}
+
+spec fn bodies_matched(bundle: Bundle, lot: Lot, at: Int) -> Int {
+  is_matched = bundle.next > at or (bundle.next == at and bundle.place != :unmatched)
+  if bundle.label == Label { lot, part: :body } and is_matched { bundle.count } else { 0 }
 }
 
 // Counts a bundle's pieces that are beyond the operation `at`, which works on `part`.
@@ -70,9 +93,14 @@ spec fn is_on_route(bundle: Bundle, route: Route) -> Bool {
   match bundle.place {
     :cut | :piled => operation.part == bundle.label.part and bundle.done == 0
     :held(_) => operation.part == bundle.label.part
-    :unmatched => operation.task is :join(_) and bundle.done == 0
+    :unmatched => is_own_join(operation, bundle.label.part) and bundle.done == 0
+    :joined => operation.joins(bundle.label.part) and bundle.done == 0
     :finished => false
   }
+}
+
+spec fn is_own_join(operation: Operation, part: Part) -> Bool {
+  operation.task is :join(join) and (part == :body or part == join.part)
 }
 
 pub fn Ledger.new(take route: Route, take crew: Crew) -> Ledger {
@@ -114,7 +142,7 @@ pub fn Ledger.hand_to(edit self, id: BundleId, operator: Size) -> Bool {
   claim @credits == old @credits
 
   edit bundle = @bundles[id]
-  if bundle.place is :unmatched | :finished { return false }
+  if bundle.place is :unmatched | :joined | :finished { return false }
   if not @crew.is_trained(operator, bundle.next) { return false }
   bundle.place = :held(operator)
   true
@@ -148,4 +176,59 @@ pub fn Ledger.set_down(edit self, id: BundleId) {
 fn place_on_arrival(route: Route, at: Size) -> Place {
   operation = route.operations.get(at) else return :finished
   if operation.task is :join(_) { :unmatched } else { :piled }
+}
+
+// Matches as many waiting bodies as `parts` has pieces for, and returns those bodies as a bundle
+// that's ready to be sewn. What's left of either bundle goes on waiting. Returns none, and changes
+// nothing, if the two can't make a garment.
+pub fn Ledger.join(edit self, bodies: BundleId, parts: BundleId) -> BundleId? {
+  require bodies < @bundles.size, parts < @bundles.size
+
+  spec body = old @bundles[bodies].label
+  spec part = old @bundles[parts].label
+  claim if result is some(ready) {
+    body.lot.batch == part.lot.batch
+      and body.lot.size == part.lot.size
+      and @bundles[ready].label == body
+      and @bundles[ready].place == :piled
+  } else {
+    identical(@bundles, old @bundles)
+  }
+
+  per_garment = try @pieces_per_body(@bundles[bodies], @bundles[parts])
+  garments = min(@bundles[bodies].count, @bundles[parts].count / per_garment)
+  if garments == 0 { return none }
+
+  _ = split_off(edit @bundles, parts, garments * per_garment, :joined)
+  if garments < @bundles[bodies].count { return split_off(edit @bundles, bodies, garments, :piled) }
+  @bundles[bodies].place = :piled
+  bodies
+}
+
+// Returns how many of `parts` each body takes, or none if the two don't belong together.
+fn Ledger.pieces_per_body(self, bodies: Bundle, parts: Bundle) -> Int? {
+  if bodies.label != Label { lot: parts.label.lot, part: :body } { return none }
+  if bodies.place != :unmatched or parts.place != :unmatched { return none }
+  if bodies.next != parts.next { return none }
+
+  :join(join) = @route.operations[bodies.next].task else return none
+  if join.part == parts.label.part { join.per_garment } else { none }
+}
+
+// Moves the top pieces of a bundle into a new one.
+fn split_off(edit bundles: List<Bundle>, id: BundleId, count: Size, place: Place) -> BundleId {
+  bundles[id].count -= count
+  bundles.push(Bundle { label: bundles[id].label, count, next: bundles[id].next, place })
+  bundles.size - 1
+}
+
+// Empties one bundle onto another of the same label that waits at the same join, so that a body
+// can take a sleeve from each.
+pub fn Ledger.stack(edit self, from: BundleId, onto: BundleId) {
+  require from < @bundles.size, onto < @bundles.size, from != onto
+  require @bundles[from].place == :unmatched, @bundles[onto].place == :unmatched
+  require @bundles[from].label == @bundles[onto].label, @bundles[from].next == @bundles[onto].next
+
+  @bundles[onto].count += @bundles[from].count
+  @bundles[from].count = 0
 }

@@ -1,7 +1,8 @@
-import ./samples { all_rounder, route_of, sew, shirt, trained_for }
+import ./samples { all_rounder, join, route_of, sew, shirt, trained_for }
 
 const lot = Lot { batch: 7, size: 40 }
 const bodies = Label { lot, part: :body }
+const sleeves = Label { lot, part: :sleeve }
 const collars = Label { lot, part: :collar }
 
 // Operators 0 and 1 can do everything, and operator 2 only the first operation.
@@ -53,4 +54,46 @@ test "nobody can work on a bundle that waits at a join" {
   ledger.do_operation(id)
   expect ledger.bundles[id].next == 3 and ledger.bundles[id].place == :unmatched
   expect not ledger.hand_to(id, 0)
+}
+
+fn ledger_for_sleeves() -> Ledger { ledger_for(route_of([join(:sleeve, 2)])) }
+
+test "bodies take the sleeves that they need, and the rest go on waiting" {
+  var ledger = ledger_for_sleeves()
+  (body_id, sleeve_id) = (ledger.cut(bodies, 2), ledger.cut(sleeves, 7))
+  expect ledger.join(body_id, sleeve_id) == body_id
+  expect ledger.bundles.map(bundle => (bundle.count, bundle.place))
+    == [(2, :piled), (3, :unmatched), (4, :joined)]
+  expect ledger.join(body_id, sleeve_id) is none
+}
+
+test "a bundle of bodies is split when sleeves are short" {
+  var ledger = ledger_for_sleeves()
+  (body_id, sleeve_id) = (ledger.cut(bodies, 5), ledger.cut(sleeves, 7))
+  expect ledger.join(body_id, sleeve_id) == 3
+  expect ledger.bundles.map(bundle => (bundle.count, bundle.place))
+    == [(2, :unmatched), (1, :unmatched), (6, :joined), (3, :piled)]
+  expect ledger.join(body_id, sleeve_id) is none
+}
+
+test "sleeves of another batch or size aren't joined" {
+  var ledger = ledger_for_sleeves()
+  other = each(Lot { ..lot, batch: 8 }, Lot { ..lot, size: 42 }, Lot { batch: 40, size: 7 })
+  body_id = ledger.cut(bodies, 1)
+  expect ledger.join(body_id, ledger.cut(Label { lot: other, part: :sleeve }, 2)) is none
+}
+
+test "only the part that a join names is joined there, and only to bodies" {
+  var ledger = ledger_for(route_of([join(:sleeve, 2), join(:collar, 1)]))
+  body_id = ledger.cut(bodies, 2)
+  expect ledger.join(body_id, ledger.cut(collars, 2)) is none
+  expect ledger.join(body_id, ledger.cut(bodies, 2)) is none
+  expect ledger.join(ledger.cut(sleeves, 2), ledger.cut(sleeves, 2)) is none
+}
+
+test "odd sleeves from two bundles make a pair" {
+  var ledger = ledger_for_sleeves()
+  (body_id, sleeve_id) = (ledger.cut(bodies, 1), ledger.cut(sleeves, 1))
+  ledger.stack(ledger.cut(sleeves, 1), sleeve_id)
+  expect ledger.join(body_id, sleeve_id) == body_id
 }
