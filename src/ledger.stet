@@ -61,7 +61,7 @@ pub type Ledger {
   }
   claim every bundle in @bundles { is_on_route(bundle, @route) }
 
-spec fn pieces_with(bundle: Bundle, label: Label) -> Int {
+pub spec fn pieces_with(bundle: Bundle, label: Label) -> Int {
   if bundle.label == label { bundle.count } else { 0 }
 }
 

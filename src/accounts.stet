@@ -1,0 +1,59 @@
+// Says where every cut piece is now.
+
+import ./ledger { Bundle, Label, Ledger, pieces_with }
+
+// Where the pieces are. Each is counted in just one field.
+pub data Whereabouts {
+  // Cut, and not yet picked up.
+  not_started: Size = 0,
+  // Between machines, and ready for an operator.
+  piled: Size = 0,
+  // At a join, and waiting for the other parts of their lot.
+  unmatched: Size = 0,
+  in_hand: Size = 0,
+  // Sleeves and collars that now travel with a body.
+  joined: Size = 0,
+  // Bodies that have left the line as garments.
+  finished: Size = 0,
+}
+
+// What became of one part of one lot.
+pub data Account { label: Label, cut: Size, now: Whereabouts }
+
+pub spec fn total(now: Whereabouts) -> Int {
+  now.not_started + now.piled + now.unmatched + now.in_hand + now.joined + now.finished
+}
+
+// Returns an account for each label, in the order in which they were first cut.
+pub fn accounts_of(ledger: Ledger) -> List<Account> {
+  // **No piece lost.**
+  claim result.map(account => account.label) == ledger.cut_counts.keys()
+  claim every account in result {
+    ledger.cut_counts.get(account.label) == account.cut and total(account.now) == account.cut
+  }
+
+  var found = Map<Label, Whereabouts>()
+  for at, bundle in ledger.bundles {
+    invariant every label: Label {
+      total(found.get(label) else Whereabouts {})
+        == ledger.bundles[..at].sum(earlier => pieces_with(earlier, label))
+    }
+
+    found.get_or_insert(bundle.label, Whereabouts {}).add(bundle)
+  }
+
+  ledger.cut_counts.map((label, cut) => {
+    Account { label, cut, now: found.get(label) else Whereabouts {} }
+  })
+}
+
+fn Whereabouts.add(edit self, bundle: Bundle) {
+  match bundle.place {
+    :cut => @not_started += bundle.count
+    :piled => @piled += bundle.count
+    :unmatched => @unmatched += bundle.count
+    :held(_) => @in_hand += bundle.count
+    :joined => @joined += bundle.count
+    :finished => @finished += bundle.count
+  }
+}
