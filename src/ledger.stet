@@ -110,7 +110,7 @@ pub fn Ledger.new(take route: Route, take crew: Crew) -> Ledger {
 
 // Adds a newly cut bundle, of a part that the style has.
 pub fn Ledger.cut(edit self, label: Label, count: Size) -> BundleId {
-  require @route.next_stop(label.part, 0) < @route.end()
+  proved require @route.has(label.part)
   claim @cut_counts.get(label) == ((old @cut_counts).get(label) else 0) + count
   claim every other: Label {
     other == label or @cut_counts.get(other) == (old @cut_counts).get(other)

@@ -59,6 +59,11 @@ pub fn Route.next_stop(self, part: Part, from: Size) -> Size {
   @operations.size
 }
 
+pub fn Route.has(self, part: Part) -> Bool { @next_stop(part, 0) < @end() }
+
+// Returns whether an operation is the first on its part.
+pub fn Route.begins_part(self, at: Size) -> Bool { @next_stop(@operations[at].part, 0) == at }
+
 // Returns how many pieces of a part go into a garment, or none if this style doesn't have it.
 pub fn Route.per_garment(self, part: Part) -> Int? {
   if part == :body { return 1 }

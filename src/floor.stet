@@ -1,0 +1,164 @@
+// The piles between the machines. This moves bundles from one to the next, brings matching parts
+// together at the joins, and decides when a cut bundle may be started.
+
+import ./ledger { BundleId, Label, Ledger, Lot }
+
+export const max_bundle_pieces = 1_000_000
+
+pub type BadCut = bad_count | part_not_in_style
+
+// The work that waits in front of an operation, in pieces. It leaves out bundles that are only cut.
+pub data Pile {
+  // Ready for an operator.
+  ready: Size = 0,
+  // Bodies and parts that wait for the rest of their lot, if the operation is a join.
+  unmatched: Size = 0,
+  // The most that has waited here at once, of both kinds together.
+  peak: Size = 0,
+}
+
+// Cut bundles of a part that begins partway along the line. They're held back until the operation
+// before theirs has done pieces of the same lot, so that the parts of a garment keep in step.
+type Supply {
+  bundles: Deque<BundleId> = Deque(),
+  // The garments that are called for and not yet supplied. So as to be a whole number, it's
+  // multiplied by the pieces per garment of both this part and the calling one.
+  owed: Int = 0,
+}
+
+// What waits at one join for one lot. The parts are stacked into a single bundle.
+type Meeting { bodies: Deque<BundleId> = Deque(), parts: BundleId? = none }
+
+pub type Floor {
+  pub readonly ledger: Ledger,
+  pub readonly piles: List<Pile>,
+  // For each operation, the bundles that an operator could pick up, with the oldest first.
+  queues: List<Deque<BundleId>>,
+  supplies: Map<Label, Supply> = Map(),
+  meetings: Map<(Lot, Size), Meeting> = Map(),
+}
+
+pub fn Floor.new(take ledger: Ledger) -> Floor {
+  count = ledger.route.end()
+  Floor {
+    ledger,
+    piles: List.filled(count, Pile {}),
+    queues: List.filled(count, Deque<BundleId>()),
+  }
+}
+
+// Adds a newly cut bundle.
+pub fn Floor.cut(edit self, label: Label, count: Int) fails BadCut {
+  if not 1 <= count <= max_bundle_pieces { fail :bad_count }
+  if not @ledger.route.has(label.part) { fail :part_not_in_style }
+
+  id = @ledger.cut(label, count)
+  bundle = @ledger.bundles[id]
+  if bundle.place == :cut and bundle.next > 0 {
+    @supplies.get_or_insert(label, Supply {}).bundles.push_back(id)
+    @call_for(label.lot, bundle.next, 0)
+  } else {
+    @deliver(id)
+  }
+}
+
+pub fn Floor.has_work(self, operation: Size) -> Bool { not @queues[operation].is_empty() }
+
+// Gives the oldest bundle that waits for an operation to an operator who is trained for it.
+pub fn Floor.pick_up(edit self, operation: Size, operator: Size) -> BundleId {
+  @pick_up_at(operation, 0, operator) else panic("she chose a pile of work that she's trained for")
+}
+
+fn Floor.pick_up_at(edit self, operation: Size, position: Size, operator: Size) -> BundleId? {
+  id = try @queues[operation].get(position)
+  was_piled = @ledger.bundles[id].place == :piled
+  if not @ledger.hand_to(id, operator) { return none }
+
+  @queues[operation].remove(position)
+  if was_piled { @piles[operation].ready -= @ledger.bundles[id].count }
+  id
+}
+
+pub fn Floor.finish_piece(edit self, id: BundleId) { @ledger.finish_piece(id) }
+
+// Sends on a bundle that has had its operation. If that makes work for the very next operation, and
+// the operator is trained for it, she goes on with that work, and this returns it. It's the same
+// bundle unless the next operation is on another part.
+pub fn Floor.pass_on(edit self, id: BundleId, operator: Size) -> BundleId? {
+  bundle = @ledger.bundles[id]
+  following = bundle.next + 1
+  @ledger.set_down(id)
+  if following == @ledger.route.end() { return none }
+
+  already_waiting = @queues[following].size
+  @deliver(id)
+  if @ledger.route.begins_part(following) { @call_for(bundle.label.lot, following, bundle.count) }
+  @pick_up_at(following, already_waiting, operator)
+}
+
+// Call this once the operators have made their moves, so that a bundle which is carried straight
+// on doesn't count as having waited.
+pub fn Floor.record_peaks(edit self) {
+  for edit pile in @piles { pile.peak = max(pile.peak, pile.ready + pile.unmatched) }
+}
+
+// Puts a bundle that nobody holds where the ledger says that it belongs.
+fn Floor.deliver(edit self, id: BundleId) {
+  bundle = @ledger.bundles[id]
+  match bundle.place {
+    :cut => @queues[bundle.next].push_back(id)
+    :piled => {
+      @queues[bundle.next].push_back(id)
+      @piles[bundle.next].ready += bundle.count
+    }
+    :unmatched => @meet(id)
+    :joined | :finished => {}
+    :held(_) => panic("a bundle is set down before it's delivered")
+  }
+}
+
+// Adds a bundle to those of its lot that wait at a join, and matches all that can be matched.
+fn Floor.meet(edit self, id: BundleId) {
+  bundle = @ledger.bundles[id]
+  at = bundle.next
+  key = (bundle.label.lot, at)
+  @piles[at].unmatched += bundle.count
+
+  edit meeting = @meetings.get_or_insert(key, Meeting {})
+  if bundle.label.part == :body {
+    meeting.bodies.push_back(id)
+  } else if meeting.parts is some(stack) {
+    @ledger.stack(id, stack)
+  } else {
+    meeting.parts = id
+  }
+
+  parts = meeting.parts else return
+  while meeting.bodies.first() is some(bodies) {
+    parts_before = @ledger.bundles[parts].count
+    matched = @ledger.join(bodies, parts) else return
+    if matched == bodies { meeting.bodies.pop_front() }
+
+    garments = @ledger.bundles[matched].count
+    @piles[at].unmatched -= garments + parts_before - @ledger.bundles[parts].count
+    @piles[at].ready += garments
+    @queues[at].push_back(matched)
+  }
+}
+
+// Releases cut bundles to `operation`, which is their part's first, to keep up with `pieces` more
+// that the operation before it has done.
+fn Floor.call_for(edit self, lot: Lot, operation: Size, pieces: Size) {
+  route = @ledger.route
+  part = route.operations[operation].part
+  calling_part = route.operations[operation - 1].part
+  per_garment = route.per_garment(part) else panic("a part with an operation is in the style")
+  calling_per_garment = route.per_garment(calling_part) else panic("so is the calling part")
+
+  edit supply = @supplies.get_or_insert(Label { lot, part }, Supply {})
+  supply.owed += pieces * per_garment
+  while supply.owed > 0 and supply.bundles.pop_front() is some(id) {
+    supply.owed -= @ledger.bundles[id].count * calling_per_garment
+    @queues[operation].push_back(id)
+  }
+}

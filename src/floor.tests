@@ -1,0 +1,92 @@
+import ./crew { Crew }
+import ./plan { Operation, Part }
+import ./samples { all_rounder, join, route_of, sew, shirt, trained_for }
+
+// Operator 0 can do everything, and operator 1 only the first operation.
+fn floor_for(operations: [Operation]) -> Floor {
+  crew = Crew.new([all_rounder(operations.size), trained_for([0])], operations.size)
+  Floor.new(Ledger.new(route_of(operations), crew))
+}
+
+fn label(batch: Int, part: Part) -> Label { Label { lot: Lot { batch, size: 40 }, part } }
+
+fn Floor.work_through(edit self, id: BundleId, operator: Size = 0) -> BundleId? {
+  for _ in 0..@ledger.bundles[id].count { @finish_piece(id) }
+  @pass_on(id, operator)
+}
+
+// Has operator 0 go as far as she can from a pile, and returns the bundle's label at each step.
+fn Floor.carry_from(edit self, operation: Size) -> List<Label> {
+  var labels = List<Label>(), held: BundleId? = @pick_up(operation, 0)
+  while held is some(id) {
+    labels.push(@ledger.bundles[id].label)
+    held = @work_through(id)
+  }
+
+  labels
+}
+
+test "an operator goes from collars to sleeves to bodies of the same lot" {
+  var floor = floor_for(shirt())
+  for batch in [2, 1] {
+    floor.cut(label(batch, :body), 5)
+    floor.cut(label(batch, :sleeve), 10)
+  }
+
+  floor.cut(label(1, :collar), 5)
+  expect not floor.has_work(1) and not floor.has_work(2)
+
+  parts: List<Part> = [:collar, :sleeve, :body, :body, :body, :body]
+  expect floor.carry_from(0) == parts.map(part => label(1, part))
+  expect floor.piles.all(pile => pile == Pile {})
+}
+
+test "collars wait at their join for sleeves that are cut late" {
+  var floor = floor_for(shirt())
+  floor.cut(label(1, :collar), 5)
+  floor.cut(label(1, :body), 5)
+  expect floor.carry_from(0).size == 1
+  expect floor.piles[3].unmatched == 5 and not floor.has_work(1)
+
+  floor.cut(label(1, :sleeve), 10)
+  expect floor.carry_from(1).size == 5
+  expect floor.piles[3].unmatched == 0
+}
+
+test "as many sleeves are released as the collars call for" {
+  var floor = floor_for(shirt())
+  for _ in 0..5 { floor.cut(label(1, :sleeve), 3) }
+  floor.cut(label(1, :collar), 4)
+  _ = floor.work_through(floor.pick_up(0, 1), 1)
+  expect floor.queues[1].size == 3
+}
+
+test "a bundle is left on the pile of an operation that its holder isn't trained for" {
+  var floor = floor_for([sew(:body), sew(:body)])
+  for count in [3, 4] {
+    floor.cut(label(1, :body), count)
+    expect floor.work_through(floor.pick_up(0, 1), 1) is none
+  }
+
+  floor.record_peaks()
+  expect floor.pick_up(1, 0) == 0
+  floor.record_peaks()
+  expect floor.piles[1] == Pile { ready: 4, peak: 7 }
+}
+
+test "one delivery of parts can release several bundles of bodies" {
+  var floor = floor_for([join(:sleeve, 2)])
+  for _ in 0..3 { floor.cut(label(1, :body), 2) }
+  floor.cut(label(2, :sleeve), 20)
+  expect floor.piles[0] == Pile { unmatched: 26 }
+
+  floor.cut(label(1, :sleeve), 11)
+  expect floor.piles[0] == Pile { ready: 5, unmatched: 22 } and floor.queues[0].size == 3
+}
+
+test "a bundle that's empty, huge or not of this style is refused" {
+  var floor = floor_for([sew(:body)])
+  expect floor.cut(label(1, :body), each(-1, 0, 1_000_001)) fails :bad_count
+  expect floor.cut(label(1, :collar), 1) fails :part_not_in_style
+  expect floor.ledger.bundles.is_empty()
+}
