@@ -79,6 +79,11 @@ fn Floor.pick_up_at(edit self, operation: Size, position: Size, operator: Size) 
   id
 }
 
+// Passes a bundle that someone holds to this operator. Returns false if she isn't trained for it.
+pub fn Floor.hand_over(edit self, id: BundleId, operator: Size) -> Bool {
+  @ledger.hand_to(id, operator)
+}
+
 pub fn Floor.finish_piece(edit self, id: BundleId) { @ledger.finish_piece(id) }
 
 // Sends on a bundle that has had its operation. If that makes work for the very next operation, and

@@ -6,6 +6,8 @@ pub type Part = body | sleeve | collar
 
 pub type Centimeters = Int where 0 <= it <= 1_000_000
 pub type StandardMs = Int where 1 <= it <= 86_400_000
+pub type PauseMs = Int where 0 <= it <= 86_400_000
+pub type WalkingSpeed = Int where 1 <= it <= 1_000_000
 pub type PerGarment = Int where 1 <= it <= 100
 pub type Percent = Int where 1 <= it <= 10_000
 pub type PieceCount = Int where 0 <= it <= 1_000_000_000
@@ -44,6 +46,18 @@ pub data Skill {
 }
 
 pub data Operator { skills: List<Skill> }
+
+// One style, and the line that sews it.
+pub data Plan {
+  // In the order in which an operator meets them, going forward along the line.
+  operations: List<Operation>,
+  machines: List<Machine>,
+  // In their order in the chain. The first starts new bundles, and the last finishes garments.
+  operators: List<Operator>,
+  walking_cm_per_second: WalkingSpeed = 100,
+  // How long it takes an operator to settle into a bundle that she has taken over.
+  handover_ms: PauseMs = 0,
+}
 
 // Why a plan was refused. A number is the position of the operation or operator at fault.
 pub type BadPlan =

@@ -1,6 +1,6 @@
 // Small plans that several modules' tests share.
 
-import ./plan { Join, Machine, Operation, Operator, Part, Percent, PerGarment, Skill }
+import ./plan { Join, Machine, Operation, Operator, Part, Percent, PerGarment, Plan, Skill }
 import ./route { Route }
 
 pub fn sew(part: Part) -> Operation { Operation { part, machine: 0, standard_ms: 1000 } }
@@ -40,4 +40,13 @@ pub fn trained_for(operations: [Int], speed_percent: Percent = 100) -> Operator 
 
 pub fn all_rounder(operation_count: Size, speed_percent: Percent = 100) -> Operator {
   trained_for(List.filled_by(operation_count, at => at), speed_percent)
+}
+
+// With no gap between the machines, walking takes no time. A meter takes a second.
+pub fn plan_of(operations: [Operation], operators: [Operator], gap_cm: Size = 0) -> Plan {
+  Plan {
+    operations: on_own_machines(operations),
+    machines: machines(operations.size, gap_cm),
+    operators,
+  }
 }

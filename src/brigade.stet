@@ -1,0 +1,201 @@
+// The operators' rules, and the clock. Each carries her work forward until she finishes it, is
+// relieved of it or isn't trained for what comes next, and then walks back for more. The clock
+// jumps from the end of one activity to the next, in whole milliseconds.
+
+import ./crew { Crew, speed_after, speed_per_percent }
+import ./floor { BadCut, Floor }
+import ./ledger { Bundle, Label, Ledger }
+import ./plan { BadPlan, Plan }
+import ./route { Route }
+import ./worker { Job, Worker }
+
+pub type Brigade {
+  pub readonly floor: Floor,
+  pub readonly workers: List<Worker>,
+  pub readonly now_ms: Int = 0,
+  walking_cm_per_second: Int,
+  handover_ms: Int,
+}
+
+// Work that an empty-handed operator could go to. With no holder, it's on the operation's pile.
+type Opening { operation: Size, holder: Size? }
+
+pub fn Brigade.new(plan: Plan) -> Brigade fails BadPlan {
+  route = Route.new(plan.operations, plan.machines)
+  crew = Crew.new(plan.operators, route.end())
+  Brigade {
+    floor: Floor.new(Ledger.new(route, crew)),
+    workers: List.filled(plan.operators.size, Worker.new()),
+    walking_cm_per_second: plan.walking_cm_per_second,
+    handover_ms: plan.handover_ms,
+  }
+}
+
+pub fn Brigade.cut(edit self, label: Label, count: Int) fails BadCut {
+  @floor.cut(label, count)
+  @make_moves()
+}
+
+pub fn Brigade.run_until(edit self, end_ms: Int) {
+  require end_ms >= @now_ms
+
+  while @next_event_ms() is some(moment) and moment <= end_ms { @step_to(moment) }
+  @now_ms = end_ms
+}
+
+// Runs until everyone is waiting, which only a new cut can change.
+pub fn Brigade.run_until_idle(edit self) {
+  while @next_event_ms() is some(moment) { @step_to(moment) }
+}
+
+pub fn Brigade.next_event_ms(self) -> Int? {
+  var earliest: Int? = none
+  for worker in @workers {
+    if worker.until_ms is some(until) { earliest = min(until, earliest else until) }
+  }
+
+  earliest
+}
+
+// Every activity that's due ends before anyone moves, so a piece that's finished just as a neighbor
+// arrives belongs to the operator who sewed it.
+fn Brigade.step_to(edit self, moment: Int) {
+  @now_ms = moment
+  var is_anyone_free = false
+  for who in reverse 0..@workers.size {
+    if @workers[who].until_ms != moment { continue }
+    if @workers[who].activity == :sewing { @finish_piece(who) } else { @workers[who].stop(moment) }
+    if @workers[who].activity == :waiting { is_anyone_free = true }
+  }
+
+  if is_anyone_free { @make_moves() }
+}
+
+// Lets the waiting operators act until none can. Those later in the chain go first, so they get a
+// machine that several want.
+fn Brigade.make_moves(edit self) {
+  var has_anyone_moved = true
+  while has_anyone_moved {
+    has_anyone_moved = false
+    for who in reverse 0..@workers.size {
+      while @workers[who].activity == :waiting and @make_move(who) { has_anyone_moved = true }
+    }
+  }
+
+  @floor.record_peaks()
+}
+
+// Returns false if she has to go on waiting.
+fn Brigade.make_move(edit self, who: Size) -> Bool {
+  if @workers[who].job is some(job) {
+    operation = @bundle_of(job).next
+    if @workers[who].at != operation { return @walk(who, operation) }
+    if not job.has_machine and @is_machine_taken(operation) { return false }
+    @begin_piece(who, job)
+    return true
+  }
+
+  opening = @choose_opening(who) else return false
+  if @workers[who].at != opening.operation { return @walk(who, opening.operation) }
+  if opening.holder is some(holder) { return @take_over(who, holder) }
+  @workers[who].job = Job { bundle: @floor.pick_up(opening.operation, who) }
+  true
+}
+
+// Chooses the furthest-along work that she's trained for, on a pile or with someone earlier in the
+// chain. She leaves the piles ahead of her to those later in the chain, unless none of them is
+// trained for one, or she has nothing else to do.
+fn Brigade.choose_opening(self, who: Size) -> Opening? {
+  crew = @floor.ledger.crew
+  takeover = @furthest_takeover(who)
+  var nearest_ahead: Opening? = none
+  for operation in reverse 0..@floor.ledger.route.end() {
+    if takeover?.operation == operation { return takeover }
+    if not (@floor.has_work(operation) and crew.is_trained(who, operation)) { continue }
+
+    pile = Opening { operation, holder: none }
+    if operation <= @workers[who].at or crew.last_trained(operation) == who { return pile }
+    nearest_ahead = pile
+  }
+
+  nearest_ahead
+}
+
+// Of two operators at one operation, the one who has the machine is further along.
+fn Brigade.furthest_takeover(self, who: Size) -> Opening? {
+  var furthest: Opening? = none, furthest_place = (0, false)
+  for holder in 0..who {
+    job = @workers[holder].job else continue
+    operation = @bundle_of(job).next
+    place = (operation, job.has_machine)
+    if @floor.ledger.crew.is_trained(who, operation) and place >= furthest_place {
+      (furthest, furthest_place) = (Opening { operation, holder }, place)
+    }
+  }
+
+  furthest
+}
+
+fn Brigade.walk(edit self, who: Size, to: Size) -> Bool {
+  edit worker = @workers[who]
+  distance_cm = @floor.ledger.route.distance_cm(worker.at, to)
+  worker.at = to
+  worker.begin(:walking, @now_ms, (distance_cm * 1000).ceil_div(@walking_cm_per_second))
+  true
+}
+
+// Takes a bundle just as it is, even in the middle of a seam. Returns false if its holder is still
+// on her way to the machine, or is herself still taking it over.
+fn Brigade.take_over(edit self, who: Size, holder: Size) -> Bool {
+  giver = @workers[holder]
+  var job = giver.job else panic("an opening's holder has a bundle")
+  if giver.at != @workers[who].at or giver.activity is :walking | :taking_over { return false }
+  if not @floor.hand_over(job.bundle, who) { return false }
+
+  if giver.activity == :sewing { job.progress += (@now_ms - giver.since_ms) * @speed(holder) }
+  @workers[holder].job = none
+  @workers[holder].stop(@now_ms)
+  @workers[who].job = job
+  @workers[who].begin(:taking_over, @now_ms, @handover_ms)
+  true
+}
+
+fn Brigade.begin_piece(edit self, who: Size, job: Job) {
+  work_left = @work_per_piece(@bundle_of(job)) - job.progress
+  @workers[who].job = Job { ..job, has_machine: true }
+  @workers[who].begin(:sewing, @now_ms, work_left.ceil_div(@speed(who)))
+}
+
+fn Brigade.finish_piece(edit self, who: Size) {
+  job = @workers[who].job else panic("an operator who sews has a bundle")
+  @floor.finish_piece(job.bundle)
+  if @bundle_of(job).done < @bundle_of(job).count {
+    @begin_piece(who, Job { ..job, progress: 0 })
+  } else {
+    @workers[who].job = @floor.pass_on(job.bundle, who).map(bundle => Job { bundle })
+    @workers[who].stop(@now_ms)
+  }
+}
+
+fn Brigade.bundle_of(self, job: Job) -> read Bundle { @floor.ledger.bundles[job.bundle] }
+
+fn Brigade.is_machine_taken(self, operation: Size) -> Bool {
+  operations = @floor.ledger.route.operations
+  @workers.any(worker => {
+    worker.job?.has_machine == true
+      and operations[worker.at].machine == operations[operation].machine
+  })
+}
+
+// In the units of a Job's progress.
+fn Brigade.work_per_piece(self, bundle: Bundle) -> Int {
+  @floor.ledger.route.operations[bundle.next].standard_ms * 100 * speed_per_percent
+}
+
+// Returns an operator's speed at the operation where she stands.
+fn Brigade.speed(self, who: Size) -> Int {
+  ledger = @floor.ledger
+  operation = @workers[who].at
+  skill = ledger.crew.skill(who, operation) else panic("she only holds work that she's trained for")
+  speed_after(skill, ledger.credits[operation][who])
+}

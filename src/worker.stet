@@ -1,0 +1,60 @@
+// What one operator is doing, and how she has spent her time.
+
+import ./ledger { BundleId }
+
+// `waiting` is for a machine, for a neighbor to arrive, or for any work that she can do.
+pub type Activity = waiting | walking | taking_over | sewing
+
+pub data Timesheet {
+  waiting_ms: Int = 0,
+  walking_ms: Int = 0,
+  taking_over_ms: Int = 0,
+  // This includes inspecting.
+  sewing_ms: Int = 0,
+}
+
+// A bundle in someone's hands. A handover passes all of this on.
+pub data Job {
+  bundle: BundleId,
+  // A bundle keeps its machine from its first piece to its last.
+  has_machine: Bool = false,
+  // The work that the current piece had before her present activity, as milliseconds times speed.
+  progress: Int = 0,
+}
+
+pub type Worker {
+  // The operation that she's at, or is walking to.
+  pub at: Size = 0,
+  pub job: Job? = none,
+  pub readonly activity: Activity = :waiting,
+  pub readonly since_ms: Int = 0,
+  // When her activity will end. A wait has no set end.
+  pub readonly until_ms: Int? = none,
+  earlier: Timesheet = Timesheet {},
+}
+
+pub fn Worker.new() -> Worker { Worker {} }
+
+// Starts an activity. One that takes no time is over at once.
+pub fn Worker.begin(edit self, activity: Activity, now_ms: Int, lasting_ms: Int) {
+  @stop(now_ms)
+  if lasting_ms > 0 { (@activity, @until_ms) = (activity, now_ms + lasting_ms) }
+}
+
+pub fn Worker.stop(edit self, now_ms: Int) {
+  @earlier = @timesheet(now_ms)
+  (@activity, @since_ms, @until_ms) = (:waiting, now_ms, none)
+}
+
+pub fn Worker.timesheet(self, now_ms: Int) -> Timesheet {
+  var sheet = @earlier
+  elapsed = now_ms - @since_ms
+  match @activity {
+    :waiting => sheet.waiting_ms += elapsed
+    :walking => sheet.walking_ms += elapsed
+    :taking_over => sheet.taking_over_ms += elapsed
+    :sewing => sheet.sewing_ms += elapsed
+  }
+
+  sheet
+}
