@@ -1,1 +1,94 @@
 // Simulates a sewing line whose operators walk back to take over one another's bundles.
+
+import ./src/accounts { Account, accounts_of }
+import ./src/brigade { Brigade }
+import ./src/crew { speed_after, speed_per_percent }
+import ./src/floor { BadCut, Pile }
+import ./src/ledger { Label, Lot }
+import ./src/plan { BadPlan, Part, Plan }
+import ./src/worker { Activity, Timesheet }
+
+// `run_for` won't take the clock beyond this, which is some 30,000 years.
+export const max_clock_ms = 1_000_000_000_000_000
+
+pub type BadTime = negative | beyond_clock
+
+// An operator's record at one operation that she's trained for.
+pub data Practice { operation: Size, pieces_credited: Size, speed_percent: F64 }
+
+pub data OperatorReport {
+  activity: Activity,
+  // The operation that she's at, or is walking to.
+  operation: Size,
+  // The number of the bundle that she holds.
+  bundle: Size?,
+  time: Timesheet,
+  // In the order of the operations.
+  practice: List<Practice>,
+}
+
+// A line that sews one style.
+pub type Line { brigade: Brigade }
+
+// Sets up an empty line, with its clock at 0 and everyone at the first operation. It keeps nothing
+// that points into the plan.
+export fn Line.new(plan: Plan) -> Line fails BadPlan { Line { brigade: Brigade.new(plan) } }
+
+// Says in words why a plan was refused.
+export fn explain(problem: BadPlan) -> Text { "{problem}" }
+
+// Delivers a bundle from the cutting room, now. Parts may come in any order and at any time, and
+// their bundles needn't be equally large. A bundle that's refused changes nothing.
+export fn Line.cut(edit self, lot: Lot, part: Part, pieces: Int) fails BadCut {
+  @brigade.cut(Label { lot, part }, pieces)
+}
+
+// Lets some time pass. Several short runs give the same results as one long one.
+export fn Line.run_for(edit self, ms: Int) fails BadTime {
+  if ms < 0 { fail :negative }
+  if ms > max_clock_ms - @brigade.now_ms { fail :beyond_clock }
+  @brigade.run_until(@brigade.now_ms + ms)
+}
+
+// Runs until nothing more can be done with what has been cut.
+export fn Line.run_until_idle(edit self) { @brigade.run_until_idle() }
+
+// Returns whether nothing more can be done with what has been cut.
+export fn Line.is_idle(self) -> Bool { @brigade.next_event_ms() is none }
+
+export fn Line.now_ms(self) -> Int { @brigade.now_ms }
+
+// A garment counts once its bundle has left the last operation.
+export fn Line.finished_garments(self) -> Size { @brigade.floor.ledger.finished_garments }
+
+// Returns where the pieces of each lot and part are, in the order in which they were first cut.
+export fn Line.accounts(self) -> List<Account> { accounts_of(@brigade.floor.ledger) }
+
+// Returns the work that waits in front of each operation. It's valid until the line next changes.
+export fn Line.piles(self) -> [Pile] { @brigade.floor.piles }
+
+// Returns a report on each operator, in the plan's order.
+export fn Line.operators(self) -> List<OperatorReport> {
+  List.filled_by(@brigade.workers.size, who => {
+    worker = @brigade.workers[who]
+    OperatorReport {
+      activity: worker.activity,
+      operation: worker.at,
+      bundle: worker.job?.bundle,
+      time: worker.timesheet(@brigade.now_ms),
+      practice: @practice_of(who),
+    }
+  })
+}
+
+fn Line.practice_of(self, who: Size) -> List<Practice> {
+  ledger = @brigade.floor.ledger
+  var practice = List<Practice>()
+  for operation, credits in ledger.credits {
+    skill = ledger.crew.skill(who, operation) else continue
+    speed_percent = F64(speed_after(skill, credits[who])) / F64(speed_per_percent)
+    practice.push(Practice { operation, pieces_credited: credits[who], speed_percent })
+  }
+
+  practice
+}

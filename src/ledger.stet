@@ -36,6 +36,7 @@ pub type Ledger {
   pub readonly cut_counts: Map<Label, Size> = Map(),
   // For each operation, how many pieces each operator has been credited with.
   pub readonly credits: List<List<Size>>,
+  pub readonly finished_garments: Size = 0,
 }
   // **No piece lost.** The bundles hold exactly the pieces that were cut.
   claim every label: Label {
@@ -59,6 +60,7 @@ pub type Ledger {
   claim every at, operation in @route.operations {
     @credits[at].sum() == @bundles.sum(bundle => pieces_beyond(bundle, at, operation.part))
   }
+  claim @finished_garments == @bundles.sum(bundle => garments_finished(bundle))
   claim every bundle in @bundles { is_on_route(bundle, @route) }
 
 pub spec fn pieces_with(bundle: Bundle, label: Label) -> Int {
@@ -82,6 +84,10 @@ spec fn bodies_matched(bundle: Bundle, lot: Lot, at: Int) -> Int {
 spec fn pieces_beyond(bundle: Bundle, at: Int, part: Part) -> Int {
   if bundle.label.part != part or bundle.next < at { return 0 }
   if bundle.next == at { bundle.done } else { bundle.count }
+}
+
+spec fn garments_finished(bundle: Bundle) -> Int {
+  if bundle.place == :finished { bundle.count } else { 0 }
 }
 
 // Says that a bundle is at one of its own operations, at its join, or at the end of the line.
@@ -171,6 +177,7 @@ pub fn Ledger.set_down(edit self, id: BundleId) {
   bundle.next = @route.next_stop(bundle.label.part, bundle.next + 1)
   bundle.done = 0
   bundle.place = place_on_arrival(@route, bundle.next)
+  if bundle.place == :finished { @finished_garments += bundle.count }
 }
 
 fn place_on_arrival(route: Route, at: Size) -> Place {

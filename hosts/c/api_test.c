@@ -1,0 +1,133 @@
+// Calls each of the library's functions from C. The simulation itself is tested in Stet.
+#include <stdio.h>
+#include <stdlib.h>
+#include <string.h>
+#include "sewline.h"
+
+#define EXPECT(condition) ((condition) ? (void)0 : fail(__LINE__, #condition))
+
+static void fail(int line, const char *condition) {
+  fprintf(stderr, "api_test.c:%d: failed: %s\n", line, condition);
+  exit(1);
+}
+
+// Two operators hem sleeves, set them into bodies and inspect the result. The plan points into the
+// other fields.
+typedef struct {
+  sewline_Operation operations[3];
+  sewline_Machine machines[3];
+  sewline_Skill skills[3];
+  sewline_Operator operators[2];
+  sewline_Plan plan;
+} Sample;
+
+static void fill(Sample *sample) {
+  sewline_Task set_sleeves = {.kind = sewline_Task_join, .join = {sewline_Part_sleeve, 2}};
+  *sample = (Sample){
+    .operations = {
+      {.part = sewline_Part_sleeve, .machine = 0, .standard_ms = 1000},
+      {.part = sewline_Part_body, .task = set_sleeves, .machine = 1, .standard_ms = 1500},
+      {.part = sewline_Part_body, .task = {.kind = sewline_Task_inspect}, .machine = 2, .standard_ms = 1500},
+    },
+    .operators = {{{sample->skills, 3, 0}}, {{sample->skills, 3, 0}}},
+    .plan = {
+      .operations = {sample->operations, 3, 0},
+      .machines = {sample->machines, 3, 0},
+      .operators = {sample->operators, 2, 0},
+      .walking_cm_per_second = 100,
+    },
+  };
+  for (int at = 0; at < 3; at++) {
+    sample->machines[at].position_cm = 10 * at;
+    sample->skills[at] = (sewline_Skill){.operation = at, .speed_percent = 100, .best_speed_percent = 100};
+  }
+}
+
+static sewline_Line new_line(const Sample *sample) {
+  sewline_LineOrBadPlan made = sewline_Line_new(&sample->plan);
+  EXPECT(made.kind == sewline_LineOrBadPlan_ok);
+  return made.ok;
+}
+
+static void cut(sewline_Line *line, int64_t size, sewline_Part part, int64_t pieces) {
+  sewline_Lot lot = {.batch = 1, .size = size};
+  EXPECT(sewline_Line_cut(line, &lot, part, pieces).kind == sewline_NothingOrBadCut_ok);
+}
+
+static void test_garments_are_made_and_accounted_for(void) {
+  Sample sample;
+  fill(&sample);
+  sewline_Line line = new_line(&sample);
+  memset(&sample, 0xff, sizeof sample);  // The line has its own copy.
+
+  cut(&line, 40, sewline_Part_sleeve, 11);
+  cut(&line, 40, sewline_Part_body, 5);
+  cut(&line, 42, sewline_Part_body, 3);
+  EXPECT(sewline_Line_run_for(&line, 2500).kind == sewline_NothingOrBadTime_ok);
+  EXPECT(sewline_Line_now_ms(&line) == 2500 && !sewline_Line_is_idle(&line));
+
+  sewline_OperatorReportList operators = sewline_Line_operators(&line);
+  EXPECT(operators.size == 2 && !operators.data[0].bundle.is_some);
+  EXPECT(operators.data[1].activity == sewline_Activity_sewing);
+  EXPECT(operators.data[1].practice.data[0].pieces_credited == 2);
+  sewline_drop_OperatorReportList(&operators);
+
+  sewline_Line_run_until_idle(&line);
+  EXPECT(sewline_Line_is_idle(&line) && sewline_Line_finished_garments(&line) == 5);
+  EXPECT(sewline_Line_piles(&line).size == 3 && sewline_Line_piles(&line).data[1].unmatched == 4);
+
+  sewline_AccountList accounts = sewline_Line_accounts(&line);
+  EXPECT(accounts.size == 3 && accounts.data[0].cut == 11);
+  EXPECT(accounts.data[0].now.joined == 10 && accounts.data[0].now.unmatched == 1);
+  EXPECT(accounts.data[2].label.lot.size == 42 && accounts.data[2].now.unmatched == 3);
+  sewline_drop_AccountList(&accounts);
+  sewline_drop_Line(&line);
+}
+
+static void test_a_refused_call_leaves_the_line_usable(void) {
+  Sample sample;
+  fill(&sample);
+  sewline_Line line = new_line(&sample);
+  sewline_Lot lot = {0};
+
+  sewline_NothingOrBadCut no_collars = sewline_Line_cut(&line, &lot, sewline_Part_collar, 1);
+  EXPECT(no_collars.kind == sewline_NothingOrBadCut_failed);
+  EXPECT(no_collars.failed == sewline_BadCut_part_not_in_style);
+  EXPECT(sewline_Line_cut(&line, &lot, sewline_Part_body, -1).kind == sewline_NothingOrBadCut_failed);
+  EXPECT(sewline_Line_run_for(&line, -1).kind == sewline_NothingOrBadTime_failed);
+
+  cut(&line, 40, sewline_Part_sleeve, 2);
+  cut(&line, 40, sewline_Part_body, 1);
+  sewline_Line_run_until_idle(&line);
+  EXPECT(sewline_Line_finished_garments(&line) == 1);
+  sewline_drop_Line(&line);
+}
+
+static void test_a_bad_plan_is_explained(void) {
+  Sample sample;
+  fill(&sample);
+  sample.operations[2].machine = 3;
+  sewline_LineOrBadPlan made = sewline_Line_new(&sample.plan);
+  EXPECT(made.kind == sewline_LineOrBadPlan_failed && made.failed.unknown_machine == 2);
+
+  const char *expected = "operation 2 names a machine that isn't in the plan";
+  sewline_Text why = sewline_explain(&made.failed);
+  EXPECT(why.size == strlen(expected) && memcmp(why.data, expected, why.size) == 0);
+  sewline_drop_Text(&why);
+}
+
+static void test_a_number_out_of_range_stops_the_call(void) {
+  Sample sample;
+  fill(&sample);
+  sample.skills[1].speed_percent = 0;
+  sewline_LineOrBadPlan made;
+  EXPECT(sewline_try_Line_new(NULL, &sample.plan, &made) != sewline_RETURNED);
+  puts(sewline_stopped());
+}
+
+int main(void) {
+  test_garments_are_made_and_accounted_for();
+  test_a_refused_call_leaves_the_line_usable();
+  test_a_bad_plan_is_explained();
+  test_a_number_out_of_range_stops_the_call();
+}

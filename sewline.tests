@@ -1,0 +1,65 @@
+import ./src/accounts { Whereabouts }
+import ./src/samples { all_rounder, plan_of, sew, shirt }
+
+fn Line.cut_shirts(edit self, lot: Lot, count: Int) {
+  @cut(lot, :collar, count)
+  @cut(lot, :sleeve, 2 * count)
+  @cut(lot, :body, count)
+}
+
+const small = Lot { batch: 1, size: 36 }
+const large = Lot { batch: 1, size: 44 }
+
+fn shirt_line() -> Line {
+  Line.new(plan_of(shirt(), [all_rounder(6, 80), all_rounder(6, 120)], gap_cm: 100))
+}
+
+test "a line turns cut parts into shirts" {
+  var line = shirt_line()
+  for lot in [small, large, small] { line.cut_shirts(lot, 5) }
+  expect not line.is_idle()
+
+  line.run_until_idle()
+  expect line.is_idle() and line.finished_garments() == 15
+  expect line.accounts()[..3].map(account => account.now)
+    == [Whereabouts { joined: 10 }, Whereabouts { joined: 20 }, Whereabouts { finished: 10 }]
+}
+
+test "parts of different sizes make no shirts until their own partners come" {
+  var line = shirt_line()
+  line.cut(small, :collar, 5)
+  line.cut(small, :sleeve, 10)
+  line.cut(large, :body, 5)
+  line.run_until_idle()
+  expect line.finished_garments() == 0
+  expect line.piles().map(pile => pile.unmatched) == [0, 0, 0, 5, 10, 0]
+
+  line.cut(small, :body, 4)
+  line.run_until_idle()
+  expect line.finished_garments() == 4
+  expect line.piles().map(pile => pile.unmatched) == [0, 0, 0, 1, 2, 0]
+}
+
+test "an operator's report counts the activity that she's in the middle of" {
+  var line = Line.new(plan_of([sew(:body)], [all_rounder(1)]))
+  line.run_for(100)
+  line.cut(small, :body, 3)
+  line.run_for(2500)
+  expect line.operators() == [
+    OperatorReport {
+      activity: :sewing,
+      operation: 0,
+      bundle: 0,
+      time: Timesheet { waiting_ms: 100, sewing_ms: 2500 },
+      practice: [Practice { operation: 0, pieces_credited: 2, speed_percent: 100.0 }],
+    },
+  ]
+}
+
+test "the clock doesn't run backward or overflow" {
+  var line = shirt_line()
+  line.run_for(1)
+  expect line.run_for(-1) fails :negative
+  expect line.run_for(each(max_clock_ms, Int.max_value())) fails :beyond_clock
+  expect line.now_ms() == 1
+}

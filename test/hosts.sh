@@ -1,0 +1,16 @@
+#!/bin/sh
+# Builds the library for C, and runs the C programs in hosts/c/. It runs in the package's folder.
+set -eu
+
+stet build --lib c sewline.stet -o dist/c
+for source in sewline_rt sewline_try; do
+  cc -O2 -c "dist/c/$source.c" -o "dist/$source.o"
+done
+
+compile() {
+  cc -O2 -Wall -Wextra -Werror -iquote dist/c "hosts/c/$1.c" dist/sewline_rt.o dist/sewline_try.o \
+    dist/c/libsewline.a -pthread -lm -o "dist/$1"
+}
+
+compile api_test
+dist/api_test
