@@ -1,6 +1,7 @@
 // Simulates a sewing line whose operators walk back to take over one another's bundles.
 
 import ./src/accounts { Account, accounts_of }
+import ./src/balance { Balance, Handover, Tolerance, balance_of }
 import ./src/brigade { Brigade }
 import ./src/crew { speed_after, speed_per_percent }
 import ./src/floor { BadCut, Pile }
@@ -66,6 +67,18 @@ export fn Line.accounts(self) -> List<Account> { accounts_of(@brigade.floor.ledg
 
 // Returns the work that waits in front of each operation. It's valid until the line next changes.
 export fn Line.piles(self) -> [Pile] { @brigade.floor.piles }
+
+// Returns every handover so far, oldest first. It's valid until the line next changes.
+export fn Line.handovers(self) -> [Handover] { @brigade.handovers }
+
+// Judges whether the line balanced itself, by the handovers from one time up to just before
+// another.
+export fn Line.balance(self, from_ms: Int, to_ms: Int, tolerance: Tolerance) -> Balance {
+  all = @brigade.handovers[..]
+  since = all[all.partition_point(handover => handover.at_ms < from_ms)..]
+  period = since[..since.partition_point(handover => handover.at_ms < to_ms)]
+  balance_of(period, @brigade.workers.size, tolerance)
+}
 
 // Returns a report on each operator, in the plan's order.
 export fn Line.operators(self) -> List<OperatorReport> {

@@ -2,6 +2,7 @@
 // relieved of it or isn't trained for what comes next, and then walks back for more. The clock
 // jumps from the end of one activity to the next, in whole milliseconds.
 
+import ./balance { Handover, WorkScale }
 import ./crew { Crew, speed_after, speed_per_percent }
 import ./floor { BadCut, Floor }
 import ./ledger { Bundle, Label, Ledger }
@@ -13,6 +14,8 @@ pub type Brigade {
   pub readonly floor: Floor,
   pub readonly workers: List<Worker>,
   pub readonly now_ms: Int = 0,
+  pub readonly handovers: List<Handover> = [],
+  scale: WorkScale,
   walking_cm_per_second: Int,
   handover_ms: Int,
 }
@@ -24,6 +27,7 @@ pub fn Brigade.new(plan: Plan) -> Brigade fails BadPlan {
   route = Route.new(plan.operations, plan.machines)
   crew = Crew.new(plan.operators, route.end())
   Brigade {
+    scale: WorkScale.new(route),
     floor: Floor.new(Ledger.new(route, crew)),
     workers: List.filled(plan.operators.size, Worker.new()),
     walking_cm_per_second: plan.walking_cm_per_second,
@@ -157,7 +161,25 @@ fn Brigade.take_over(edit self, who: Size, holder: Size) -> Bool {
   @workers[holder].stop(@now_ms)
   @workers[who].job = job
   @workers[who].begin(:taking_over, @now_ms, @handover_ms)
+  @record_handover(holder, who, job)
   true
+}
+
+fn Brigade.record_handover(edit self, giver: Size, taker: Size, job: Job) {
+  bundle = @bundle_of(job)
+  pieces_done = F64(bundle.done) + F64(job.progress) / F64(@work_per_piece(bundle))
+  waiting_ms = @workers.sum(worker => F64(worker.timesheet(@now_ms).waiting_ms))
+  @handovers.push(Handover {
+    at_ms: @now_ms,
+    giver,
+    taker,
+    bundle: job.bundle,
+    operation: bundle.next,
+    pieces: bundle.count,
+    pieces_done: bundle.done,
+    point: @scale.point(bundle.next, pieces_done / F64(bundle.count)),
+    mean_waiting_ms: waiting_ms / F64(@workers.size),
+  })
 }
 
 fn Brigade.begin_piece(edit self, who: Size, job: Job) {

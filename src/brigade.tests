@@ -36,6 +36,19 @@ test "a seam that's taken over halfway is carried on, and credited to the one wh
   expect brigade.now_ms == 3500
   expect brigade.floor.ledger.credits == [[0, 2], [0, 2]]
   expect brigade.timesheet(0) == Timesheet { sewing_ms: 1000, waiting_ms: 2500 }
+  expect brigade.handovers == [
+    Handover {
+      at_ms: 2000,
+      giver: 0,
+      taker: 1,
+      bundle: 1,
+      operation: 0,
+      pieces: 1,
+      pieces_done: 0,
+      point: 0.25,
+      mean_waiting_ms: 500.0,
+    },
+  ]
 }
 
 test "a piece that's finished just as the neighbor arrives belongs to the one who sewed it" {

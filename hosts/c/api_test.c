@@ -84,6 +84,26 @@ static void test_garments_are_made_and_accounted_for(void) {
   sewline_drop_Line(&line);
 }
 
+static void test_handovers_are_reported_and_judged(void) {
+  Sample sample;
+  fill(&sample);
+  sewline_Line line = new_line(&sample);
+  for (int bundle = 0; bundle < 20; bundle++) {
+    cut(&line, 40, sewline_Part_sleeve, 10);
+    cut(&line, 40, sewline_Part_body, 5);
+  }
+  sewline_Line_run_until_idle(&line);
+
+  sewline_HandoverSlice handovers = sewline_Line_handovers(&line);
+  EXPECT(handovers.size == 19 && handovers.data[0].giver == 0 && handovers.data[0].taker == 1);
+
+  sewline_Tolerance anything = {.mean_shift = 1, .waiting_share = 1};
+  sewline_Balance balance = sewline_Line_balance(&line, 0, INT64_MAX, &anything);
+  EXPECT(balance.verdict == sewline_Verdict_balanced && balance.boundaries.data[0].handovers == 19);
+  sewline_drop_Balance(&balance);
+  sewline_drop_Line(&line);
+}
+
 static void test_a_refused_call_leaves_the_line_usable(void) {
   Sample sample;
   fill(&sample);
@@ -127,6 +147,7 @@ static void test_a_number_out_of_range_stops_the_call(void) {
 
 int main(void) {
   test_garments_are_made_and_accounted_for();
+  test_handovers_are_reported_and_judged();
   test_a_refused_call_leaves_the_line_usable();
   test_a_bad_plan_is_explained();
   test_a_number_out_of_range_stops_the_call();

@@ -1,0 +1,118 @@
+// Where along the line bundles change hands, and whether those points have settled.
+
+import ./ledger { BundleId }
+import ./plan { Share }
+import ./route { Route }
+
+pub data Handover {
+  at_ms: Int,
+  giver: Size,
+  taker: Size,
+  bundle: BundleId,
+  operation: Size,
+  // How many pieces the bundle has, and how many of them had been finished at this operation.
+  pieces: Size,
+  pieces_done: Size,
+  // How far along the line this was, from 0 to 1, as a share of a garment's standard time.
+  point: F64,
+  // How long the average operator had spent waiting since the clock began.
+  mean_waiting_ms: F64,
+}
+
+// Where one operator took over work in some period, in the units of a Handover's point.
+pub data Boundary {
+  taker: Size,
+  handovers: Size,
+  mean: F64,
+  lowest: F64,
+  highest: F64,
+  // How far the point moved from one handover to the next, on average. It's 0 if there was one.
+  mean_shift: F64,
+}
+
+// The most that a line may have of each and still be called balanced.
+pub data Tolerance { mean_shift: Share, waiting_share: Share }
+
+// With `too_few_handovers`, some operator after the first took over less than twice, or the line
+// has just one. With `held_up`, the points have settled but the operators wait too much.
+pub type Verdict = too_few_handovers | shifting | held_up | balanced
+
+pub data Balance {
+  verdict: Verdict,
+  // One for each operator who took over any work, in the chain's order.
+  boundaries: List<Boundary>,
+  // The share of the operators' time that they waited, between the period's first and last
+  // handovers. There's none unless some time passed between those.
+  waiting_share: F64?,
+}
+
+// Measures progress along the line by standard time.
+pub type WorkScale { work_before: List<Int> }
+
+pub fn WorkScale.new(route: Route) -> WorkScale {
+  var work_before: List<Int> = [0], total = 0
+  for operation in route.operations {
+    pieces =
+      route.per_garment(operation.part) else panic("a part with an operation is in the style")
+    total += operation.standard_ms * pieces
+    work_before.push(total)
+  }
+
+  WorkScale { work_before }
+}
+
+pub fn WorkScale.point(self, operation: Size, share_done: F64) -> F64 {
+  (start, end) = (F64(@work_before[operation]), F64(@work_before[operation + 1]))
+  (start + share_done * (end - start)) / F64(@work_before[@work_before.size - 1])
+}
+
+// Judges a period by its handovers, which are in order of time.
+pub fn balance_of(handovers: [Handover], operator_count: Size, tolerance: Tolerance) -> Balance {
+  var points = List.filled(operator_count, List<F64>())
+  for handover in handovers { points[handover.taker].push(handover.point) }
+
+  var boundaries = List<Boundary>()
+  for taker, own_points in points {
+    if boundary_of(taker, own_points) is some(boundary) { boundaries.push(boundary) }
+  }
+
+  waiting_share = waiting_share_of(handovers)
+  verdict = verdict_of(boundaries, operator_count, waiting_share, tolerance)
+  Balance { verdict, boundaries, waiting_share }
+}
+
+fn boundary_of(taker: Size, points: [F64]) -> Boundary? {
+  first = try points.first()
+  var lowest = first, highest = first, sum = first, moved = 0.0
+  for at in 1..points.size {
+    (lowest, highest) = (min(lowest, points[at]), max(highest, points[at]))
+    sum += points[at]
+    moved += (points[at] - points[at - 1]).abs()
+  }
+
+  mean = sum / F64(points.size)
+  mean_shift = if points.size == 1 { 0.0 } else { moved / F64(points.size - 1) }
+  Boundary { taker, handovers: points.size, mean, lowest, highest, mean_shift }
+}
+
+fn waiting_share_of(handovers: [Handover]) -> F64? {
+  first = try handovers.first()
+  last = try handovers.last()
+  if first.at_ms == last.at_ms { return none }
+  (last.mean_waiting_ms - first.mean_waiting_ms) / F64(last.at_ms - first.at_ms)
+}
+
+fn verdict_of(
+  boundaries: [Boundary],
+  operator_count: Size,
+  waiting_share: F64?,
+  tolerance: Tolerance,
+) -> Verdict {
+  waiting = waiting_share else return :too_few_handovers
+  if boundaries.count(boundary => boundary.handovers >= 2) < operator_count - 1 {
+    return :too_few_handovers
+  }
+
+  if boundaries.any(boundary => boundary.mean_shift > tolerance.mean_shift) { return :shifting }
+  if waiting > tolerance.waiting_share { :held_up } else { :balanced }
+}

@@ -1,0 +1,47 @@
+import ./samples { route_of, shirt }
+
+const strict = Tolerance { mean_shift: 0.125, waiting_share: 0.25 }
+
+// Operator 1 takes over at each point in turn, a second apart.
+fn handovers_at(points: [F64], waiting_share: F64 = 0.0) -> List<Handover> {
+  List.filled_by(points.size, at => Handover {
+    at_ms: 1000 * (at + 5),
+    giver: 0,
+    taker: 1,
+    bundle: at,
+    operation: 0,
+    pieces: 1,
+    pieces_done: 0,
+    point: points[at],
+    mean_waiting_ms: 4000.0 + waiting_share * 1000.0 * F64(at),
+  })
+}
+
+test "a point counts the work on both sleeves" {
+  scale = WorkScale.new(route_of(shirt()))
+  expect scale.point(0, 0.0) == 0.0 and scale.point(5, 1.0) == 1.0
+  expect scale.point(1, 0.5) == 2.0 / 7.0 and scale.point(2, 0.0) == 3.0 / 7.0
+}
+
+test "points that swing back and forth are shifting" {
+  balance = balance_of(handovers_at([0.25, 0.75, 0.25, 0.75]), 2, strict)
+  expect balance.verdict == :shifting
+  expect balance.boundaries == [
+    Boundary { taker: 1, handovers: 4, mean: 0.5, lowest: 0.25, highest: 0.75, mean_shift: 0.5 },
+  ]
+}
+
+test "a line that's just at both tolerances is balanced" {
+  expect balance_of(handovers_at([0.25, 0.375, 0.5], 0.25), 2, strict).verdict == :balanced
+}
+
+test "steady points don't make up for waiting" {
+  balance = balance_of(handovers_at([0.5, 0.5, 0.5], 0.5), 2, strict)
+  expect balance.verdict == :held_up and balance.waiting_share == 0.5
+}
+
+test "there's no verdict until everyone after the first has taken over twice" {
+  expect balance_of([], each(1, 2), strict).verdict == :too_few_handovers
+  expect balance_of(handovers_at([0.5]), 2, strict).verdict == :too_few_handovers
+  expect balance_of(handovers_at([0.5, 0.5]), 3, strict).verdict == :too_few_handovers
+}
