@@ -49,11 +49,11 @@ pub fn accounts_of(ledger: Ledger) -> List<Account> {
 
 fn Whereabouts.add(edit self, bundle: Bundle) {
   match bundle.place {
-    :cut => @not_started += bundle.count
-    :piled => @piled += bundle.count
-    :unmatched => @unmatched += bundle.count
-    :held(_) => @in_hand += bundle.count
-    :joined => @joined += bundle.count
-    :finished => @finished += bundle.count
+    :cut => @not_started += bundle.pieces.size
+    :piled => @piled += bundle.pieces.size
+    :unmatched => @unmatched += bundle.pieces.size
+    :held(_) => @in_hand += bundle.pieces.size
+    :joined => @joined += bundle.pieces.size
+    :finished => @finished += bundle.pieces.size
   }
 }

@@ -175,9 +175,9 @@ fn Brigade.record_handover(edit self, giver: Size, taker: Size, job: Job) {
     taker,
     bundle: job.bundle,
     operation: bundle.next,
-    pieces: bundle.count,
+    pieces: bundle.pieces.size,
     pieces_done: bundle.done,
-    point: @scale.point(bundle.next, pieces_done / F64(bundle.count)),
+    point: @scale.point(bundle.next, pieces_done / F64(bundle.pieces.size)),
     mean_waiting_ms: waiting_ms / F64(@workers.size),
   })
 }
@@ -191,7 +191,7 @@ fn Brigade.begin_piece(edit self, who: Size, job: Job) {
 fn Brigade.finish_piece(edit self, who: Size) {
   job = @workers[who].job else panic("an operator who sews has a bundle")
   @floor.finish_piece(job.bundle)
-  if @bundle_of(job).done < @bundle_of(job).count {
+  if @bundle_of(job).done < @bundle_of(job).pieces.size {
     @begin_piece(who, Job { ..job, progress: 0 })
   } else {
     @workers[who].job = @floor.pass_on(job.bundle, who).map(bundle => Job { bundle })

@@ -75,7 +75,7 @@ fn Floor.pick_up_at(edit self, operation: Size, position: Size, operator: Size) 
   if not @ledger.hand_to(id, operator) { return none }
 
   @queues[operation].remove(position)
-  if was_piled { @piles[operation].ready -= @ledger.bundles[id].count }
+  if was_piled { @piles[operation].ready -= @ledger.bundles[id].pieces.size }
   id
 }
 
@@ -97,7 +97,10 @@ pub fn Floor.pass_on(edit self, id: BundleId, operator: Size) -> BundleId? {
 
   already_waiting = @queues[following].size
   @deliver(id)
-  if @ledger.route.begins_part(following) { @call_for(bundle.label.lot, following, bundle.count) }
+  if @ledger.route.begins_part(following) {
+    @call_for(bundle.label.lot, following, bundle.pieces.size)
+  }
+
   @pick_up_at(following, already_waiting, operator)
 }
 
@@ -114,7 +117,7 @@ fn Floor.deliver(edit self, id: BundleId) {
     :cut => @queues[bundle.next].push_back(id)
     :piled => {
       @queues[bundle.next].push_back(id)
-      @piles[bundle.next].ready += bundle.count
+      @piles[bundle.next].ready += bundle.pieces.size
     }
     :unmatched => @meet(id)
     :joined | :finished => {}
@@ -127,7 +130,7 @@ fn Floor.meet(edit self, id: BundleId) {
   bundle = @ledger.bundles[id]
   at = bundle.next
   key = (bundle.label.lot, at)
-  @piles[at].unmatched += bundle.count
+  @piles[at].unmatched += bundle.pieces.size
 
   edit meeting = @meetings.get_or_insert(key, Meeting {})
   if bundle.label.part == :body {
@@ -140,12 +143,12 @@ fn Floor.meet(edit self, id: BundleId) {
 
   parts = meeting.parts else return
   while meeting.bodies.first() is some(bodies) {
-    parts_before = @ledger.bundles[parts].count
+    parts_before = @ledger.bundles[parts].pieces.size
     matched = @ledger.join(bodies, parts) else return
     if matched == bodies { meeting.bodies.pop_front() }
 
-    garments = @ledger.bundles[matched].count
-    @piles[at].unmatched -= garments + parts_before - @ledger.bundles[parts].count
+    garments = @ledger.bundles[matched].pieces.size
+    @piles[at].unmatched -= garments + parts_before - @ledger.bundles[parts].pieces.size
     @piles[at].ready += garments
     @queues[at].push_back(matched)
   }
@@ -163,7 +166,7 @@ fn Floor.call_for(edit self, lot: Lot, operation: Size, pieces: Size) {
   edit supply = @supplies.get_or_insert(Label { lot, part }, Supply {})
   supply.owed += pieces * per_garment
   while supply.owed > 0 and supply.bundles.pop_front() is some(id) {
-    supply.owed -= @ledger.bundles[id].count * calling_per_garment
+    supply.owed -= @ledger.bundles[id].pieces.size * calling_per_garment
     @queues[operation].push_back(id)
   }
 }

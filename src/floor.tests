@@ -11,7 +11,7 @@ fn floor_for(operations: [Operation]) -> Floor {
 fn label(batch: Int, part: Part) -> Label { Label { lot: Lot { batch, size: 40 }, part } }
 
 fn Floor.work_through(edit self, id: BundleId, operator: Size = 0) -> BundleId? {
-  for _ in 0..@ledger.bundles[id].count { @finish_piece(id) }
+  for _ in 0..@ledger.bundles[id].pieces.size { @finish_piece(id) }
   @pass_on(id, operator)
 }
 

@@ -18,15 +18,26 @@ pub type Place = cut | piled | unmatched | held(Size) | joined | finished
 // A bundle's position in the ledger. It never changes.
 pub type BundleId = Size
 
+pub data Fault { operation: Size, operator: Size, made_at_ms: Int }
+
+// The faults are those that no inspection has found. A body also has those of its joined parts.
+pub data Piece { faults: List<Fault> = [] }
+
 pub data Bundle {
   label: Label,
-  count: Size,
-  // The operation that it's at or waiting for.
+  pieces: List<Piece>,
+  // The first operation on its route that it hasn't finished.
   next: Size,
   // How many of its pieces have had that operation.
   done: Size = 0,
   place: Place,
+  // What an inspection sent its one piece back for. These are mended from last to first, and then
+  // it returns to that inspection.
+  repairs: List<Fault> = [],
 }
+
+// Returns the operation that a bundle is at or is waiting for.
+pub fn Bundle.station(self) -> Size { @repairs.last()?.operation else @next }
 
 pub type Ledger {
   pub readonly route: Route,
@@ -37,6 +48,8 @@ pub type Ledger {
   // For each operation, how many pieces each operator has been credited with.
   pub readonly credits: List<List<Size>>,
   pub readonly finished_garments: Size = 0,
+  pub readonly faults_made: Size = 0,
+  pub readonly faults_repaired: Size = 0,
 }
   // **No piece lost.** The bundles hold exactly the pieces that were cut.
   claim every label: Label {
@@ -53,23 +66,26 @@ pub type Ledger {
   }
   // **Trained hands only.**
   claim every bundle in @bundles {
-    if bundle.place is :held(operator) { @crew.is_trained(operator, bundle.next) }
+    if bundle.place is :held(operator) { @crew.is_trained(operator, bundle.station()) }
   }
   claim @credits.size == @route.operations.size
   // **Each operation once.** An operation has one credit for each piece that's beyond it.
   claim every at, operation in @route.operations {
     @credits[at].sum() == @bundles.sum(bundle => pieces_beyond(bundle, at, operation.part))
   }
+  // **No fault forgotten.**
+  claim @faults_made == @faults_repaired + @bundles.sum(bundle => faults_in(bundle))
   claim @finished_garments == @bundles.sum(bundle => garments_finished(bundle))
   claim every bundle in @bundles { is_on_route(bundle, @route) }
+  claim every bundle in @bundles { bundle.repairs.is_empty() or is_held_back(bundle, @route) }
 
 pub spec fn pieces_with(bundle: Bundle, label: Label) -> Int {
-  if bundle.label == label { bundle.count } else { 0 }
+  if bundle.label == label { bundle.pieces.size } else { 0 }
 }
 
 spec fn pieces_joined(bundle: Bundle, lot: Lot, at: Int) -> Int {
   if bundle.label.lot == lot and bundle.next == at and bundle.place == :joined {
-    bundle.count
+    bundle.pieces.size
   } else {
     0
   }
@@ -77,22 +93,26 @@ spec fn pieces_joined(bundle: Bundle, lot: Lot, at: Int) -> Int {
 
 spec fn bodies_matched(bundle: Bundle, lot: Lot, at: Int) -> Int {
   is_matched = bundle.next > at or (bundle.next == at and bundle.place != :unmatched)
-  if bundle.label == Label { lot, part: :body } and is_matched { bundle.count } else { 0 }
+  if bundle.label == Label { lot, part: :body } and is_matched { bundle.pieces.size } else { 0 }
 }
 
 // Counts a bundle's pieces that are beyond the operation `at`, which works on `part`.
 spec fn pieces_beyond(bundle: Bundle, at: Int, part: Part) -> Int {
   if bundle.label.part != part or bundle.next < at { return 0 }
-  if bundle.next == at { bundle.done } else { bundle.count }
+  if bundle.next == at { bundle.done } else { bundle.pieces.size }
 }
 
+spec fn faults_in(bundle: Bundle) -> Int { bundle.repairs.size + faults_on(bundle.pieces) }
+
+spec fn faults_on(pieces: [Piece]) -> Int { pieces.sum(piece => piece.faults.size) }
+
 spec fn garments_finished(bundle: Bundle) -> Int {
-  if bundle.place == :finished { bundle.count } else { 0 }
+  if bundle.place == :finished { bundle.pieces.size } else { 0 }
 }
 
 // Says that a bundle is at one of its own operations, at its join, or at the end of the line.
 spec fn is_on_route(bundle: Bundle, route: Route) -> Bool {
-  if bundle.done > bundle.count or bundle.next > route.operations.size { return false }
+  if bundle.done > bundle.pieces.size or bundle.next > route.operations.size { return false }
   if bundle.next == route.operations.size { return bundle.place == :finished and bundle.done == 0 }
 
   operation = route.operations[bundle.next]
@@ -103,6 +123,13 @@ spec fn is_on_route(bundle: Bundle, route: Route) -> Bool {
     :joined => operation.joins(bundle.label.part) and bundle.done == 0
     :finished => false
   }
+}
+
+// Says that a bundle which needs repairs has gone no further than the inspection that found them.
+spec fn is_held_back(bundle: Bundle, route: Route) -> Bool {
+  bundle.place is :piled | :held(_)
+    and bundle.done == 0
+    and route.operations.get(bundle.next)?.task == :inspect
 }
 
 spec fn is_own_join(operation: Operation, part: Part) -> Bool {
@@ -124,7 +151,7 @@ pub fn Ledger.cut(edit self, label: Label, count: Size) -> BundleId {
 
   next = @route.next_stop(label.part, 0)
   place: Place = if @route.operations[next].task is :join(_) { :unmatched } else { :cut }
-  @bundles.push(Bundle { label, count, next, place })
+  @bundles.push(Bundle { label, pieces: List.filled(count, Piece {}), next, place })
   @cut_counts.get_or_insert(label, 0) += count
   @bundles.size - 1
 }
@@ -136,7 +163,7 @@ pub fn Ledger.hand_to(edit self, id: BundleId, operator: Size) -> Bool {
 
   spec before = old @bundles[id]
   claim result
-    == (before.place is :cut | :piled | :held(_) and @crew.is_trained(operator, before.next))
+    == (before.place is :cut | :piled | :held(_) and @crew.is_trained(operator, before.station()))
 
   // A handover changes who holds the bundle, and neither its progress nor anyone's credits.
   claim if result {
@@ -149,14 +176,16 @@ pub fn Ledger.hand_to(edit self, id: BundleId, operator: Size) -> Bool {
 
   edit bundle = @bundles[id]
   if bundle.place is :unmatched | :joined | :finished { return false }
-  if not @crew.is_trained(operator, bundle.next) { return false }
+  if not @crew.is_trained(operator, bundle.station()) { return false }
   bundle.place = :held(operator)
   true
 }
 
-// Records that a bundle's holder has finished its next piece, and credits her with it.
-pub fn Ledger.finish_piece(edit self, id: BundleId) {
-  require id < @bundles.size, @bundles[id].done < @bundles[id].count
+// Records that a bundle's holder has finished its next piece, and credits her with it, even if she
+// left a fault in it.
+pub fn Ledger.finish_piece(edit self, id: BundleId, fault: Fault? = none) {
+  require id < @bundles.size, @bundles[id].done < @bundles[id].pieces.size
+  require @bundles[id].repairs.is_empty()
 
   spec before = old @bundles[id]
   claim before.place is :held(holder)
@@ -164,20 +193,58 @@ pub fn Ledger.finish_piece(edit self, id: BundleId) {
 
   edit bundle = @bundles[id]
   :held(operator) = bundle.place else panic("only a bundle that's held is worked on")
+  if fault is some(made) {
+    bundle.pieces[bundle.done].faults.push(made)
+    @faults_made += 1
+  }
+
   bundle.done += 1
   @credits[bundle.next][operator] += 1
+}
+
+// Takes the piece that's being inspected out of its bundle, and returns it as a bundle of its own,
+// to be repaired. `is_found` says which of its faults were found. The inspection is only credited
+// when the piece passes it.
+pub fn Ledger.send_back(edit self, id: BundleId, is_found: [Bool]) -> BundleId {
+  require id < @bundles.size, @bundles[id].place is :held(_), @bundles[id].repairs.is_empty()
+  require @bundles[id].done < @bundles[id].pieces.size
+  require @route.operations.get(@bundles[id].next)?.task == :inspect
+  claim @credits == old @credits
+
+  edit bundle = @bundles[id]
+  faulty = bundle.pieces.swap_remove(bundle.done)
+  var missed = List<Fault>(), repairs = List<Fault>()
+  for at, fault in faulty.faults {
+    invariant missed.size + repairs.size == at
+
+    if is_found[at] { repairs.push(fault) } else { missed.push(fault) }
+  }
+
+  pieces: List<Piece> = [Piece { faults: missed }]
+  @bundles.push(Bundle { label: bundle.label, pieces, next: bundle.next, place: :piled, repairs })
+  @bundles.size - 1
+}
+
+// Records that a bundle's holder has made its next repair, and has set it down.
+pub fn Ledger.finish_repair(edit self, id: BundleId) {
+  require id < @bundles.size, @bundles[id].place is :held(_), not @bundles[id].repairs.is_empty()
+  claim @credits == old @credits
+
+  _ = @bundles[id].repairs.pop()
+  @bundles[id].place = :piled
+  @faults_repaired += 1
 }
 
 // Sends a bundle on to its next operation, once every piece has had this one.
 pub fn Ledger.set_down(edit self, id: BundleId) {
   require id < @bundles.size, @bundles[id].place is :held(_)
-  require @bundles[id].done == @bundles[id].count
+  require @bundles[id].done == @bundles[id].pieces.size, @bundles[id].repairs.is_empty()
 
   edit bundle = @bundles[id]
   bundle.next = @route.next_stop(bundle.label.part, bundle.next + 1)
   bundle.done = 0
   bundle.place = place_on_arrival(@route, bundle.next)
-  if bundle.place == :finished { @finished_garments += bundle.count }
+  if bundle.place == :finished { @finished_garments += bundle.pieces.size }
 }
 
 fn place_on_arrival(route: Route, at: Size) -> Place {
@@ -203,13 +270,35 @@ pub fn Ledger.join(edit self, bodies: BundleId, parts: BundleId) -> BundleId? {
   }
 
   per_garment = try @pieces_per_body(@bundles[bodies], @bundles[parts])
-  garments = min(@bundles[bodies].count, @bundles[parts].count / per_garment)
+  garments = min(@bundles[bodies].pieces.size, @bundles[parts].pieces.size / per_garment)
   if garments == 0 { return none }
 
-  _ = split_off(edit @bundles, parts, garments * per_garment, :joined)
-  if garments < @bundles[bodies].count { return split_off(edit @bundles, bodies, garments, :piled) }
-  @bundles[bodies].place = :piled
-  bodies
+  var used = top_of(edit @bundles[parts], garments * per_garment, :joined)
+  if garments == @bundles[bodies].pieces.size {
+    move_faults(edit used.pieces, edit @bundles[bodies].pieces, per_garment)
+    @bundles[bodies].place = :piled
+    @bundles.push(used)
+    return bodies
+  }
+
+  var matched = top_of(edit @bundles[bodies], garments, :piled)
+  move_faults(edit used.pieces, edit matched.pieces, per_garment)
+  @bundles.push(used)
+  @bundles.push(matched)
+  @bundles.size - 1
+}
+
+// Each body takes on the faults of the parts that are joined to it.
+fn move_faults(edit parts: [Piece], edit bodies: [Piece], per_garment: Int) {
+  claim faults_on(parts) == 0
+  claim faults_on(bodies) == faults_on(old bodies) + faults_on(old parts)
+
+  for at in 0..parts.size {
+    invariant faults_on(parts[..at]) == 0
+    invariant faults_on(bodies) + faults_on(parts) == faults_on(old bodies) + faults_on(old parts)
+
+    bodies[at / per_garment].faults.append(replace(edit parts[at].faults, []))
+  }
 }
 
 // Returns how many of `parts` each body takes, or none if the two don't belong together.
@@ -223,10 +312,9 @@ fn Ledger.pieces_per_body(self, bodies: Bundle, parts: Bundle) -> Int? {
 }
 
 // Moves the top pieces of a bundle into a new one.
-fn split_off(edit bundles: List<Bundle>, id: BundleId, count: Size, place: Place) -> BundleId {
-  bundles[id].count -= count
-  bundles.push(Bundle { label: bundles[id].label, count, next: bundles[id].next, place })
-  bundles.size - 1
+fn top_of(edit bundle: Bundle, count: Size, place: Place) -> Bundle {
+  pieces = bundle.pieces.split_off(bundle.pieces.size - count)
+  Bundle { label: bundle.label, pieces, next: bundle.next, place }
 }
 
 // Empties one bundle onto another of the same label that waits at the same join, so that a body
@@ -236,6 +324,6 @@ pub fn Ledger.stack(edit self, from: BundleId, onto: BundleId) {
   require @bundles[from].place == :unmatched, @bundles[onto].place == :unmatched
   require @bundles[from].label == @bundles[onto].label, @bundles[from].next == @bundles[onto].next
 
-  @bundles[onto].count += @bundles[from].count
-  @bundles[from].count = 0
+  pieces = replace(edit @bundles[from].pieces, [])
+  @bundles[onto].pieces.append(pieces)
 }

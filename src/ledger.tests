@@ -1,4 +1,4 @@
-import ./samples { all_rounder, join, route_of, sew, shirt, trained_for }
+import ./samples { all_rounder, inspect, join, route_of, sew, shirt, trained_for }
 
 const lot = Lot { batch: 7, size: 40 }
 const bodies = Label { lot, part: :body }
@@ -13,7 +13,7 @@ fn ledger_for(route: Route) -> Ledger {
 
 fn Ledger.do_operation(edit self, id: BundleId) {
   expect @hand_to(id, 0)
-  for _ in 0..@bundles[id].count { @finish_piece(id) }
+  for _ in 0..@bundles[id].pieces.size { @finish_piece(id) }
   @set_down(id)
 }
 
@@ -23,7 +23,8 @@ test "a bundle goes through its operations to the end of the line" {
   expect ledger.bundles[id].place == :cut
 
   ledger.do_operation(id)
-  expect ledger.bundles[id] == Bundle { label: bodies, count: 3, next: 1, place: :piled }
+  expect ledger.bundles[id]
+    == Bundle { label: bodies, pieces: List.filled(3, Piece {}), next: 1, place: :piled }
 
   ledger.do_operation(id)
   expect ledger.bundles[id].place == :finished and not ledger.hand_to(id, 0)
@@ -62,7 +63,7 @@ test "bodies take the sleeves that they need, and the rest go on waiting" {
   var ledger = ledger_for_sleeves()
   (body_id, sleeve_id) = (ledger.cut(bodies, 2), ledger.cut(sleeves, 7))
   expect ledger.join(body_id, sleeve_id) == body_id
-  expect ledger.bundles.map(bundle => (bundle.count, bundle.place))
+  expect ledger.bundles.map(bundle => (bundle.pieces.size, bundle.place))
     == [(2, :piled), (3, :unmatched), (4, :joined)]
   expect ledger.join(body_id, sleeve_id) is none
 }
@@ -71,7 +72,7 @@ test "a bundle of bodies is split when sleeves are short" {
   var ledger = ledger_for_sleeves()
   (body_id, sleeve_id) = (ledger.cut(bodies, 5), ledger.cut(sleeves, 7))
   expect ledger.join(body_id, sleeve_id) == 3
-  expect ledger.bundles.map(bundle => (bundle.count, bundle.place))
+  expect ledger.bundles.map(bundle => (bundle.pieces.size, bundle.place))
     == [(2, :unmatched), (1, :unmatched), (6, :joined), (3, :piled)]
   expect ledger.join(body_id, sleeve_id) is none
 }
@@ -96,4 +97,44 @@ test "odd sleeves from two bundles make a pair" {
   (body_id, sleeve_id) = (ledger.cut(bodies, 1), ledger.cut(sleeves, 1))
   ledger.stack(ledger.cut(sleeves, 1), sleeve_id)
   expect ledger.join(body_id, sleeve_id) == body_id
+}
+
+fn fault_at(operation: Size) -> Fault { Fault { operation, operator: 0, made_at_ms: 0 } }
+
+// Does a bundle's operation, and leaves a fault in one of its pieces.
+fn Ledger.spoil(edit self, id: BundleId, spoiled: Size) {
+  expect @hand_to(id, 0)
+  for piece in 0..@bundles[id].pieces.size {
+    @finish_piece(id, if piece == spoiled { fault_at(@bundles[id].next) } else { none })
+  }
+
+  @set_down(id)
+}
+
+test "a sleeve's fault goes on with the body that it's joined to" {
+  var ledger = ledger_for(route_of([sew(:sleeve), join(:sleeve, 2)]))
+  (body_id, sleeve_id) = (ledger.cut(bodies, each(3, 4)), ledger.cut(sleeves, 6))
+  ledger.spoil(sleeve_id, 3)
+  ready = ledger.join(body_id, sleeve_id) else panic("they match")
+  expect ledger.bundles[ready].pieces.map(piece => piece.faults.size) == [0, 1, 0]
+}
+
+test "a faulty piece goes back for the faults that were found, and then to its inspection" {
+  var ledger = ledger_for(route_of([sew(:body), sew(:body), sew(:body), inspect(:body)]))
+  id = ledger.cut(bodies, 2)
+  for _ in 0..3 { ledger.spoil(id, 0) }
+  expect ledger.hand_to(id, 0)
+
+  returned = ledger.send_back(id, [true, true, false])
+  expect ledger.bundles[id].pieces == [Piece {}]
+  expect ledger.bundles[returned].pieces == [Piece { faults: [fault_at(2)] }]
+  expect ledger.bundles[returned].station() == 1 and not ledger.hand_to(returned, 2)
+
+  expect ledger.hand_to(returned, 1)
+  ledger.finish_repair(returned)
+  expect ledger.bundles[returned].station() == 0 and ledger.hand_to(returned, 2)
+
+  ledger.finish_repair(returned)
+  expect ledger.bundles[returned].station() == 3
+  expect ledger.credits.map(row => row.sum()) == [2, 2, 2, 0]
 }
