@@ -7,6 +7,7 @@ import ./src/crew { speed_after, speed_per_percent }
 import ./src/floor { BadCut, Pile }
 import ./src/ledger { Label, Lot }
 import ./src/plan { BadPlan, Part, Plan }
+import ./src/quality { Defect }
 import ./src/worker { Activity, Timesheet }
 
 // `run_for` won't take the clock beyond this, which is some 30,000 years.
@@ -26,6 +27,17 @@ pub data OperatorReport {
   time: Timesheet,
   // In the order of the operations.
   practice: List<Practice>,
+}
+
+// What became of the faults. The other four add up to `made`.
+pub data FaultCounts {
+  made: Size,
+  // Still on the line, and not yet found.
+  hidden: Size,
+  awaiting_repair: Size,
+  repaired: Size,
+  // In finished garments.
+  escaped: Size,
 }
 
 // A line that sews one style.
@@ -78,6 +90,23 @@ export fn Line.balance(self, from_ms: Int, to_ms: Int, tolerance: Tolerance) -> 
   since = all[all.partition_point(handover => handover.at_ms < from_ms)..]
   period = since[..since.partition_point(handover => handover.at_ms < to_ms)]
   balance_of(period, @brigade.workers.size, tolerance)
+}
+
+// Returns every fault that has been found or has escaped, in the order in which they came to light.
+// It's valid until the line next changes.
+export fn Line.defects(self) -> [Defect] { @brigade.quality.defects }
+
+export fn Line.fault_counts(self) -> FaultCounts {
+  ledger = @brigade.floor.ledger
+  quality = @brigade.quality
+  found = quality.defects.size - quality.escaped
+  FaultCounts {
+    made: ledger.faults_made,
+    hidden: ledger.faults_made - quality.defects.size,
+    awaiting_repair: found - ledger.faults_repaired,
+    repaired: ledger.faults_repaired,
+    escaped: quality.escaped,
+  }
 }
 
 // Returns a report on each operator, in the plan's order.

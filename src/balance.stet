@@ -10,6 +10,7 @@ pub data Handover {
   taker: Size,
   bundle: BundleId,
   operation: Size,
+  is_repair: Bool,
   // How many pieces the bundle has, and how many of them had been finished at this operation.
   pieces: Size,
   pieces_done: Size,

@@ -10,6 +10,7 @@ fn handovers_at(points: [F64], waiting_share: F64 = 0.0) -> List<Handover> {
     taker: 1,
     bundle: at,
     operation: 0,
+    is_repair: false,
     pieces: 1,
     pieces_done: 0,
     point: points[at],

@@ -5,19 +5,22 @@
 import ./balance { Handover, WorkScale }
 import ./crew { Crew, speed_after, speed_per_percent }
 import ./floor { BadCut, Floor }
-import ./ledger { Bundle, Label, Ledger }
+import ./ledger { Bundle, BundleId, Fault, Label, Ledger }
 import ./plan { BadPlan, Plan }
+import ./quality { Quality }
 import ./route { Route }
-import ./worker { Job, Worker }
+import ./worker { Activity, Job, Worker }
 
 pub type Brigade {
   pub readonly floor: Floor,
+  pub readonly quality: Quality,
   pub readonly workers: List<Worker>,
   pub readonly now_ms: Int = 0,
   pub readonly handovers: List<Handover> = [],
   scale: WorkScale,
   walking_cm_per_second: Int,
   handover_ms: Int,
+  repair_percent: Int,
 }
 
 // Work that an empty-handed operator could go to. With no holder, it's on the operation's pile.
@@ -29,9 +32,11 @@ pub fn Brigade.new(plan: Plan) -> Brigade fails BadPlan {
   Brigade {
     scale: WorkScale.new(route),
     floor: Floor.new(Ledger.new(route, crew)),
+    quality: Quality.new(plan.seed),
     workers: List.filled(plan.operators.size, Worker.new()),
     walking_cm_per_second: plan.walking_cm_per_second,
     handover_ms: plan.handover_ms,
+    repair_percent: plan.repair_percent,
   }
 }
 
@@ -65,14 +70,17 @@ pub fn Brigade.next_event_ms(self) -> Int? {
 // arrives belongs to the operator who sewed it.
 fn Brigade.step_to(edit self, moment: Int) {
   @now_ms = moment
+  bundle_count = @floor.ledger.bundles.size
   var is_anyone_free = false
   for who in reverse 0..@workers.size {
     if @workers[who].until_ms != moment { continue }
-    if @workers[who].activity == :sewing { @finish_piece(who) } else { @workers[who].stop(moment) }
+    @end_activity(who)
     if @workers[who].activity == :waiting { is_anyone_free = true }
   }
 
-  if is_anyone_free { @make_moves() }
+  // Most steps only go on to a bundle's next piece, which gives nobody anything new to do. One that
+  // sends a piece back makes a new bundle.
+  if is_anyone_free or @floor.ledger.bundles.size > bundle_count { @make_moves() }
 }
 
 // Lets the waiting operators act until none can. Those later in the chain go first, so they get a
@@ -92,7 +100,7 @@ fn Brigade.make_moves(edit self) {
 // Returns false if she has to go on waiting.
 fn Brigade.make_move(edit self, who: Size) -> Bool {
   if @workers[who].job is some(job) {
-    operation = @bundle_of(job).next
+    operation = @bundle_of(job).station()
     if @workers[who].at != operation { return @walk(who, operation) }
     if not job.has_machine and @is_machine_taken(operation) { return false }
     @begin_piece(who, job)
@@ -130,7 +138,7 @@ fn Brigade.furthest_takeover(self, who: Size) -> Opening? {
   var furthest: Opening? = none, furthest_place = (0, false)
   for holder in 0..who {
     job = @workers[holder].job else continue
-    operation = @bundle_of(job).next
+    operation = @bundle_of(job).station()
     place = (operation, job.has_machine)
     if @floor.ledger.crew.is_trained(who, operation) and place >= furthest_place {
       (furthest, furthest_place) = (Opening { operation, holder }, place)
@@ -156,7 +164,7 @@ fn Brigade.take_over(edit self, who: Size, holder: Size) -> Bool {
   if giver.at != @workers[who].at or giver.activity is :walking | :taking_over { return false }
   if not @floor.hand_over(job.bundle, who) { return false }
 
-  if giver.activity == :sewing { job.progress += (@now_ms - giver.since_ms) * @speed(holder) }
+  if giver.is_working() { job.progress += (@now_ms - giver.since_ms) * @speed(holder) }
   @workers[holder].job = none
   @workers[holder].stop(@now_ms)
   @workers[who].job = job
@@ -174,28 +182,52 @@ fn Brigade.record_handover(edit self, giver: Size, taker: Size, job: Job) {
     giver,
     taker,
     bundle: job.bundle,
-    operation: bundle.next,
+    operation: bundle.station(),
+    is_repair: bundle.needs_repair(),
     pieces: bundle.pieces.size,
     pieces_done: bundle.done,
-    point: @scale.point(bundle.next, pieces_done / F64(bundle.pieces.size)),
+    point: @scale.point(bundle.station(), pieces_done / F64(bundle.pieces.size)),
     mean_waiting_ms: waiting_ms / F64(@workers.size),
   })
 }
 
 fn Brigade.begin_piece(edit self, who: Size, job: Job) {
-  work_left = @work_per_piece(@bundle_of(job)) - job.progress
+  bundle = @bundle_of(job)
+  activity: Activity = if bundle.needs_repair() { :repairing } else { :sewing }
+  work_left = @work_per_piece(bundle) - job.progress
   @workers[who].job = Job { ..job, has_machine: true }
-  @workers[who].begin(:sewing, @now_ms, work_left.ceil_div(@speed(who)))
+  @workers[who].begin(activity, @now_ms, work_left.ceil_div(@speed(who)))
 }
 
-fn Brigade.finish_piece(edit self, who: Size) {
-  job = @workers[who].job else panic("an operator who sews has a bundle")
-  @floor.finish_piece(job.bundle)
+fn Brigade.end_activity(edit self, who: Size) {
+  activity = @workers[who].activity
+  @workers[who].stop(@now_ms)
+  if activity is not :sewing | :repairing { return }
+
+  job = @workers[who].job.take() else panic("an operator who works has a bundle")
+  if activity == :repairing { return @floor.finish_repair(job.bundle) }
+
+  @finish_piece(who, job.bundle)
   if @bundle_of(job).done < @bundle_of(job).pieces.size {
-    @begin_piece(who, Job { ..job, progress: 0 })
+    return @begin_piece(who, Job { ..job, progress: 0 })
+  }
+
+  @workers[who].job = @floor.pass_on(job.bundle, who).map(bundle => Job { bundle })
+  if @bundle_of(job).place == :finished {
+    @quality.record_escapes(@floor.ledger.route, @floor.ledger.bundles[job.bundle], @now_ms)
+  }
+}
+
+fn Brigade.finish_piece(edit self, who: Size, id: BundleId) {
+  at = @workers[who].at
+  operation = @floor.ledger.route.operations[at]
+  if operation.task == :inspect {
+    is_found = @quality.inspect(@floor.ledger.route, @floor.ledger.bundles[id], @now_ms)
+    if is_found.has(true) { @floor.send_back(id, is_found) } else { @floor.finish_piece(id) }
+  } else if @quality.is_mistake_made(operation) {
+    @floor.finish_piece(id, Fault { operation: at, operator: who, made_at_ms: @now_ms })
   } else {
-    @workers[who].job = @floor.pass_on(job.bundle, who).map(bundle => Job { bundle })
-    @workers[who].stop(@now_ms)
+    @floor.finish_piece(id)
   }
 }
 
@@ -211,7 +243,8 @@ fn Brigade.is_machine_taken(self, operation: Size) -> Bool {
 
 // In the units of a Job's progress.
 fn Brigade.work_per_piece(self, bundle: Bundle) -> Int {
-  @floor.ledger.route.operations[bundle.next].standard_ms * 100 * speed_per_percent
+  percent = if bundle.needs_repair() { @repair_percent } else { 100 }
+  @floor.ledger.route.operations[bundle.station()].standard_ms * percent * speed_per_percent
 }
 
 // Returns an operator's speed at the operation where she stands.

@@ -43,6 +43,7 @@ test "a seam that's taken over halfway is carried on, and credited to the one wh
       taker: 1,
       bundle: 1,
       operation: 0,
+      is_repair: false,
       pieces: 1,
       pieces_done: 0,
       point: 0.25,

@@ -1,7 +1,7 @@
 // The piles between the machines. This moves bundles from one to the next, brings matching parts
 // together at the joins, and decides when a cut bundle may be started.
 
-import ./ledger { BundleId, Label, Ledger, Lot }
+import ./ledger { BundleId, Fault, Label, Ledger, Lot }
 
 export const max_bundle_pieces = 1_000_000
 
@@ -32,7 +32,7 @@ type Meeting { bodies: Deque<BundleId> = Deque(), parts: BundleId? = none }
 pub type Floor {
   pub readonly ledger: Ledger,
   pub readonly piles: List<Pile>,
-  // For each operation, the bundles that an operator could pick up, with the oldest first.
+  // For each operation, the bundles that an operator could pick up, in the order that she would.
   queues: List<Deque<BundleId>>,
   supplies: Map<Label, Supply> = Map(),
   meetings: Map<(Lot, Size), Meeting> = Map(),
@@ -64,7 +64,7 @@ pub fn Floor.cut(edit self, label: Label, count: Int) fails BadCut {
 
 pub fn Floor.has_work(self, operation: Size) -> Bool { not @queues[operation].is_empty() }
 
-// Gives the oldest bundle that waits for an operation to an operator who is trained for it.
+// Gives the first bundle that waits for an operation to an operator who is trained for it.
 pub fn Floor.pick_up(edit self, operation: Size, operator: Size) -> BundleId {
   @pick_up_at(operation, 0, operator) else panic("she chose a pile of work that she's trained for")
 }
@@ -84,22 +84,41 @@ pub fn Floor.hand_over(edit self, id: BundleId, operator: Size) -> Bool {
   @ledger.hand_to(id, operator)
 }
 
-pub fn Floor.finish_piece(edit self, id: BundleId) { @ledger.finish_piece(id) }
+pub fn Floor.finish_piece(edit self, id: BundleId, fault: Fault? = none) {
+  @ledger.finish_piece(id, fault)
+}
+
+pub fn Floor.send_back(edit self, id: BundleId, is_found: [Bool]) {
+  @expedite(@ledger.send_back(id, is_found))
+}
+
+pub fn Floor.finish_repair(edit self, id: BundleId) {
+  @ledger.finish_repair(id)
+  @expedite(id)
+}
+
+// A returned piece goes to the front of its pile, since its garment is already late.
+fn Floor.expedite(edit self, id: BundleId) {
+  station = @ledger.bundles[id].station()
+  @queues[station].push_front(id)
+  @piles[station].ready += @ledger.bundles[id].pieces.size
+}
 
 // Sends on a bundle that has had its operation. If that makes work for the very next operation, and
 // the operator is trained for it, she goes on with that work, and this returns it. It's the same
 // bundle unless the next operation is on another part.
 pub fn Floor.pass_on(edit self, id: BundleId, operator: Size) -> BundleId? {
-  bundle = @ledger.bundles[id]
-  following = bundle.next + 1
+  lot = @ledger.bundles[id].label.lot
+  count = @ledger.bundles[id].pieces.size
+  following = @ledger.bundles[id].next + 1
   @ledger.set_down(id)
-  if following == @ledger.route.end() { return none }
+
+  // An inspection may have sent back every piece.
+  if count == 0 or following == @ledger.route.end() { return none }
 
   already_waiting = @queues[following].size
   @deliver(id)
-  if @ledger.route.begins_part(following) {
-    @call_for(bundle.label.lot, following, bundle.pieces.size)
-  }
+  if @ledger.route.begins_part(following) { @call_for(lot, following, count) }
 
   @pick_up_at(following, already_waiting, operator)
 }

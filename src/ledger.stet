@@ -39,6 +39,8 @@ pub data Bundle {
 // Returns the operation that a bundle is at or is waiting for.
 pub fn Bundle.station(self) -> Size { @repairs.last()?.operation else @next }
 
+pub fn Bundle.needs_repair(self) -> Bool { not @repairs.is_empty() }
+
 pub type Ledger {
   pub readonly route: Route,
   pub readonly crew: Crew,

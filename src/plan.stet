@@ -31,6 +31,8 @@ pub data Operation {
   machine: Int,
   // The time for one piece, at a speed of 100%.
   standard_ms: StandardMs,
+  // The chance of leaving a fault in a piece. For an inspection, it's that of missing each fault.
+  mistake_chance: Share = 0.0,
 }
 
 pub fn Operation.joins(self, part: Part) -> Bool { @task is :join(join) and join.part == part }
@@ -58,6 +60,10 @@ pub data Plan {
   walking_cm_per_second: WalkingSpeed = 100,
   // How long it takes an operator to settle into a bundle that she has taken over.
   handover_ms: PauseMs = 0,
+  // How long it takes to unpick a fault and sew it again, against its operation's standard time.
+  repair_percent: Percent = 200,
+  // The same seed gives the same mistakes.
+  seed: Int = 0,
 }
 
 // Why a plan was refused. A number is the position of the operation or operator at fault.

@@ -3,7 +3,7 @@
 import ./ledger { BundleId }
 
 // `waiting` is for a machine, for a neighbor to arrive, or for any work that she can do.
-pub type Activity = waiting | walking | taking_over | sewing
+pub type Activity = waiting | walking | taking_over | sewing | repairing
 
 pub data Timesheet {
   waiting_ms: Int = 0,
@@ -11,6 +11,7 @@ pub data Timesheet {
   taking_over_ms: Int = 0,
   // This includes inspecting.
   sewing_ms: Int = 0,
+  repairing_ms: Int = 0,
 }
 
 // A bundle in someone's hands. A handover passes all of this on.
@@ -35,6 +36,8 @@ pub type Worker {
 
 pub fn Worker.new() -> Worker { Worker {} }
 
+pub fn Worker.is_working(self) -> Bool { @activity is :sewing | :repairing }
+
 // Starts an activity. One that takes no time is over at once.
 pub fn Worker.begin(edit self, activity: Activity, now_ms: Int, lasting_ms: Int) {
   @stop(now_ms)
@@ -54,6 +57,7 @@ pub fn Worker.timesheet(self, now_ms: Int) -> Timesheet {
     :walking => sheet.walking_ms += elapsed
     :taking_over => sheet.taking_over_ms += elapsed
     :sewing => sheet.sewing_ms += elapsed
+    :repairing => sheet.repairing_ms += elapsed
   }
 
   sheet

@@ -35,6 +35,7 @@ static void fill(Sample *sample) {
       .machines = {sample->machines, 3, 0},
       .operators = {sample->operators, 2, 0},
       .walking_cm_per_second = 100,
+      .repair_percent = 200,
     },
   };
   for (int at = 0; at < 3; at++) {
@@ -104,6 +105,23 @@ static void test_handovers_are_reported_and_judged(void) {
   sewline_drop_Line(&line);
 }
 
+static void test_defects_are_traced(void) {
+  Sample sample;
+  fill(&sample);
+  sample.operations[0].mistake_chance = 1;
+  sewline_Line line = new_line(&sample);
+  cut(&line, 40, sewline_Part_sleeve, 2);
+  cut(&line, 40, sewline_Part_body, 1);
+  sewline_Line_run_until_idle(&line);
+
+  sewline_DefectSlice defects = sewline_Line_defects(&line);
+  EXPECT(defects.size == 2 && defects.data[0].fault.operation == 0);
+  EXPECT(defects.data[0].found_by.is_some && defects.data[0].found_by.value == 2);
+  EXPECT(defects.data[0].operations_traveled == 2 && defects.data[0].distance_cm == 20);
+  EXPECT(sewline_Line_fault_counts(&line).repaired == 2 && sewline_Line_finished_garments(&line) == 1);
+  sewline_drop_Line(&line);
+}
+
 static void test_a_refused_call_leaves_the_line_usable(void) {
   Sample sample;
   fill(&sample);
@@ -148,6 +166,7 @@ static void test_a_number_out_of_range_stops_the_call(void) {
 int main(void) {
   test_garments_are_made_and_accounted_for();
   test_handovers_are_reported_and_judged();
+  test_defects_are_traced();
   test_a_refused_call_leaves_the_line_usable();
   test_a_bad_plan_is_explained();
   test_a_number_out_of_range_stops_the_call();
