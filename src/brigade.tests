@@ -1,6 +1,7 @@
 import ./ledger { Lot }
 import ./plan { Operation, Operator, Skill }
 import ./samples { all_rounder, plan_of, sew, trained_for }
+import ./scenarios { Scenario, scenario }
 import ./worker { Timesheet }
 
 // At 100%, each operation takes a second for each piece.
@@ -96,4 +97,84 @@ test "practice shortens each piece" {
   skill = Skill { operation: 0, speed_percent: 50, best_speed_percent: 150, pieces_to_halfway: 1 }
   brigade = finished(plan_of(seams(1), [Operator { skills: [skill] }]), [4])
   expect brigade.now_ms == 2000 + 1000 + 858 + 800
+}
+
+// Plays a scenario to its end, and calls `look` after every cut and every event.
+fn play(story: Scenario, look: fn(Brigade)) -> Brigade {
+  var brigade = Brigade.new(story.plan)
+  for delivery in story.deliveries {
+    while brigade.next_event_ms() is some(moment) and moment <= delivery.at_ms {
+      brigade.run_until(moment)
+      look(brigade)
+    }
+
+    brigade.run_until(delivery.at_ms)
+    brigade.cut(delivery.label, delivery.count)
+    look(brigade)
+  }
+
+  while brigade.next_event_ms() is some(moment) {
+    brigade.run_until(moment)
+    look(brigade)
+  }
+
+  brigade
+}
+
+test "at every moment, each operator has her own bundle and machine, and is trained for them" (
+  seed: Int,
+) {
+  story = scenario(seed)
+  _ = play(story, brigade => {
+    bundles = brigade.floor.ledger.bundles[..]
+    var machines_in_use = Set<Int>()
+    for who, worker in brigade.workers {
+      expect bundles.count(bundle => bundle.place == :held(who))
+        == (if worker.job is none { 0 } else { 1 })
+      job = worker.job else continue
+      expect bundles[job.bundle].place == :held(who) and worker.at == bundles[job.bundle].station()
+      expect story.plan.operators[who].skills.any(skill => skill.operation == worker.at)
+      if worker.is_working() {
+        expect machines_in_use.add(story.plan.operations[worker.at].machine)
+      }
+    }
+  })
+}
+
+test "at every moment, the piles agree with the ledger" (seed: Int) {
+  _ = play(scenario(seed), brigade => {
+    for at, pile in brigade.floor.piles {
+      here = brigade.floor.ledger.bundles.filter(bundle => bundle.station() == at)
+      expect pile.ready
+        == here.sum(bundle => if bundle.place == :piled { bundle.pieces.size } else { 0 })
+      expect pile.unmatched
+        == here.sum(bundle => if bundle.place == :unmatched { bundle.pieces.size } else { 0 })
+      expect pile.peak >= pile.ready + pile.unmatched
+    }
+  })
+}
+
+test "at every moment, each fault is on a piece, awaits repair or has been repaired" (seed: Int) {
+  _ = play(scenario(seed), brigade => {
+    ledger = brigade.floor.ledger
+    found = brigade.quality.defects.count(defect => defect.found_by is not none)
+    expect found == ledger.faults_repaired + ledger.bundles.sum(bundle => bundle.repairs.size)
+
+    garments = ledger.bundles.filter(bundle => bundle.place == :finished)
+    escaped = garments.sum(bundle => bundle.pieces.sum(piece => piece.faults.size))
+    expect brigade.quality.escaped == escaped and brigade.quality.defects.size == found + escaped
+  })
+}
+
+test "nobody is left waiting who could have moved" (seed: Int) {
+  _ = play(scenario(seed), brigade => {
+    var nudged = copy brigade
+    nudged.make_moves()
+    expect identical_workers(nudged, brigade)
+  })
+}
+
+fn identical_workers(one: Brigade, other: Brigade) -> Bool {
+  one.workers.map(worker => (worker.at, worker.job, worker.activity, worker.until_ms))
+    == other.workers.map(worker => (worker.at, worker.job, worker.activity, worker.until_ms))
 }

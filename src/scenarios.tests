@@ -1,0 +1,85 @@
+// Invents small, awkward lines: parts in any order, shared machines, gaps in training, careless
+// work, and cuts that are late, short or of the wrong lot. The times are coarse, so that many
+// things happen at once.
+
+import random { Rng }
+import ./ledger { Label, Lot }
+import ./plan { Machine, Operation, Operator, Part, Plan, Skill }
+import ./samples { inspect, join, sew }
+
+pub data Delivery { at_ms: Int, label: Label, count: Int }
+
+// The deliveries are in order of time.
+pub data Scenario { plan: Plan, deliveries: List<Delivery> }
+
+pub fn scenario(seed: Int) -> Scenario {
+  var rng = random.new(seed)
+  parts = pick<List<Part>>(edit rng, [
+    [:body],
+    [:body, :sleeve],
+    [:body, :collar],
+    Part.all.map(part => part),
+  ])
+  machines = List.filled_by(rng.between(1, 12), _ => Machine { position_cm: 50 * rng.below(4) })
+  operations = tasks_for(edit rng, parts).map(operation => Operation {
+    ..operation,
+    machine: rng.below(machines.size),
+    standard_ms: 500 * rng.between(1, 4),
+    mistake_chance: pick(edit rng, [0.0, 0.0, 0.3, 1.0]),
+  })
+
+  plan = Plan {
+    operators: operators_for(edit rng, operations.size),
+    operations,
+    machines,
+    handover_ms: pick(edit rng, [0, 500]),
+    seed,
+  }
+
+  var deliveries = List<Delivery>(), at_ms = 0
+  for _ in 0..rng.below(30) {
+    at_ms += pick(edit rng, [0, 0, 0, 0, 500, 20_000])
+    label = Label {
+      lot: Lot { batch: rng.below(2), size: rng.below(2) },
+      part: pick(edit rng, parts),
+    }
+
+    deliveries.push(Delivery { at_ms, label, count: rng.between(1, 7) })
+  }
+
+  Scenario { plan, deliveries }
+}
+
+fn pick<T: Copy>(edit rng: Rng, choices: [T]) -> T { choices[rng.below(choices.size)] }
+
+fn tasks_for(edit rng: Rng, parts: [Part]) -> List<Operation> {
+  var operations = List<Operation>(), unjoined = copy parts
+  while unjoined.size > 1 or operations.is_empty() or rng.chance(0.6) {
+    part = pick(edit rng, unjoined)
+    if part != :body and rng.chance(0.3) {
+      operations.push(join(part, rng.between(1, 3)))
+      unjoined.retain(other => other != part)
+    } else {
+      operations.push(if rng.chance(0.3) { inspect(part) } else { sew(part) })
+    }
+  }
+
+  operations
+}
+
+fn operators_for(edit rng: Rng, operation_count: Size) -> List<Operator> {
+  var operators = List.filled(rng.between(1, 5), Operator { skills: [] })
+  versatility = pick(edit rng, [0.0, 0.5, 1.0])
+  for operation in 0..operation_count {
+    specialist = rng.below(operators.size)
+    for who in 0..operators.size {
+      if who != specialist and not rng.chance(versatility) { continue }
+      speed_percent = pick(edit rng, [50, 100, 200])
+      best_speed_percent = speed_percent + pick(edit rng, [0, 0, 37])
+      skill = Skill { operation, speed_percent, best_speed_percent, pieces_to_halfway: 3 }
+      operators[who].skills.push(skill)
+    }
+  }
+
+  operators
+}

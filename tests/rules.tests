@@ -1,0 +1,131 @@
+// Tries the rules in NOTES.md on invented lines, through the calls that a planner has.
+
+import /sewline { Line }
+import /src/ledger { Label, Lot }
+import /src/plan { Part, Plan }
+import /src/scenarios { Delivery, Scenario, scenario }
+
+// Lets no more than `slice_ms` pass in one call, until the last delivery has been made.
+fn played(story: Scenario, slice_ms: Int = 1_000_000) -> Line {
+  var line = Line.new(story.plan)
+  for delivery in story.deliveries {
+    while line.now_ms() < delivery.at_ms {
+      line.run_for(min(slice_ms, delivery.at_ms - line.now_ms()))
+    }
+
+    line.cut(delivery.label.lot, delivery.label.part, delivery.count)
+  }
+
+  line.run_until_idle()
+  line
+}
+
+fn pieces_cut(story: Scenario, label: Label) -> Int {
+  story.deliveries.filter(delivery => delivery.label == label).sum(delivery => delivery.count)
+}
+
+fn garments_possible(story: Scenario, lot: Lot) -> Int {
+  var garments = pieces_cut(story, Label { lot, part: :body })
+  for operation in story.plan.operations {
+    :join(join) = operation.task else continue
+    garments = min(garments, pieces_cut(story, Label { lot, part: join.part }) / join.per_garment)
+  }
+
+  garments
+}
+
+test "each lot makes just the garments that it has all the parts for" (seed: Int) {
+  story = scenario(seed)
+  line = played(story)
+  for account in line.accounts() {
+    expect account.cut == pieces_cut(story, account.label)
+    expect account.now.piled == 0 and account.now.in_hand == 0
+    if account.label.part == :body {
+      expect account.now.finished == garments_possible(story, account.label.lot)
+    }
+  }
+
+  expect line.accounts().sum(account => account.cut)
+    == story.deliveries.sum(delivery => delivery.count)
+  expect line.accounts().sum(account => account.now.finished) == line.finished_garments()
+  expect line.fault_counts().awaiting_repair == 0
+}
+
+fn per_garment(plan: Plan, part: Part) -> Int {
+  plan.operations
+      .filter_map(operation => {
+        if operation.task is :join(join) and join.part == part {
+          some(join.per_garment)
+        } else {
+          none
+        }
+      })
+      .first()
+    else 1
+}
+
+test "when whole garments are cut, each piece earns one credit at each of its operations" (
+  seed: Int,
+) {
+  var story = scenario(seed)
+  story.deliveries = story.deliveries.flat_map(delivery => {
+    parts = Part.all.filter(
+      part => part == :body or story.plan.operations.any(operation => operation.joins(part))
+    )
+    parts.map(part => Delivery {
+      ..delivery,
+      label: Label { lot: delivery.label.lot, part },
+      count: delivery.count * per_garment(story.plan, part),
+    })
+  })
+
+  line = played(story)
+  garments = story.deliveries
+    .filter(delivery => delivery.label.part == :body)
+    .sum(delivery => delivery.count)
+  expect line.finished_garments() == garments and line.fault_counts().hidden == 0
+
+  practice = line.operators().flat_map(report => report.practice)
+  for at, operation in story.plan.operations {
+    credited =
+      practice.filter(record => record.operation == at).sum(record => record.pieces_credited)
+    expect credited == garments * per_garment(story.plan, operation.part)
+  }
+}
+
+test "work only passes to a trained operator who is later in the chain" (seed: Int) {
+  story = scenario(seed)
+  line = played(story)
+  for handover in line.handovers() {
+    expect handover.giver < handover.taker
+    expect story.plan.operators[handover.taker].skills.any(
+      skill => skill.operation == handover.operation
+    )
+    expect handover.pieces_done < handover.pieces and 0.0 <= handover.point < 1.0
+  }
+}
+
+test "an operator's timesheet covers all of the time" (seed: Int) {
+  line = played(scenario(seed))
+  for report in line.operators() {
+    time = report.time
+    idle_ms = time.waiting_ms + time.walking_ms + time.taking_over_ms
+    expect idle_ms + time.sewing_ms + time.repairing_ms == line.now_ms()
+  }
+}
+
+test "it makes no difference how the time is sliced" (seed: Int) {
+  story = scenario(seed)
+  (whole, sliced) = (played(story), played(story, each(250, 333)))
+  expect sliced.now_ms() == whole.now_ms() and sliced.operators() == whole.operators()
+  expect sliced.handovers() == whole.handovers() and sliced.defects() == whole.defects()
+  expect sliced.accounts() == whole.accounts() and sliced.piles() == whole.piles()
+}
+
+test "the invented lines do reach handovers, repairs, escapes and shortages" {
+  lines = List.filled_by(100, seed => played(scenario(seed)))
+  expect lines.count(line => line.handovers().any(handover => handover.pieces_done > 0)) >= 10
+  expect lines.count(line => line.handovers().any(handover => handover.is_repair)) >= 5
+  expect lines.count(line => line.fault_counts().escaped > 0) >= 10
+  expect lines.count(line => line.piles().any(pile => pile.unmatched > 0)) >= 10
+}
