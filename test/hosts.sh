@@ -14,3 +14,12 @@ compile() {
 
 compile api_test
 dist/api_test
+
+compile planner
+dist/planner > dist/planner.txt
+sed -n 's/^  The last day: //p' dist/planner.txt > dist/verdicts.txt
+diff - dist/verdicts.txt <<'END'
+balanced
+not balanced, since the handover points keep shifting
+too few handovers to judge
+END
