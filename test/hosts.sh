@@ -23,3 +23,6 @@ balanced
 not balanced, since the handover points keep shifting
 too few handovers to judge
 END
+
+compile size_test
+dist/size_test

@@ -1,0 +1,99 @@
+// Runs lines that are far larger than a factory's, each in a different way, and prints their times.
+#include <stdio.h>
+#include <stdlib.h>
+#include <time.h>
+#include "sewline.h"
+
+typedef struct {
+  const char *name;
+  int operations, operators;
+  // Each specialist is trained for her own stretch of the line, and the first is the fastest, so
+  // work piles up. Otherwise all are trained for everything, and the last is the fastest.
+  bool has_specialists;
+  int bundles, bundles_per_lot, garments_per_bundle;
+  double mistake_chance;
+} Trial;
+
+static void *allocate(size_t count, size_t size) {
+  void *memory = calloc(count, size);
+  if (!memory) abort();
+  return memory;
+}
+
+// The first quarter of the line makes sleeves, they're joined halfway, and the last operation inspects.
+static sewline_Line set_up(const Trial *trial) {
+  size_t count = trial->operations, people = trial->operators;
+  sewline_Operation *operations = allocate(count, sizeof *operations);
+  sewline_Machine *machines = allocate(count, sizeof *machines);
+  for (size_t at = 0; at < count; at++) {
+    machines[at].position_cm = 100 * at;
+    operations[at] = (sewline_Operation){
+      .part = at < count / 4 ? sewline_Part_sleeve : sewline_Part_body,
+      .machine = at,
+      .standard_ms = 20000 + 1237 * (at % 7),
+      .mistake_chance = trial->mistake_chance,
+    };
+  }
+  operations[count / 2].task = (sewline_Task){.kind = sewline_Task_join, .join = {sewline_Part_sleeve, 2}};
+  operations[count - 1].task.kind = sewline_Task_inspect;
+
+  sewline_Skill *skills = allocate(people * count, sizeof *skills);
+  sewline_Operator *operators = allocate(people, sizeof *operators);
+  for (size_t who = 0; who < people; who++) {
+    sewline_SkillList *own = &operators[who].skills;
+    own->data = skills + who * count;
+    int64_t speed = trial->has_specialists ? (who == 0 ? 1000 : 100) : 50 + 100 * who / people;
+    for (size_t at = 0; at < count; at++) {
+      if (trial->has_specialists && at * people / count != who) continue;
+      own->data[own->size++] = (sewline_Skill){
+        .operation = at, .speed_percent = speed, .best_speed_percent = speed + 20, .pieces_to_halfway = 500};
+    }
+  }
+
+  sewline_LineOrBadPlan made = sewline_Line_new(&(sewline_Plan){
+    .operations = {operations, count, 0},
+    .machines = {machines, count, 0},
+    .operators = {operators, people, 0},
+    .walking_cm_per_second = 100,
+    .handover_ms = 3000,
+    .repair_percent = 200,
+  });
+  if (made.kind != sewline_LineOrBadPlan_ok) abort();
+  free(operations), free(machines), free(skills), free(operators);
+  return made.ok;
+}
+
+static void run(Trial trial) {
+  clock_t start = clock();
+  sewline_Line line = set_up(&trial);
+  for (int bundle = 0; bundle < trial.bundles; bundle++) {
+    sewline_Lot lot = {.batch = bundle / trial.bundles_per_lot};
+    sewline_Part parts[] = {sewline_Part_sleeve, sewline_Part_sleeve, sewline_Part_body};
+    for (int at = 0; at < 3; at++) {
+      if (sewline_Line_cut(&line, &lot, parts[at], trial.garments_per_bundle).kind != sewline_NothingOrBadCut_ok) abort();
+    }
+  }
+  sewline_Line_run_until_idle(&line);
+
+  int64_t garments = (int64_t)trial.bundles * trial.garments_per_bundle, sewn_in = 0;
+  sewline_AccountList accounts = sewline_Line_accounts(&line);
+  for (size_t at = 0; at < accounts.size; at++) sewn_in += accounts.data[at].now.joined + accounts.data[at].now.finished;
+  sewline_Balance balance = sewline_Line_balance(&line, 0, INT64_MAX, &(sewline_Tolerance){0});
+  if (sewline_Line_finished_garments(&line) != garments || sewn_in != 3 * garments) {
+    fprintf(stderr, "%s: some garments weren't finished\n", trial.name);
+    exit(1);
+  }
+
+  sewline_drop_Balance(&balance);
+  sewline_drop_AccountList(&accounts);
+  sewline_drop_Line(&line);
+  printf("%s: %.2f s\n", trial.name, (double)(clock() - start) / CLOCKS_PER_SEC);
+}
+
+int main(void) {
+  run((Trial){"A year of 250,000 garments", 40, 12, false, 25000, 20, 10, 0.002});
+  run((Trial){"500 operations and 100 operators", 500, 100, false, 200, 20, 10, 0.0002});
+  run((Trial){"Huge piles of one lot", 8, 4, true, 200000, 200000, 1, 0.01});
+  run((Trial){"A lot for each garment", 8, 4, true, 200000, 1, 1, 0.01});
+  run((Trial){"The largest bundles", 4, 2, false, 1, 1, sewline_max_bundle_pieces, 0.1});
+}
