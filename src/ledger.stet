@@ -57,6 +57,7 @@ pub type Ledger {
   claim every label: Label {
     (@cut_counts.get(label) else 0) == @bundles.sum(bundle => pieces_with(bundle, label))
   }
+  claim every method except [cut] { identical(@cut_counts, old @cut_counts) }
   // **No mixed garments.** Within each lot, a join has used up exactly what its bodies needed.
   claim every lot: Lot {
     every at, operation in @route.operations {
@@ -70,11 +71,23 @@ pub type Ledger {
   claim every bundle in @bundles {
     if bundle.place is :held(operator) { @crew.is_trained(operator, bundle.station()) }
   }
+  claim every at, row in @credits {
+    every operator, pieces in row { pieces == 0 or @crew.is_trained(operator, at) }
+  }
   claim @credits.size == @route.operations.size
   // **Each operation once.** An operation has one credit for each piece that's beyond it.
   claim every at, operation in @route.operations {
     @credits[at].sum() == @bundles.sum(bundle => pieces_beyond(bundle, at, operation.part))
   }
+  // Nothing is joined or leaves the line with an operation still to do, and only bodies leave it.
+  claim every bundle in @bundles {
+    if bundle.place is :joined | :finished {
+      every at in bundle.next..@route.operations.size {
+        @route.operations[at].part != bundle.label.part
+      }
+    }
+  }
+  claim every bundle in @bundles { bundle.place != :finished or bundle.label.part == :body }
   // **No fault forgotten.**
   claim @faults_made == @faults_repaired + @bundles.sum(bundle => faults_in(bundle))
   claim @finished_garments == @bundles.sum(bundle => garments_finished(bundle))

@@ -13,6 +13,11 @@ pub type Route { pub readonly operations: List<Operation>, machines: List<Machin
         and every later in at..@operations.size { @operations[later].part != join.part }
     }
   }
+  // Any part that's worked on ends up on a body.
+  claim every at, operation in @operations {
+    operation.part == :body
+      or any later in at..@operations.size { @operations[later].joins(operation.part) }
+  }
 
 pub fn Route.new(operations: [Operation], machines: [Machine]) -> Route fails BadPlan {
   claim if succeeds { identical(result.operations[..], operations) }
@@ -30,7 +35,8 @@ pub fn Route.new(operations: [Operation], machines: [Machine]) -> Route fails Ba
   }
 
   for at, operation in operations {
-    is_joined = operation.part == :body or operations.any(other => other.joins(operation.part))
+    is_joined =
+      operation.part == :body or operations[at..].any(later => later.joins(operation.part))
     if not is_joined { fail :never_joined(at) }
   }
 
