@@ -33,7 +33,8 @@ pub fn Brigade.new(plan: Plan) -> Brigade fails BadPlan {
     scale: WorkScale.new(route),
     floor: Floor.new(Ledger.new(route, crew)),
     quality: Quality.new(plan.seed),
-    workers: List.filled(plan.operators.size, Worker.new()),
+    // `List.filled` would read a Worker's padding, which a host's Valgrind reports.
+    workers: List.filled_by(plan.operators.size, _ => Worker.new()),
     walking_cm_per_second: plan.walking_cm_per_second,
     handover_ms: plan.handover_ms,
     repair_percent: plan.repair_percent,
