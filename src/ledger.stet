@@ -90,6 +90,7 @@ pub type Ledger {
   claim every bundle in @bundles { bundle.place != :finished or bundle.label.part == :body }
   // **No fault forgotten.**
   claim @faults_made == @faults_repaired + @bundles.sum(bundle => faults_in(bundle))
+  claim every method except [finish_repair] { @faults_repaired == old @faults_repaired }
   claim @finished_garments == @bundles.sum(bundle => garments_finished(bundle))
   claim every bundle in @bundles { is_on_route(bundle, @route) }
   claim every bundle in @bundles { bundle.repairs.is_empty() or is_held_back(bundle, @route) }
@@ -205,6 +206,7 @@ pub fn Ledger.finish_piece(edit self, id: BundleId, fault: Fault? = none) {
   spec before = old @bundles[id]
   claim before.place is :held(holder)
     and @credits[before.next][holder] == (old @credits)[before.next][holder] + 1
+  claim @faults_made == old @faults_made + (if fault is none { 0 } else { 1 })
 
   edit bundle = @bundles[id]
   :held(operator) = bundle.place else panic("only a bundle that's held is worked on")
