@@ -24,3 +24,26 @@
    all cut is finished, and two people never use one machine at once.
 7. **Looking changes nothing.** The same plan and cuts give the same results, however the planner
    slices the time.
+
+## Other rules
+- An empty-handed operator goes to the furthest-along work that she's trained for, on a pile or with
+  someone earlier in the chain. She leaves a pile that's ahead of her to those later in the chain,
+  unless none of them is trained for it, or she has nothing else to do.
+- She walks straight there, and chooses again when she arrives.
+- A bundle is only taken over at its machine, and not while it's being carried. A repair can be taken
+  over too, and counts in the verdict like any other handover.
+- A bundle keeps its machine until all its pieces are done. If several people want a machine, the one
+  who's last in the chain gets it.
+- The first part on the line is started in the order in which it was cut. A later part is only
+  started once the operation before its first has done pieces of the same batch and size. So if
+  collars come first, a lot with no collars stays unstarted.
+- If a join has parts for only some of a bundle's bodies, those go on as a bundle of their own, and
+  the rest wait. Piles have no limit.
+- Practice is per operator and operation, and counts credited pieces. A repair, or an inspection that
+  a piece fails, earns neither credit nor practice.
+- A piece that fails goes alone to the front of the pile of the operation at fault, and after its
+  repair to the front of the inspection's. Those trips take no time. The latest fault is mended
+  first. A faulty part that's already joined takes its garment back with it.
+- Each piece's time and each walk is rounded up to a whole millisecond. There are no breaks or shifts.
+- The spec gives no limits, but the plan's numbers have wide ranges so that nothing overflows. They're
+  in src/plan.stet and the C header. A bundle has 1 to 1,000,000 pieces.

@@ -1,4 +1,110 @@
 # sewline
 
-A library for C that simulates a sewing line whose operators walk back to take over one another's
-bundles. SPEC.md says what it's for, and NOTES.md has its rules.
+A library for C that simulates a sewing line run as a *bucket brigade*. Each operator carries her
+bundle forward. When the last one finishes, she walks back and takes over her neighbor's, who does
+the same, and the first starts a new one.
+
+You supply one style's operations, the machines, the operators' skills and the cut bundles. The
+library advances collars, sleeves and bodies, joins those of one size and batch, speeds people up
+with practice, and returns faulty pieces from inspection. It reports finished garments, handover
+points, piles, and how far each defect traveled.
+
+## Build it and try it
+
+    stet release sewline.stet --lib c -o out
+    cc -O2 -iquote out hosts/c/planner.c out/sewline_rt.c out/libsewline.a -pthread -lm -o out/planner
+    out/planner
+
+The planner runs a shirt line for a week with the same three people. From slowest to fastest they
+make 1,156 shirts, and the handover points settle, drifting a little as the beginner learns. From
+fastest to slowest they make 720, and at fixed stations 844, with piles of unjoined parts.
+
+## Call it
+
+Build this in the same way, with out/sewline_try.c added for the `try_` form. out/sewline.h documents
+every type and function.
+
+```c
+#include <stdio.h>
+#include "sewline.h"
+
+int main(void) {
+  sewline_Task set_sleeves = {.kind = sewline_Task_join, .join = {sewline_Part_sleeve, 2}};
+  sewline_Operation operations[] = {
+    {.part = sewline_Part_sleeve, .machine = 0, .standard_ms = 15000},
+    {.part = sewline_Part_body, .task = set_sleeves, .machine = 1, .standard_ms = 40000},
+  };
+  sewline_Machine machines[] = {{.position_cm = 0}, {.position_cm = 150}};
+  sewline_Skill skills[] = {
+    {.operation = 0, .speed_percent = 80, .best_speed_percent = 110, .pieces_to_halfway = 200},
+    {.operation = 1, .speed_percent = 80, .best_speed_percent = 110, .pieces_to_halfway = 200},
+  };
+  sewline_Operator operators[] = {{.skills = {skills, 2, 0}}, {.skills = {skills, 2, 0}}};
+  sewline_Plan plan = {
+    .operations = {operations, 2, 0},
+    .machines = {machines, 2, 0},
+    .operators = {operators, 2, 0},
+    .walking_cm_per_second = 100,
+    .repair_percent = 200,
+  };
+
+  // The try_ form reports a number that's out of range, where the plain form would abort.
+  sewline_LineOrBadPlan made;
+  if (sewline_try_Line_new(NULL, &plan, &made) != sewline_RETURNED) return puts(sewline_stopped()), 1;
+  if (made.kind == sewline_LineOrBadPlan_failed) return 1;  // sewline_explain says why.
+  sewline_Line *line = &made.ok;
+
+  sewline_Lot lot = {.batch = 1, .size = 40};
+  for (int bundle = 0; bundle < 10; bundle++) {
+    if (sewline_Line_cut(line, &lot, sewline_Part_sleeve, 10).kind != sewline_NothingOrBadCut_ok) return 1;
+    if (sewline_Line_cut(line, &lot, sewline_Part_body, 5).kind != sewline_NothingOrBadCut_ok) return 1;
+  }
+
+  sewline_Line_run_until_idle(line);
+  printf("%ld garments\n", (long)sewline_Line_finished_garments(line));  // 50 garments
+  sewline_drop_Line(line);
+}
+```
+
+| `sewline_Line_…` | What it gives |
+|-|-|
+| `cut`, `run_for`, `run_until_idle` | More bundles, and more time, in any order |
+| `finished_garments`, `now_ms`, `is_idle` | Output so far |
+| `handovers`, `balance` | Each takeover and its point on the line, and a verdict on any period |
+| `piles` | The pieces that wait at each operation, now and at most |
+| `defects`, `fault_counts` | Where each fault was made and found, and how far it went |
+| `operators` | What each is doing, how she spent her time, her credits and her speeds |
+| `accounts` | Where the cut pieces of each batch, size and part are |
+
+Free what `accounts`, `operators` and `balance` return, with its `sewline_drop_…`. `handovers`,
+`piles` and `defects` point into the line, and are valid until it next changes. A line keeps its
+whole history: 250,000 garments of 40 operations take about a second and 80 MB.
+
+## What's proved
+
+All bundles and credits are kept in one ledger (src/ledger.stet). For any plan and any cuts:
+
+- **No mixed garments.** A join only pairs bodies with parts of the same batch and size, and in each
+  batch and size it has used exactly the parts that its bodies needed.
+- **Trained hands only.** Nobody holds a bundle at an operation that she has no skill for, or is
+  credited with one.
+- **Each operation once.** An operation's credits always equal the pieces that are beyond it, and a
+  handover changes neither those nor the count of finished pieces. Nothing is joined or finished
+  with an operation still to do. That a bundle only moves on once all its pieces are done is checked
+  on every call.
+- **No piece lost.** For each batch, size and part, the places that `accounts` reports add up to the
+  pieces that were entered as cut.
+- **No fault forgotten.** The faults made equal those repaired plus those still on some piece.
+- Practice never slows anyone, or takes her beyond her best speed.
+
+## What's only tested
+
+Everything that decides what happens next: who walks where, the timing, the part of a seam that's
+carried across a handover, that one person uses a machine at a time, and that every garment with all
+its parts does get finished. So are the piles, the handover points and verdicts, the list of defects
+and its counts, and that slicing time differently changes nothing. So is the way from C to the
+ledger, and that an operator sews at the operation where the ledger has her bundle.
+
+The tests try invented lines at every event, and compare simple ones with the published theory of
+bucket brigades. Nothing has been compared with a real factory. NOTES.md has the choices that the
+spec left open.
