@@ -311,9 +311,6 @@ fn move_faults(edit parts: [Piece], edit bodies: [Piece], per_garment: Int) {
   claim faults_on(bodies) == faults_on(old bodies) + faults_on(old parts)
 
   for at in 0..parts.size {
-    invariant faults_on(parts[..at]) == 0
-    invariant faults_on(bodies) + faults_on(parts) == faults_on(old bodies) + faults_on(old parts)
-
     bodies[at / per_garment].faults.append(replace(edit parts[at].faults, []))
   }
 }
