@@ -8,6 +8,7 @@
   operator who finishes the collars leaves them at their join, and goes on to the next operation's
   part, of the same batch and size.
 - **Who is credited with a piece that changes hands halfway through a seam?** Whoever finishes it.
+  Any fault in that seam is put down to her too.
 - **When is a line balanced?** When its handover points have stopped moving and hardly anyone waits.
   The planner says how much of each it will tolerate.
 - **Can a piece be beyond repair?** No. The spec doesn't mention scrap, so a repair always works.
@@ -28,7 +29,10 @@
 ## Other rules
 - An empty-handed operator goes to the furthest-along work that she's trained for, on a pile or with
   someone earlier in the chain. She leaves a pile that's ahead of her to those later in the chain,
-  unless none of them is trained for it, or she has nothing else to do.
+  unless none of them is trained for it, or she has nothing else to do. With nothing else to do, she
+  goes to the first such pile in the order of the operations.
+- At one operation, the bundle that has the machine is furthest along. Then come those in other
+  hands, the later in the chain first, and then the pile.
 - She walks straight there, and chooses again when she arrives.
 - A bundle is only taken over at its machine, and not while it's being carried. A repair can be taken
   over too, and counts in the verdict like any other handover.

@@ -31,6 +31,11 @@ test "one operator carries each bundle to the end, and walks back for the next" 
   expect brigade.now_ms == 15_000
 }
 
+test "a walk's time is rounded up" {
+  plan = Plan { ..plan_of(seams(2), [all_rounder(2)], gap_cm: 100), walking_cm_per_second: 300 }
+  expect finished(plan, [1]).timesheet(0).walking_ms == 334
+}
+
 test "a seam that's taken over halfway is carried on, and credited to the one who finishes it" {
   // The second operator finishes at 2 s. The first has had the machine for 1 s, at half speed.
   brigade = finished(plan_of(seams(2), [all_rounder(2, 50), all_rounder(2)]), [1, 1])
@@ -51,6 +56,16 @@ test "a seam that's taken over halfway is carried on, and credited to the one wh
       mean_waiting_ms: 500.0,
     },
   ]
+}
+
+test "a seam that changes hands twice keeps the work of both who had it" {
+  // The last seam of operation 0 gets 2 s at 10% and 1 s at 50%, which leaves 0.3 s at 100%.
+  operators = [all_rounder(2, 10), all_rounder(2, 50), all_rounder(2)]
+  brigade = finished(plan_of(seams(2), operators), [4, 1, 1])
+  passes = brigade.handovers.filter(handover => handover.bundle == 2)
+  expect passes.map(handover => (handover.at_ms, handover.taker, handover.point))
+    == [(8000, 1, 0.1), (9000, 2, 0.35)]
+  expect brigade.now_ms == 10_300
 }
 
 test "a piece that's finished just as the neighbor arrives belongs to the one who sewed it" {
@@ -84,6 +99,40 @@ test "the only operator who is trained for a pile ahead sees to it before she st
   expect brigade.floor.ledger.credits[2][0] >= 8
 }
 
+// Sets a new bundle down at an operation, without any time passing. Operator 0 takes it there.
+fn Brigade.pile_at(edit self, operation: Size) {
+  @floor.cut(Label { lot: Lot { batch: 1, size: 1 }, part: :body }, 1)
+  for at in 0..operation {
+    id = @floor.pick_up(at, 0)
+    @floor.finish_piece(id)
+    expect @floor.pass_on(id, @workers.size) is none  // Nobody of that number can carry it on.
+  }
+}
+
+test "an operator with nothing else to do goes to the nearest pile ahead of her" {
+  var brigade = Brigade.new(plan_of(seams(4), [all_rounder(4), all_rounder(4)]))
+  for operation in [3, 2] { brigade.pile_at(operation) }
+  expect brigade.choose_opening(0) == Opening { operation: 2, holder: none }
+  expect brigade.choose_opening(1) == Opening { operation: 3, holder: none }
+
+  brigade.pile_at(0)
+  expect brigade.choose_opening(0) == Opening { operation: 0, holder: none }
+}
+
+test "at one operation, she relieves whoever has the machine, or else the later in the chain" {
+  var brigade = Brigade.new(plan_of(seams(1), List.filled(3, all_rounder(1))))
+  for _ in 0..3 { brigade.pile_at(0) }
+
+  (at_machine, relieved) = each((some(0), 0), (some(1), 1), (none, 1))
+  for who in 0..2 {
+    bundle = brigade.floor.pick_up(0, who)
+    brigade.workers[who].job = Job { bundle, has_machine: who == at_machine }
+  }
+
+  // The third bundle is still on the pile, and comes after both of theirs.
+  expect brigade.choose_opening(2) == Opening { operation: 0, holder: relieved }
+}
+
 test "two operations on one machine take turns" {
   shared_machine = Plan {
     ..plan_of(seams(2), [all_rounder(2), all_rounder(2)]),
@@ -93,9 +142,10 @@ test "two operations on one machine take turns" {
   expect finished(shared_machine, [3, 3, 3]).now_ms == 18_000
 }
 
-test "practice shortens each piece" {
+test "her own practice shortens each piece, wherever she is in the chain" {
   skill = Skill { operation: 0, speed_percent: 50, best_speed_percent: 150, pieces_to_halfway: 1 }
-  brigade = finished(plan_of(seams(1), [Operator { skills: [skill] }]), [4])
+  operators = List.filled(each(1, 2), Operator { skills: [skill] })
+  brigade = finished(plan_of(seams(1), operators), [4])
   expect brigade.now_ms == 2000 + 1000 + 858 + 800
 }
 

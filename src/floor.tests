@@ -1,6 +1,6 @@
 import ./crew { Crew }
 import ./plan { Operation, Part }
-import ./samples { all_rounder, join, route_of, sew, shirt, trained_for }
+import ./samples { all_rounder, inspect, join, route_of, sew, shirt, trained_for }
 
 // Operator 0 can do everything, and operator 1 only the first operation.
 fn floor_for(operations: [Operation]) -> Floor {
@@ -72,6 +72,23 @@ test "a bundle is left on the pile of an operation that its holder isn't trained
   expect floor.pick_up(1, 0) == 0
   floor.record_peaks()
   expect floor.piles[1] == Pile { ready: 4, peak: 7 }
+}
+
+test "a returned piece goes to the front of the pile for its repair, and then of its inspection's" {
+  var floor = floor_for([sew(:body), inspect(:body)])
+  for _ in 0..3 { floor.cut(label(1, :body), 1) }
+  for _ in 0..2 {
+    id = floor.pick_up(0, 1)
+    floor.finish_piece(id, Fault { operation: 0, operator: 1, made_at_ms: 0 })
+    expect floor.pass_on(id, 1) is none
+  }
+
+  // Bundle 2 waits to be sewn and bundle 1 to be inspected. The returned piece becomes bundle 3.
+  floor.send_back(floor.pick_up(1, 0), [true])
+  expect floor.pick_up(0, 0) == 3
+
+  floor.finish_repair(3)
+  expect floor.pick_up(1, 0) == 3
 }
 
 test "one delivery of parts can release several bundles of bodies" {

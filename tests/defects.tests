@@ -1,6 +1,6 @@
 import /sewline { FaultCounts, Line }
 import /src/ledger { Fault, Lot }
-import /src/plan { Operation, Plan, Share }
+import /src/plan { Machine, Operation, Plan, Share }
 import /src/quality { Defect }
 import /src/samples { all_rounder, inspect, join, plan_of, sew, shirt, trained_for }
 import /src/worker { Timesheet }
@@ -50,6 +50,23 @@ test "a collar's fault travels with its shirt, and is repaired at the collar mac
   report = line.operators()[0]
   expect report.time == Timesheet { sewing_ms: 8000, repairing_ms: 2000, walking_ms: 15_000 }
   expect report.practice.map(practice => practice.pieces_credited) == [1, 2, 1, 1, 1, 1]
+}
+
+test "a defect's distance follows its route, even where that doubles back" {
+  last = each(inspect(:body), sew(:body))
+  machines = [100, 400, 0, 100].map(position_cm => Machine { position_cm })
+  plan = Plan { ..one_operator([careless(sew(:body)), sew(:body), sew(:body), last]), machines }
+  expect sewn(plan, 1).defects().map(defect => defect.distance_cm) == [300 + 400 + 100]
+}
+
+test "a fault is put down to the operator who finished its seam" {
+  // The first operator has sewn half of the second bundle's seam when she's relieved, at 2 s.
+  var line =
+    Line.new(plan_of([careless(sew(:body)), sew(:body)], [all_rounder(2, 50), all_rounder(2)]))
+  for _ in 0..2 { line.cut(lot, :body, 1) }
+  line.run_until_idle()
+  expect line.defects().map(defect => (defect.fault.operator, defect.fault.made_at_ms))
+    == [(1, 1000), (1, 2500)]
 }
 
 test "an earlier inspection stops a fault sooner" {
