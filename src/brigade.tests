@@ -1,7 +1,7 @@
 import ./ledger { Lot }
 import ./plan { Operation, Operator, Skill }
 import ./samples { all_rounder, plan_of, sew, trained_for }
-import ./scenarios { Scenario, scenario }
+import ./scenarios { play, scenario }
 import ./worker { Timesheet }
 
 // At 100%, each operation takes a second for each piece.
@@ -147,28 +147,6 @@ test "her own practice shortens each piece, wherever she is in the chain" {
   operators = List.filled(each(1, 2), Operator { skills: [skill] })
   brigade = finished(plan_of(seams(1), operators), [4])
   expect brigade.now_ms == 2000 + 1000 + 858 + 800
-}
-
-// Plays a scenario to its end, and calls `look` after every cut and every event.
-fn play(story: Scenario, look: fn(Brigade)) -> Brigade {
-  var brigade = Brigade.new(story.plan)
-  for delivery in story.deliveries {
-    while brigade.next_event_ms() is some(moment) and moment <= delivery.at_ms {
-      brigade.run_until(moment)
-      look(brigade)
-    }
-
-    brigade.run_until(delivery.at_ms)
-    brigade.cut(delivery.label, delivery.count)
-    look(brigade)
-  }
-
-  while brigade.next_event_ms() is some(moment) {
-    brigade.run_until(moment)
-    look(brigade)
-  }
-
-  brigade
 }
 
 test "at every moment, each operator has her own bundle and machine, and is trained for them" (

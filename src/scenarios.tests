@@ -1,8 +1,9 @@
 // Invents small, awkward lines: parts in any order, shared machines, gaps in training, careless
-// work, and cuts that are late, short or of the wrong lot. The times are coarse, so that many
-// things happen at once.
+// work, and cuts that are late, short or of the wrong lot. Most times are coarse, so that many
+// things happen at once, and some have to be rounded.
 
 import random { Rng }
+import ./brigade { Brigade }
 import ./ledger { Label, Lot }
 import ./plan { Machine, Operation, Operator, Part, Plan, Skill }
 import ./samples { inspect, join, sew }
@@ -32,6 +33,8 @@ pub fn scenario(seed: Int) -> Scenario {
     operators: operators_for(edit rng, operations.size),
     operations,
     machines,
+    walking_cm_per_second: pick(edit rng, [100, 100, 30]),
+    repair_percent: pick(edit rng, [200, 200, 75]),
     handover_ms: pick(edit rng, [0, 500]),
     seed,
   }
@@ -48,6 +51,28 @@ pub fn scenario(seed: Int) -> Scenario {
   }
 
   Scenario { plan, deliveries }
+}
+
+// Plays a scenario to its end, and calls `look` after every cut and every event.
+pub fn play(story: Scenario, look: fn(Brigade)) -> Brigade {
+  var brigade = Brigade.new(story.plan)
+  for delivery in story.deliveries {
+    while brigade.next_event_ms() is some(moment) and moment <= delivery.at_ms {
+      brigade.run_until(moment)
+      look(brigade)
+    }
+
+    brigade.run_until(delivery.at_ms)
+    brigade.cut(delivery.label, delivery.count)
+    look(brigade)
+  }
+
+  while brigade.next_event_ms() is some(moment) {
+    brigade.run_until(moment)
+    look(brigade)
+  }
+
+  brigade
 }
 
 fn pick<T: Copy>(edit rng: Rng, choices: [T]) -> T { choices[rng.below(choices.size)] }
