@@ -194,7 +194,8 @@ test "at every moment, each fault is on a piece, awaits repair or has been repai
   })
 }
 
-test "nobody is left waiting who could have moved" (seed: Int) {
+// Whether the moves themselves leave anyone idle is judged in tests/waiting.tests.
+test "a step that skips the round of moves misses none" (seed: Int) {
   _ = play(scenario(seed), brigade => {
     var nudged = copy brigade
     nudged.make_moves()

@@ -50,3 +50,12 @@ pub fn plan_of(operations: [Operation], operators: [Operator], gap_cm: Size = 0)
     operators,
   }
 }
+
+// Reads the plan for itself, so that a test doesn't depend on the Route's answer.
+pub fn per_garment(plan: Plan, part: Part) -> Int {
+  for operation in plan.operations {
+    if operation.task is :join(joined) and joined.part == part { return joined.per_garment }
+  }
+
+  1
+}

@@ -2,7 +2,8 @@
 
 import /sewline { Line }
 import /src/ledger { Label, Lot }
-import /src/plan { Part, Plan }
+import /src/plan { Part }
+import /src/samples { per_garment }
 import /src/scenarios { Delivery, Scenario, scenario }
 
 // Lets no more than `slice_ms` pass in one call, until the last delivery has been made.
@@ -49,19 +50,6 @@ test "each lot makes just the garments that it has all the parts for" (seed: Int
     == story.deliveries.sum(delivery => delivery.count)
   expect line.accounts().sum(account => account.now.finished) == line.finished_garments()
   expect line.fault_counts().awaiting_repair == 0
-}
-
-fn per_garment(plan: Plan, part: Part) -> Int {
-  plan.operations
-      .filter_map(operation => {
-        if operation.task is :join(join) and join.part == part {
-          some(join.per_garment)
-        } else {
-          none
-        }
-      })
-      .first()
-    else 1
 }
 
 test "when whole garments are cut, each piece earns one credit at each of its operations" (

@@ -1,0 +1,105 @@
+// Asks on invented lines why each waiting operator waits. The answer comes from the plan, the
+// ledger and what the others are doing, and not from the code that moves her or from its queues.
+
+import /src/brigade { Brigade }
+import /src/ledger { Bundle, Label }
+import /src/plan { Plan }
+import /src/samples { per_garment }
+import /src/scenarios { play, scenario }
+
+type Reason = machine_in_use | neighbor_not_ready | no_work
+
+// Returns none if she has no reason to wait.
+fn reason_to_wait(plan: Plan, brigade: Brigade, who: Size) -> Reason? {
+  bundles = brigade.floor.ledger.bundles[..]
+  at = brigade.workers[who].at
+  if bundles.first_where(bundle => bundle.place == :held(who)) is some(own) {
+    is_in_use = brigade.workers.any(other => {
+      other.activity is :sewing | :repairing | :taking_over
+        and other.job?.has_machine == true
+        and plan.operations[other.at].machine == plan.operations[at].machine
+    })
+
+    return if station_of(own) == at and is_in_use { :machine_in_use } else { none }
+  }
+
+  work = bundles.filter(bundle => {
+    plan.operators[who].skills.any(skill => skill.operation == station_of(bundle))
+      and is_open_to(plan, bundles, bundle, who)
+  })
+
+  if work.is_empty() { return :no_work }
+
+  // She may wait at a machine for a bundle that's being carried to it, or is changing hands there.
+  is_on_its_way = work.any(bundle => {
+    bundle.place is :held(holder)
+      and station_of(bundle) == at
+      and brigade.workers[holder].activity is :walking | :taking_over
+  })
+
+  if is_on_its_way { :neighbor_not_ready } else { none }
+}
+
+fn station_of(bundle: Bundle) -> Size { bundle.repairs.last()?.operation else bundle.next }
+
+fn is_open_to(plan: Plan, bundles: [Bundle], bundle: Bundle, who: Size) -> Bool {
+  match bundle.place {
+    :cut => bundle.next == 0 or is_falling_behind(plan, bundles, bundle.label, bundle.next)
+    :piled => not bundle.pieces.is_empty()
+    :held(holder) => holder < who
+    :unmatched | :joined | :finished => false
+  }
+}
+
+// Returns whether a part has been started for fewer garments than the operation before its first
+// has sent on.
+fn is_falling_behind(plan: Plan, bundles: [Bundle], label: Label, first: Size) -> Bool {
+  leader = Label { ..label, part: plan.operations[first - 1].part }
+  started = bundles.filter(bundle => bundle.label == label and bundle.place != :cut)
+  sent_on = bundles.filter(bundle => bundle.label == leader and bundle.next >= first)
+  started.sum(bundle => bundle.pieces.size) * per_garment(plan, leader.part)
+    < sent_on.sum(bundle => bundle.pieces.size) * per_garment(plan, label.part)
+}
+
+test "nobody waits unless her machine is in use, her neighbor isn't ready, or there's no work" (
+  seed: Int,
+) {
+  story = scenario(seed)
+  _ = play(story, brigade => {
+    for who, worker in brigade.workers {
+      if worker.activity == :waiting { expect reason_to_wait(story.plan, brigade, who) is not none }
+    }
+  })
+}
+
+test "no body waits at a join that has enough of its lot's parts" (seed: Int) {
+  story = scenario(seed)
+  _ = play(story, brigade => {
+    waiting = brigade.floor.ledger.bundles.filter(bundle => {
+      bundle.place == :unmatched and not bundle.pieces.is_empty()
+    })
+
+    for bodies in waiting.filter(bundle => bundle.label.part == :body) {
+      :join(join) = story.plan.operations[bodies.next].task else panic("bodies only wait at a join")
+      parts = waiting.filter(bundle => bundle.label == Label { ..bodies.label, part: join.part })
+      expect parts.sum(bundle => bundle.pieces.size) < join.per_garment
+    }
+  })
+}
+
+test "the invented lines do reach each reason to wait" {
+  var reasons = Set<Reason>()
+  for seed in 0..20 {
+    story = scenario(seed)
+    _ = play(story, brigade => {
+      for who, worker in brigade.workers {
+        if worker.activity == :waiting
+            and reason_to_wait(story.plan, brigade, who) is some(reason) {
+          _ = reasons.add(reason)
+        }
+      }
+    })
+  }
+
+  expect reasons == Set.of(Reason.all)
+}
