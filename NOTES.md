@@ -46,8 +46,9 @@
 - Practice is per operator and operation, and counts credited pieces. A repair, or an inspection that
   a piece fails, earns neither credit nor practice.
 - A piece that fails goes alone to the front of the pile of the operation at fault, and after its
-  repair to the front of the inspection's. Those trips take no time. The latest fault is mended
-  first. A faulty part that's already joined takes its garment back with it.
+  repair to the front of the inspection's. Those trips take no time. The fault that was made last is
+  mended first, or of two made at once, that of the later operation. A faulty part that's already
+  joined takes its garment back with it.
 - Each piece's time and each walk is rounded up to a whole millisecond. There are no breaks or shifts.
 - The spec gives no limits, but the plan's numbers have wide ranges so that nothing overflows. They're
   in src/plan.stet and the C header. A bundle has 1 to 1,000,000 pieces.

@@ -237,6 +237,9 @@ pub fn Ledger.send_back(edit self, id: BundleId, is_found: [Bool]) -> BundleId {
     if is_found[at] { repairs.push(fault) } else { missed.push(fault) }
   }
 
+  // A body lists its joined parts' faults after its own, even if they were made earlier.
+  repairs.sort_by(fault => (fault.made_at_ms, fault.operation))
+
   pieces: List<Piece> = [Piece { faults: missed }]
   @bundles.push(Bundle { label: bundle.label, pieces, next: bundle.next, place: :piled, repairs })
   @bundles.size - 1

@@ -1,6 +1,6 @@
 import /sewline { FaultCounts, Line }
 import /src/ledger { Fault, Lot }
-import /src/plan { Machine, Operation, Plan, Share }
+import /src/plan { Machine, Operation, Part, Plan, Share }
 import /src/quality { Defect }
 import /src/samples { all_rounder, inspect, join, plan_of, sew, shirt, trained_for }
 import /src/worker { Timesheet }
@@ -95,6 +95,19 @@ test "a returned piece is repaired by someone who's trained for it, while the in
   expect line.fault_counts()
     == FaultCounts { made: 5, hidden: 2, awaiting_repair: 2, repaired: 1, escaped: 0 }
   expect line.operators().map(report => report.activity) == [:repairing, :sewing]
+}
+
+test "the latest fault is mended first, whichever part it's in" {
+  (first, second) = each((Part.collar, Part.body), (Part.body, Part.collar))
+  operations = [careless(sew(first)), careless(sew(second)), join(:collar, 1), inspect(:body)]
+  var line = Line.new(plan_of(operations, [all_rounder(4)]))
+  for part in [first, second] { line.cut(lot, part, 1) }
+
+  // The inspection ends at 4 s, and each repair takes 2 s.
+  line.run_for(5000)
+  expect line.operators().map(report => (report.activity, report.operation)) == [(:repairing, 1)]
+  line.run_for(2000)
+  expect line.operators().map(report => (report.activity, report.operation)) == [(:repairing, 0)]
 }
 
 test "a repair can be taken over" {
