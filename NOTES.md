@@ -12,6 +12,9 @@
 - **When is a line balanced?** When its handover points have stopped moving and hardly anyone waits.
   The planner says how much of each it will tolerate.
 - **Can a piece be beyond repair?** No. The spec doesn't mention scrap, so a repair always works.
+- **What if the work outlasts the clock?** The plan's ranges allow it, with eleven million repairs
+  that each take 27 years. `run_until_idle` then aborts when the clock overflows, after some 290
+  million years, and doesn't return as though it had finished. Its `try_` form reports that instead.
 
 ## What must always hold
 1. **No mixed garments.** A body only gets sleeves and collars of its own size and cutting batch.
@@ -50,5 +53,5 @@
   mended first, or of two made at once, that of the later operation. A faulty part that's already
   joined takes its garment back with it.
 - Each piece's time and each walk is rounded up to a whole millisecond. There are no breaks or shifts.
-- The spec gives no limits, but the plan's numbers have wide ranges so that nothing overflows. They're
-  in src/plan.stet and the C header. A bundle has 1 to 1,000,000 pieces.
+- The spec gives no limits, but the plan's numbers have wide ranges so that no piece's or walk's time
+  overflows. They're in src/plan.stet and the C header. A bundle has 1 to 1,000,000 pieces.

@@ -63,7 +63,8 @@ export fn Line.run_for(edit self, ms: Int) fails BadTime {
   @brigade.run_until(@brigade.now_ms + ms)
 }
 
-// Runs until nothing more can be done with what has been cut.
+// Runs until nothing more can be done with what has been cut. It aborts if that overflows the
+// clock, which takes some 290 million years.
 export fn Line.run_until_idle(edit self) { @brigade.run_until_idle() }
 
 // Returns whether nothing more can be done with what has been cut.

@@ -63,3 +63,21 @@ test "the clock doesn't run backward or overflow" {
   expect line.run_for(each(max_clock_ms, Int.max_value())) fails :beyond_clock
   expect line.now_ms() == 1
 }
+
+test "each refusal of a plan names the operation or the operator at fault" {
+  of_operations: List<BadPlan> = [
+    :unknown_machine(7),
+    :not_joined_to_body(7),
+    :joined_twice(7),
+    :never_joined(7),
+    :nobody_trained(7),
+  ]
+  for problem in of_operations { expect explain(problem).contains("operation 7") }
+
+  of_operators: List<BadPlan> = [
+    :skill_for_unknown_operation(7),
+    :repeated_skill(7),
+    :slower_with_practice(7),
+  ]
+  for problem in of_operators { expect explain(problem).contains("operator 7") }
+}

@@ -32,6 +32,29 @@ test "points that swing back and forth are shifting" {
   ]
 }
 
+test "a boundary's lowest and highest points may come at any handover" {
+  points = each([0.25, 0.5, 0.75], [0.75, 0.5, 0.25], [0.5, 0.25, 0.75], [0.5, 0.75, 0.25])
+  boundary = balance_of(handovers_at(points), 2, strict).boundaries[0]
+  expect (boundary.lowest, boundary.mean, boundary.highest) == (0.25, 0.5, 0.75)
+}
+
+// Two operators take over at the same moments.
+fn handovers_of_two(second: [F64], third: [F64]) -> List<Handover> {
+  later = handovers_at(third).map(handover => Handover { ..handover, giver: 1, taker: 2 })
+  (handovers_at(second) + later).sorted_by(handover => handover.at_ms)
+}
+
+test "one point that shifts is enough, whoever's it is" {
+  (steady, moving) = ([0.5, 0.5, 0.5], [0.25, 0.5, 0.25])
+  expect balance_of(handovers_of_two(steady, steady), 3, strict).verdict == :balanced
+  expect balance_of(handovers_of_two(steady, moving), 3, strict).verdict == :shifting
+  expect balance_of(handovers_of_two(moving, steady), 3, strict).verdict == :shifting
+}
+
+test "a line that both shifts and waits is called shifting" {
+  expect balance_of(handovers_at([0.25, 0.75], 0.5), 2, strict).verdict == :shifting
+}
+
 test "a line that's just at both tolerances is balanced" {
   expect balance_of(handovers_at([0.25, 0.375, 0.5], 0.25), 2, strict).verdict == :balanced
 }
@@ -45,4 +68,6 @@ test "there's no verdict until everyone after the first has taken over twice" {
   expect balance_of([], each(1, 2), strict).verdict == :too_few_handovers
   expect balance_of(handovers_at([0.5]), 2, strict).verdict == :too_few_handovers
   expect balance_of(handovers_at([0.5, 0.5]), 3, strict).verdict == :too_few_handovers
+  expect balance_of(handovers_of_two([0.5, 0.5], [0.5]), 3, strict).verdict == :too_few_handovers
+  expect balance_of(handovers_of_two([0.5, 0.5], [0.5, 0.5]), 3, strict).verdict == :balanced
 }

@@ -1,6 +1,6 @@
 // What the planner supplies. Machines, operations and operators are named by their positions in
-// their lists, from 0. The ranges are far wider than any factory needs, and keep the simulation's
-// whole-number arithmetic from overflowing.
+// their lists, from 0. The ranges are far wider than any factory needs, and keep the time of a
+// piece or a walk from overflowing.
 
 pub type Part = body | sleeve | collar
 

@@ -53,6 +53,26 @@ pub fn scenario(seed: Int) -> Scenario {
   Scenario { plan, deliveries }
 }
 
+// Puts each number of a scenario's plan at one end of its range or the other.
+pub fn extreme_scenario(seed: Int) -> Scenario {
+  var story = scenario(seed), rng = random.stream(seed, 1)
+  edit plan = story.plan
+  plan.walking_cm_per_second = pick(edit rng, [1, 1_000_000])
+  plan.handover_ms = pick(edit rng, [0, 86_400_000])
+  plan.repair_percent = pick(edit rng, [1, 10_000])
+  for edit machine in plan.machines { machine.position_cm = pick(edit rng, [0, 1_000_000]) }
+  for edit operation in plan.operations { operation.standard_ms = pick(edit rng, [1, 86_400_000]) }
+  for edit operator in plan.operators {
+    for edit skill in operator.skills {
+      skill.speed_percent = pick(edit rng, [1, 10_000])
+      skill.best_speed_percent = pick(edit rng, [skill.speed_percent, 10_000])
+      skill.pieces_to_halfway = pick(edit rng, [0, 1_000_000_000])
+    }
+  }
+
+  story
+}
+
 // Plays a scenario to its end, and calls `look` after every cut and every event.
 pub fn play(story: Scenario, look: fn(Brigade)) -> Brigade {
   var brigade = Brigade.new(story.plan)

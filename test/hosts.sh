@@ -24,5 +24,13 @@ not balanced, since the handover points keep shifting
 too few handovers to judge
 END
 
+# README.md quotes these.
+sed -n 's/ shirts in 40 hours$//p' dist/planner.txt > dist/output.txt
+diff - dist/output.txt <<'END'
+Slowest to fastest: 1156
+Fastest to slowest: 720
+Fixed stations: 844
+END
+
 compile size_test
 dist/size_test

@@ -2,7 +2,7 @@
 
 import /sewline { Line, OperatorReport }
 import /src/balance { Handover }
-import /src/scenarios { Scenario, scenario }
+import /src/scenarios { Scenario, extreme_scenario, scenario }
 import ./model { Model }
 
 fn expect_agreement(line: Line, model: Model) {
@@ -49,4 +49,11 @@ test "the line agrees with a plain model at every event, and between events" (se
 
   unwatched.run_until_idle()
   expect_agreement(unwatched, model)
+}
+
+test "they agree with the plan's numbers at the ends of their ranges" (seed: Int) {
+  var (line, model) = delivered(extreme_scenario(seed))
+  line.run_until_idle()
+  while model.ms_to_next_event() is some(ms) { model.pass(ms) }
+  expect_agreement(line, model)
 }
