@@ -37,7 +37,11 @@ pub data Bundle {
 }
 
 // Returns the operation that a bundle is at or is waiting for.
-pub fn Bundle.station(self) -> Size { @repairs.last()?.operation else @next }
+pub fn Bundle.station(self) -> Size {
+  claim result == if @repairs.size == 0 { @next } else { @repairs[@repairs.size - 1].operation }
+
+  @repairs.last()?.operation else @next
+}
 
 pub fn Bundle.needs_repair(self) -> Bool { not @repairs.is_empty() }
 
@@ -208,6 +212,17 @@ pub fn Ledger.finish_piece(edit self, id: BundleId, fault: Fault? = none) {
     and @credits[before.next][holder] == (old @credits)[before.next][holder] + 1
   claim @faults_made == old @faults_made + (if fault is none { 0 } else { 1 })
 
+  // The fault goes on that piece, and nothing else changes in any bundle.
+  spec faults = before.pieces[before.done].faults + if fault is some(made) { [made] } else { [] }
+  claim @bundles[id].pieces[before.done].faults == faults
+  claim @bundles[id].pieces
+    == before.pieces.with_item_at(before.done, @bundles[id].pieces[before.done])
+  claim @bundles == (old @bundles).with_item_at(id, Bundle {
+    ..before,
+    pieces: @bundles[id].pieces,
+    done: before.done + 1,
+  })
+
   edit bundle = @bundles[id]
   :held(operator) = bundle.place else panic("only a bundle that's held is worked on")
   if fault is some(made) {
@@ -226,13 +241,42 @@ pub fn Ledger.send_back(edit self, id: BundleId, is_found: [Bool]) -> BundleId {
   require id < @bundles.size, @bundles[id].place is :held(_), @bundles[id].repairs.is_empty()
   require @bundles[id].done < @bundles[id].pieces.size
   require @route.operations.get(@bundles[id].next)?.task == :inspect
+  require is_found.size == @bundles[id].pieces[@bundles[id].done].faults.size
+
+  spec before = old @bundles[id]
+  spec faults = before.pieces[before.done].faults
   claim @credits == old @credits
+
+  // The piece keeps its lot, and has to come back to this inspection.
+  claim result == (old @bundles).size and @bundles.size == result + 1
+  claim @bundles[result].label == before.label and @bundles[result].next == before.next
+  claim @bundles[result].place == :piled and @bundles[result].pieces.size == 1
+
+  // Each fault that was found is to be repaired, the latest first, and each other stays with it.
+  claim every at, fault in faults {
+    if is_found[at] {
+      @bundles[result].repairs.has(fault)
+    } else {
+      @bundles[result].pieces[0].faults.has(fault)
+    }
+  }
+
+  claim @bundles[result].repairs.size + @bundles[result].pieces[0].faults.size == faults.size
+  claim every fault in @bundles[result].repairs {
+    fault.made_at_ms <= @bundles[result].repairs[@bundles[result].repairs.size - 1].made_at_ms
+  }
+
+  claim @bundles[..result]
+    == (old @bundles).with_item_at(id, Bundle { ..before, pieces: @bundles[id].pieces })
 
   edit bundle = @bundles[id]
   faulty = bundle.pieces.swap_remove(bundle.done)
   var missed = List<Fault>(), repairs = List<Fault>()
   for at, fault in faulty.faults {
     invariant missed.size + repairs.size == at
+    invariant every earlier in 0..at {
+      if is_found[earlier] { repairs.has(faults[earlier]) } else { missed.has(faults[earlier]) }
+    }
 
     if is_found[at] { repairs.push(fault) } else { missed.push(fault) }
   }
@@ -248,6 +292,17 @@ pub fn Ledger.send_back(edit self, id: BundleId, is_found: [Bool]) -> BundleId {
 // Records that a bundle's holder has made its next repair, and has set it down.
 pub fn Ledger.finish_repair(edit self, id: BundleId) {
   require id < @bundles.size, @bundles[id].place is :held(_), not @bundles[id].repairs.is_empty()
+
+  // It clears just the fault whose operation she was at.
+  spec before = old @bundles[id]
+  spec repairs = before.repairs[..before.repairs.size - 1]
+  claim @bundles[id].repairs == repairs
+  claim @bundles == (old @bundles).with_item_at(id, Bundle {
+    ..before,
+    repairs: @bundles[id].repairs,
+    place: :piled,
+  })
+
   claim @credits == old @credits
 
   _ = @bundles[id].repairs.pop()
@@ -259,6 +314,22 @@ pub fn Ledger.finish_repair(edit self, id: BundleId) {
 pub fn Ledger.set_down(edit self, id: BundleId) {
   require id < @bundles.size, @bundles[id].place is :held(_)
   require @bundles[id].done == @bundles[id].pieces.size, @bundles[id].repairs.is_empty()
+
+  // It goes forward with all its pieces and their faults, past no operation on its part.
+  spec before = old @bundles[id]
+  claim @bundles == (old @bundles).with_item_at(id, Bundle {
+    ..before,
+    next: @bundles[id].next,
+    done: 0,
+    place: @bundles[id].place,
+  })
+
+  claim @bundles[id].next > before.next and @bundles[id].place is :piled | :unmatched | :finished
+  claim every at in before.next + 1..@bundles[id].next {
+    @route.operations[at].part != before.label.part
+  }
+
+  claim @credits == old @credits
 
   edit bundle = @bundles[id]
   bundle.next = @route.next_stop(bundle.label.part, bundle.next + 1)
@@ -289,6 +360,8 @@ pub fn Ledger.join(edit self, bodies: BundleId, parts: BundleId) -> BundleId? {
     identical(@bundles, old @bundles)
   }
 
+  claim (result is not none) == make_a_garment(old @bundles[bodies], old @bundles[parts], @route)
+
   per_garment = try @pieces_per_body(@bundles[bodies], @bundles[parts])
   garments = min(@bundles[bodies].pieces.size, @bundles[parts].pieces.size / per_garment)
   if garments == 0 { return none }
@@ -308,10 +381,29 @@ pub fn Ledger.join(edit self, bodies: BundleId, parts: BundleId) -> BundleId? {
   @bundles.size - 1
 }
 
+// Says that two bundles of one lot wait at the same join, with a body and enough parts for it.
+spec fn make_a_garment(bodies: Bundle, parts: Bundle, route: Route) -> Bool {
+  bodies.label == Label { lot: parts.label.lot, part: :body }
+    and bodies.place == :unmatched
+    and parts.place == :unmatched
+    and bodies.next == parts.next
+    and route.operations.get(bodies.next)?.task is some(:join(join))
+    and join.part == parts.label.part
+    and bodies.pieces.size >= 1
+    and parts.pieces.size >= join.per_garment
+}
+
 // Each body takes on the faults of the parts that are joined to it.
 fn move_faults(edit parts: [Piece], edit bodies: [Piece], per_garment: Int) {
   claim faults_on(parts) == 0
   claim faults_on(bodies) == faults_on(old bodies) + faults_on(old parts)
+  claim every at, body in old bodies {
+    every fault in body.faults { bodies[at].faults.has(fault) }
+  }
+
+  claim every at, part in old parts {
+    every fault in part.faults { bodies[at / per_garment].faults.has(fault) }
+  }
 
   for at in 0..parts.size {
     bodies[at / per_garment].faults.append(replace(edit parts[at].faults, []))
