@@ -1,6 +1,6 @@
 // Says where every cut piece is now.
 
-import ./ledger { Bundle, Label, Ledger, pieces_with }
+import ./ledger { Bundle, Label, Ledger, Place, pieces_with }
 
 // Where the pieces are. Each is counted in just one field.
 pub data Whereabouts {
@@ -24,6 +24,19 @@ pub spec fn total(now: Whereabouts) -> Int {
   now.not_started + now.piled + now.unmatched + now.in_hand + now.joined + now.finished
 }
 
+// This leaves out the pieces in hand, since the total settles those.
+pub spec fn is_right(now: Whereabouts, bundles: [Bundle], label: Label) -> Bool {
+  now.not_started == pieces_in(:cut, bundles, label)
+    and now.piled == pieces_in(:piled, bundles, label)
+    and now.unmatched == pieces_in(:unmatched, bundles, label)
+    and now.joined == pieces_in(:joined, bundles, label)
+    and now.finished == pieces_in(:finished, bundles, label)
+}
+
+spec fn pieces_in(place: Place, bundles: [Bundle], label: Label) -> Int {
+  bundles.sum(bundle => if bundle.place == place { pieces_with(bundle, label) } else { 0 })
+}
+
 // Returns an account for each label, in the order in which they were first cut.
 pub fn accounts_of(ledger: Ledger) -> List<Account> {
   // **No piece lost.**
@@ -32,11 +45,18 @@ pub fn accounts_of(ledger: Ledger) -> List<Account> {
     ledger.cut_counts.get(account.label) == account.cut and total(account.now) == account.cut
   }
 
+  // And each is reported in the place where the ledger has it.
+  claim every account in result { is_right(account.now, ledger.bundles, account.label) }
+
   var found = Map<Label, Whereabouts>()
   for at, bundle in ledger.bundles {
     invariant every label: Label {
       total(found.get(label) else Whereabouts {})
         == ledger.bundles[..at].sum(earlier => pieces_with(earlier, label))
+    }
+
+    invariant every label: Label {
+      is_right(found.get(label) else Whereabouts {}, ledger.bundles[..at], label)
     }
 
     found.get_or_insert(bundle.label, Whereabouts {}).add(bundle)

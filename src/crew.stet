@@ -18,15 +18,42 @@ pub fn Crew.new(operators: [Operator], operation_count: Size) -> Crew fails BadP
     }
   }
 
+  // Her speeds are the ones that the planner gave, and a crew that can do the work is accepted.
+  claim if succeeds {
+    every who, operator in operators {
+      every skill in operator.skills { result.skill(who, Size(skill.operation)) == skill }
+    }
+  }
+
+  claim succeeds
+    == ((every operator in operators { has_sound_skills(operator, operation_count) })
+      and every at in 0..operation_count {
+        any operator in operators { operator.skills.any(skill => skill.operation == at) }
+      })
+
   var skills = List<List<Skill?>>()
   for who, operator in operators { skills.push(skill_row(operator, who, operation_count)) }
 
   crew = Crew { skills }
   for at in 0..operation_count {
+    invariant every earlier in 0..at {
+      any operator in operators { operator.skills.any(skill => skill.operation == earlier) }
+    }
+
     if crew.last_trained(at) is none { fail :nobody_trained(at) }
+    spec last = crew.last_trained(at) else 0
+    prove operators[last].skills.any(skill => skill.operation == at)
   }
 
   crew
+}
+
+spec fn has_sound_skills(operator: Operator, operation_count: Int) -> Bool {
+  every at, skill in operator.skills {
+    0 <= skill.operation < operation_count
+      and skill.speed_percent <= skill.best_speed_percent
+      and every earlier in 0..at { operator.skills[earlier].operation != skill.operation }
+  }
 }
 
 fn skill_row(operator: Operator, who: Size, operation_count: Size) -> List<Skill?> fails BadPlan {
@@ -35,6 +62,12 @@ fn skill_row(operator: Operator, who: Size, operation_count: Size) -> List<Skill
       (result[at] is not none) == operator.skills.any(skill => skill.operation == at)
     }
   }
+
+  claim if succeeds {
+    every skill in operator.skills { result[skill.operation] == skill }
+  }
+
+  claim succeeds == has_sound_skills(operator, operation_count)
 
   var row = List<Skill?>.filled(operation_count, none)
   for skill in operator.skills {
@@ -60,6 +93,9 @@ pub fn Crew.is_trained(self, operator: Size, operation: Size) -> Bool {
 
 // Returns the last operator in the chain who is trained for an operation.
 pub fn Crew.last_trained(self, operation: Size) -> Size? {
+  claim if result is some(last) { last < @size() and @is_trained(last, operation) }
+  claim every later in (result else -1) + 1..@size() { not @is_trained(later, operation) }
+
   for operator in reverse 0..@size() {
     if @is_trained(operator, operation) { return operator }
   }

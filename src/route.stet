@@ -21,6 +21,8 @@ pub type Route { pub readonly operations: List<Operation>, machines: List<Machin
 
 pub fn Route.new(operations: [Operation], machines: [Machine]) -> Route fails BadPlan {
   claim if succeeds { identical(result.operations[..], operations) }
+  claim if succeeds { result.machines[..] == machines }
+  claim succeeds == can_make_garments(operations, machines)
 
   if not operations.any(operation => operation.part == :body) { fail :no_body_operation }
   for at, operation in operations {
@@ -41,6 +43,21 @@ pub fn Route.new(operations: [Operation], machines: [Machine]) -> Route fails Ba
   }
 
   Route { operations, machines }
+}
+
+// Says that there's work on bodies, and that each other part is joined to them once, after all the
+// work on it.
+spec fn can_make_garments(operations: [Operation], machines: [Machine]) -> Bool {
+  (any operation in operations { operation.part == :body }) and every at, operation in operations {
+    0 <= operation.machine < machines.size
+      and (operation.part == :body or any later in operations[at..] { later.joins(operation.part) })
+      and if operation.task is :join(join) {
+        operation.part == :body
+          and join.part != :body
+          and (every earlier in operations[..at] { not earlier.joins(join.part) })
+          and every later in operations[at..] { later.part != join.part }
+      }
+  }
 }
 
 // The number of operations, which also stands for the end of the line.
