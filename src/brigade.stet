@@ -22,6 +22,33 @@ pub type Brigade {
   handover_ms: Int,
   repair_percent: Int,
 }
+  // **Trained hands only.** She has the bundle that the ledger says, and only sews it at the
+  // operation that it has reached, which the ledger's own claim says that she's trained for.
+  claim every who, worker in @workers {
+    if worker.job is some(job) { fits_ledger(job, who, worker.at, @floor.ledger.bundles) }
+  }
+  claim every worker in @workers {
+    if worker.activity is :sewing | :repairing { worker.job?.has_machine == true }
+  }
+  // **Two people never use one machine at once.**
+  claim every who, worker in @workers {
+    if worker.job?.has_machine == true { is_free_for(who, @workers, @floor.ledger.route) }
+  }
+
+spec fn fits_ledger(job: Job, who: Size, at: Size, bundles: [Bundle]) -> Bool {
+  job.bundle < bundles.size
+    and bundles[job.bundle].place == :held(who)
+    and (not job.has_machine or at == bundles[job.bundle].station())
+}
+
+// Says that nobody else has the machine where an operator stands.
+spec fn is_free_for(who: Size, workers: [Worker], route: Route) -> Bool {
+  every other, worker in workers {
+    other == who
+      or worker.job?.has_machine != true
+      or route.operations.get(worker.at)?.machine != route.operations.get(workers[who].at)?.machine
+  }
+}
 
 // Work that an empty-handed operator could go to. With no holder, it's on the operation's pile.
 type Opening { operation: Size, holder: Size? }
@@ -119,6 +146,8 @@ fn Brigade.make_move(edit self, who: Size) -> Bool {
 // chain. She leaves the piles ahead of her to those later in the chain, unless none of them is
 // trained for one, or she has nothing else to do.
 fn Brigade.choose_opening(self, who: Size) -> Opening? {
+  claim if result?.holder is some(holder) { holder < who }
+
   crew = @floor.ledger.crew
   takeover = @furthest_takeover(who)
   var nearest_ahead: Opening? = none
@@ -150,6 +179,8 @@ fn Brigade.furthest_takeover(self, who: Size) -> Opening? {
 }
 
 fn Brigade.walk(edit self, who: Size, to: Size) -> Bool {
+  proved require who < @workers.size and @workers[who].job?.has_machine != true
+
   edit worker = @workers[who]
   distance_cm = @floor.ledger.route.distance_cm(worker.at, to)
   worker.at = to
@@ -160,12 +191,14 @@ fn Brigade.walk(edit self, who: Size, to: Size) -> Bool {
 // Takes a bundle just as it is, even in the middle of a seam. Returns false if its holder is still
 // on her way to the machine, or is herself still taking it over.
 fn Brigade.take_over(edit self, who: Size, holder: Size) -> Bool {
+  proved require holder < who < @workers.size and @workers[who].job is none
+
   giver = @workers[holder]
   var job = giver.job else panic("an opening's holder has a bundle")
   if giver.at != @workers[who].at or giver.activity is :walking | :taking_over { return false }
+  if giver.is_working() { job.progress += (@now_ms - giver.since_ms) * @speed(holder) }
   if not @floor.hand_over(job.bundle, who) { return false }
 
-  if giver.is_working() { job.progress += (@now_ms - giver.since_ms) * @speed(holder) }
   @workers[holder].job = none
   @workers[holder].stop(@now_ms)
   @workers[who].job = job
@@ -193,6 +226,14 @@ fn Brigade.record_handover(edit self, giver: Size, taker: Size, job: Job) {
 }
 
 fn Brigade.begin_piece(edit self, who: Size, job: Job) {
+  proved require who < @workers.size and is_free_for(who, @workers, @floor.ledger.route)
+  proved require fits_ledger(
+    Job { ..job, has_machine: true },
+    who,
+    @workers[who].at,
+    @floor.ledger.bundles,
+  )
+
   bundle = @bundle_of(job)
   activity: Activity = if bundle.needs_repair() { :repairing } else { :sewing }
   work_left = @work_per_piece(bundle) - job.progress
@@ -220,6 +261,20 @@ fn Brigade.end_activity(edit self, who: Size) {
 }
 
 fn Brigade.finish_piece(edit self, who: Size, id: BundleId) {
+  proved require who < @workers.size and @workers[who].job is none
+  proved require fits_ledger(
+    Job { bundle: id, has_machine: true },
+    who,
+    @workers[who].at,
+    @floor.ledger.bundles,
+  )
+  claim fits_ledger(
+    Job { bundle: id, has_machine: true },
+    who,
+    @workers[who].at,
+    @floor.ledger.bundles,
+  )
+
   at = @workers[who].at
   operation = @floor.ledger.route.operations[at]
   if operation.task == :inspect {

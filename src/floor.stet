@@ -1,7 +1,7 @@
 // The piles between the machines. This moves bundles from one to the next, brings matching parts
 // together at the joins, and decides when a cut bundle may be started.
 
-import ./ledger { BundleId, Fault, Label, Ledger, Lot }
+import ./ledger { BundleId, Fault, Label, Ledger, Lot, leaves_held_alone }
 
 export const max_bundle_pieces = 1_000_000
 
@@ -49,6 +49,8 @@ pub fn Floor.new(take ledger: Ledger) -> Floor {
 
 // Adds a newly cut bundle.
 pub fn Floor.cut(edit self, label: Label, count: Int) fails BadCut {
+  claim leaves_held_alone(old @ledger.bundles, @ledger.bundles)
+
   if not 1 <= count <= max_bundle_pieces { fail :bad_count }
   if not @ledger.route.has(label.part) { fail :part_not_in_style }
 
@@ -70,7 +72,13 @@ pub fn Floor.pick_up(edit self, operation: Size, operator: Size) -> BundleId {
 }
 
 fn Floor.pick_up_at(edit self, operation: Size, position: Size, operator: Size) -> BundleId? {
+  claim leaves_held_alone(old @ledger.bundles, @ledger.bundles)
+  claim if result is some(id) {
+    id < @ledger.bundles.size and @ledger.bundles[id].place == :held(operator)
+  }
+
   id = try @queues[operation].get(position)
+  if @ledger.bundles[id].place is :held(_) { panic("a bundle leaves its pile when it's picked up") }
   was_piled = @ledger.bundles[id].place == :piled
   if not @ledger.hand_to(id, operator) { return none }
 
@@ -108,6 +116,15 @@ fn Floor.expedite(edit self, id: BundleId) {
 // the operator is trained for it, she goes on with that work, and this returns it. It's the same
 // bundle unless the next operation is on another part.
 pub fn Floor.pass_on(edit self, id: BundleId, operator: Size) -> BundleId? {
+  claim (old @ledger.bundles).size <= @ledger.bundles.size
+  claim every other, bundle in old @ledger.bundles {
+    other == id or bundle.place is not :held(_) or @ledger.bundles[other] == bundle
+  }
+
+  claim if result is some(next) {
+    next < @ledger.bundles.size and @ledger.bundles[next].place == :held(operator)
+  }
+
   lot = @ledger.bundles[id].label.lot
   count = @ledger.bundles[id].pieces.size
   following = @ledger.bundles[id].next + 1
@@ -131,6 +148,8 @@ pub fn Floor.record_peaks(edit self) {
 
 // Puts a bundle that nobody holds where the ledger says that it belongs.
 fn Floor.deliver(edit self, id: BundleId) {
+  claim leaves_held_alone(old @ledger.bundles, @ledger.bundles)
+
   bundle = @ledger.bundles[id]
   match bundle.place {
     :cut => @queues[bundle.next].push_back(id)
@@ -146,6 +165,8 @@ fn Floor.deliver(edit self, id: BundleId) {
 
 // Adds a bundle to those of its lot that wait at a join, and matches all that can be matched.
 fn Floor.meet(edit self, id: BundleId) {
+  claim leaves_held_alone(old @ledger.bundles, @ledger.bundles)
+
   bundle = @ledger.bundles[id]
   at = bundle.next
   key = (bundle.label.lot, at)
@@ -162,6 +183,8 @@ fn Floor.meet(edit self, id: BundleId) {
 
   parts = meeting.parts else return
   while meeting.bodies.first() is some(bodies) {
+    invariant leaves_held_alone(old @ledger.bundles, @ledger.bundles)
+
     parts_before = @ledger.bundles[parts].pieces.size
     matched = @ledger.join(bodies, parts) else return
     if matched == bodies { meeting.bodies.pop_front() }

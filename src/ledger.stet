@@ -103,6 +103,12 @@ pub spec fn pieces_with(bundle: Bundle, label: Label) -> Int {
   if bundle.label == label { bundle.pieces.size } else { 0 }
 }
 
+// Says that every bundle which was in someone's hands is just as it was.
+pub spec fn leaves_held_alone(before: [Bundle], after: [Bundle]) -> Bool {
+  before.size <= after.size
+    and every id, bundle in before { bundle.place is not :held(_) or after[id] == bundle }
+}
+
 spec fn pieces_joined(bundle: Bundle, lot: Lot, at: Int) -> Int {
   if bundle.label.lot == lot and bundle.next == at and bundle.place == :joined {
     bundle.pieces.size
@@ -360,6 +366,7 @@ pub fn Ledger.join(edit self, bodies: BundleId, parts: BundleId) -> BundleId? {
     identical(@bundles, old @bundles)
   }
 
+  claim leaves_held_alone(old @bundles, @bundles)
   claim (result is not none) == make_a_garment(old @bundles[bodies], old @bundles[parts], @route)
 
   per_garment = try @pieces_per_body(@bundles[bodies], @bundles[parts])
@@ -432,6 +439,7 @@ pub fn Ledger.stack(edit self, from: BundleId, onto: BundleId) {
   require from < @bundles.size, onto < @bundles.size, from != onto
   require @bundles[from].place == :unmatched, @bundles[onto].place == :unmatched
   require @bundles[from].label == @bundles[onto].label, @bundles[from].next == @bundles[onto].next
+  claim leaves_held_alone(old @bundles, @bundles)
 
   pieces = replace(edit @bundles[from].pieces, [])
   @bundles[onto].pieces.append(pieces)
