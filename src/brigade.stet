@@ -6,7 +6,7 @@ import ./balance { Handover, WorkScale }
 import ./crew { Crew, speed_after, speed_per_percent }
 import ./floor { BadCut, Floor }
 import ./ledger { Bundle, BundleId, Fault, Label, Ledger }
-import ./plan { BadPlan, Plan }
+import ./plan { BadPlan, Plan, WalkingSpeed }
 import ./quality { Quality }
 import ./route { Route }
 import ./worker { Activity, Job, Worker }
@@ -18,7 +18,7 @@ pub type Brigade {
   pub readonly now_ms: Int = 0,
   pub readonly handovers: List<Handover> = [],
   scale: WorkScale,
-  walking_cm_per_second: Int,
+  walking_cm_per_second: WalkingSpeed,
   handover_ms: Int,
   repair_percent: Int,
 }
@@ -48,6 +48,18 @@ spec fn is_free_for(who: Size, workers: [Worker], route: Route) -> Bool {
       or worker.job?.has_machine != true
       or route.operations.get(worker.at)?.machine != route.operations.get(workers[who].at)?.machine
   }
+}
+
+spec fn just_covers(ms: Int, pace: Int, amount: Int) -> Bool {
+  (ms - 1) * pace < amount <= ms * pace
+}
+
+// The speed that an operator's own skill and credits give her.
+spec fn own_speed(ledger: Ledger, who: Size, at: Size) -> Int {
+  skill = ledger.crew.skill(who, at) else return 0
+  pieces = ledger.credits.get(at)?.get(who) else return 0
+  gap = 100 * (skill.best_speed_percent - skill.speed_percent)
+  100 * skill.speed_percent + gap * pieces / max(1, pieces + skill.pieces_to_halfway)
 }
 
 // Work that an empty-handed operator could go to. With no holder, it's on the operation's pile.
@@ -147,6 +159,7 @@ fn Brigade.make_move(edit self, who: Size) -> Bool {
 // trained for one, or she has nothing else to do.
 fn Brigade.choose_opening(self, who: Size) -> Opening? {
   claim if result?.holder is some(holder) { holder < who }
+  claim if result is some(opening) { @floor.ledger.crew.is_trained(who, opening.operation) }
 
   crew = @floor.ledger.crew
   takeover = @furthest_takeover(who)
@@ -181,6 +194,13 @@ fn Brigade.furthest_takeover(self, who: Size) -> Opening? {
 fn Brigade.walk(edit self, who: Size, to: Size) -> Bool {
   proved require who < @workers.size and @workers[who].job?.has_machine != true
 
+  // She arrives in the first millisecond by which she has covered the distance.
+  spec cm = (old @floor.ledger.route).distance_cm(old @workers[who].at, to)
+  claim if cm > 0 {
+    @workers[who].until_ms is some(until)
+      and just_covers(until - @now_ms, @walking_cm_per_second, 1000 * cm)
+  }
+
   edit worker = @workers[who]
   distance_cm = @floor.ledger.route.distance_cm(worker.at, to)
   worker.at = to
@@ -192,6 +212,21 @@ fn Brigade.walk(edit self, who: Size, to: Size) -> Bool {
 // on her way to the machine, or is herself still taking it over.
 fn Brigade.take_over(edit self, who: Size, holder: Size) -> Bool {
   proved require holder < who < @workers.size and @workers[who].job is none
+
+  // **Each operation once.** The seam keeps the work that it had when the giver sat down, and gains
+  // what she has done since, at her own speed. A takeover that's refused changes nothing.
+  spec was = old @workers[holder]
+  spec sewn_ms = if was.activity is :sewing | :repairing { old @now_ms - was.since_ms } else { 0 }
+  claim if result {
+    was.job is some(given)
+      and @workers[who].job is some(taken)
+      and @workers[holder].job is none
+      and taken.bundle == given.bundle
+      and taken.has_machine == given.has_machine
+      and taken.progress == given.progress + sewn_ms * own_speed(@floor.ledger, holder, was.at)
+  } else {
+    identical(self, old self)
+  }
 
   giver = @workers[holder]
   var job = giver.job else panic("an opening's holder has a bundle")
@@ -233,6 +268,22 @@ fn Brigade.begin_piece(edit self, who: Size, job: Job) {
     @workers[who].at,
     @floor.ledger.bundles,
   )
+
+  // **Each operation once.** The piece is due in the first millisecond by which its work, with
+  // that of those who had it before her, comes to one operation's worth.
+  spec at = old @workers[who].at
+  spec percent = if old @floor.ledger.bundles[job.bundle].repairs.size > 0 {
+    old @repair_percent
+  } else {
+    100
+  }
+
+  spec to_do = old @floor.ledger.route.operations[at].standard_ms * percent * 100 - job.progress
+  claim @workers[who].job == Job { ..job, has_machine: true } and @workers[who].since_ms == @now_ms
+  claim if to_do > 0 {
+    @workers[who].until_ms is some(until)
+      and just_covers(until - @now_ms, own_speed(@floor.ledger, who, at), to_do)
+  }
 
   bundle = @bundle_of(job)
   activity: Activity = if bundle.needs_repair() { :repairing } else { :sewing }
@@ -305,6 +356,8 @@ fn Brigade.work_per_piece(self, bundle: Bundle) -> Int {
 
 // Returns an operator's speed at the operation where she stands.
 fn Brigade.speed(self, who: Size) -> Int {
+  claim result == own_speed(@floor.ledger, who, @workers[who].at) and result > 0
+
   ledger = @floor.ledger
   operation = @workers[who].at
   skill = ledger.crew.skill(who, operation) else panic("she only holds work that she's trained for")

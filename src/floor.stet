@@ -1,7 +1,7 @@
 // The piles between the machines. This moves bundles from one to the next, brings matching parts
 // together at the joins, and decides when a cut bundle may be started.
 
-import ./ledger { BundleId, Fault, Label, Ledger, Lot, leaves_held_alone }
+import ./ledger { BundleId, Fault, Label, Ledger, Lot, is_own_fault, leaves_held_alone }
 
 export const max_bundle_pieces = 1_000_000
 
@@ -93,6 +93,8 @@ pub fn Floor.hand_over(edit self, id: BundleId, operator: Size) -> Bool {
 }
 
 pub fn Floor.finish_piece(edit self, id: BundleId, fault: Fault? = none) {
+  proved require id < @ledger.bundles.size and is_own_fault(fault, @ledger.bundles[id])
+
   @ledger.finish_piece(id, fault)
 }
 

@@ -109,6 +109,13 @@ pub spec fn leaves_held_alone(before: [Bundle], after: [Bundle]) -> Bool {
     and every id, bundle in before { bundle.place is not :held(_) or after[id] == bundle }
 }
 
+// Says that any fault names the bundle's holder, and the operation that she's doing to it.
+pub spec fn is_own_fault(fault: Fault?, bundle: Bundle) -> Bool {
+  if fault is some(made) {
+    bundle.place == :held(made.operator) and made.operation == bundle.station()
+  }
+}
+
 spec fn pieces_joined(bundle: Bundle, lot: Lot, at: Int) -> Int {
   if bundle.label.lot == lot and bundle.next == at and bundle.place == :joined {
     bundle.pieces.size
@@ -212,6 +219,7 @@ pub fn Ledger.hand_to(edit self, id: BundleId, operator: Size) -> Bool {
 pub fn Ledger.finish_piece(edit self, id: BundleId, fault: Fault? = none) {
   require id < @bundles.size, @bundles[id].done < @bundles[id].pieces.size
   require @bundles[id].repairs.is_empty()
+  proved require id < @bundles.size and is_own_fault(fault, @bundles[id])
 
   spec before = old @bundles[id]
   claim before.place is :held(holder)
