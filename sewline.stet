@@ -1,6 +1,6 @@
 // Simulates a sewing line whose operators walk back to take over one another's bundles.
 
-import ./src/accounts { Account, accounts_of }
+import ./src/accounts { Account, accounts_of, is_right, total }
 import ./src/balance { Balance, Handover, Tolerance, balance_of }
 import ./src/brigade { Brigade }
 import ./src/crew { speed_after, speed_per_percent }
@@ -42,10 +42,33 @@ pub data FaultCounts {
 
 // A line that sews one style.
 pub type Line { brigade: Brigade }
+  // **No piece lost.** Only the planner's cuts add to what has to be accounted for.
+  claim every method except [cut] { identical(cut_counts(self), cut_counts(old self)) }
+  // The operations and the training stay as the plan gave them.
+  claim every method {
+    identical(@brigade.floor.ledger.route, old @brigade.floor.ledger.route)
+      and identical(@brigade.floor.ledger.crew, old @brigade.floor.ledger.crew)
+  }
+
+spec fn cut_counts(line: Line) -> Map<Label, Size> { line.brigade.floor.ledger.cut_counts }
 
 // Sets up an empty line, with its clock at 0 and everyone at the first operation. It keeps nothing
 // that points into the plan.
-export fn Line.new(plan: Plan) -> Line fails BadPlan { Line { brigade: Brigade.new(plan) } }
+export fn Line.new(plan: Plan) -> Line fails BadPlan {
+  // The ledger's rules are about this plan's operations and this plan's training.
+  claim if succeeds {
+    identical(result.brigade.floor.ledger.route.operations, plan.operations)
+      and cut_counts(result).is_empty()
+      and every who, operator in plan.operators {
+        every at in 0..plan.operations.size {
+          result.brigade.floor.ledger.crew.is_trained(who, at)
+            == operator.skills.any(skill => skill.operation == at)
+        }
+      }
+  }
+
+  Line { brigade: Brigade.new(plan) }
+}
 
 // Says in words why a plan was refused.
 export fn explain(problem: BadPlan) -> Text { "{problem}" }
@@ -53,11 +76,29 @@ export fn explain(problem: BadPlan) -> Text { "{problem}" }
 // Delivers a bundle from the cutting room, now. Parts may come in any order and at any time, and
 // their bundles needn't be equally large. A bundle that's refused changes nothing.
 export fn Line.cut(edit self, lot: Lot, part: Part, pieces: Int) fails BadCut {
+  spec is_in_style = (old @brigade.floor.ledger.route.operations).any(
+    operation => operation.part == part or operation.joins(part)
+  )
+  claim succeeds == (1 <= pieces <= 1_000_000 and is_in_style)
+  claim if fails { identical(self, old self) }
+  claim every label: Label {
+    (cut_counts(self).get(label) else 0)
+      == (cut_counts(old self).get(label) else 0)
+        + if succeeds and label == Label { lot, part } { pieces } else { 0 }
+  }
+
   @brigade.cut(Label { lot, part }, pieces)
 }
 
 // Lets some time pass. Several short runs give the same results as one long one.
 export fn Line.run_for(edit self, ms: Int) fails BadTime {
+  claim succeeds == (0 <= ms <= max_clock_ms - old @brigade.now_ms)
+  claim if succeeds {
+    @brigade.now_ms == old @brigade.now_ms + ms
+  } else {
+    identical(self, old self)
+  }
+
   if ms < 0 { fail :negative }
   if ms > max_clock_ms - @brigade.now_ms { fail :beyond_clock }
   @brigade.run_until(@brigade.now_ms + ms)
@@ -76,7 +117,16 @@ export fn Line.now_ms(self) -> Int { @brigade.now_ms }
 export fn Line.finished_garments(self) -> Size { @brigade.floor.ledger.finished_garments }
 
 // Returns where the pieces of each lot and part are, in the order in which they were first cut.
-export fn Line.accounts(self) -> List<Account> { accounts_of(@brigade.floor.ledger) }
+export fn Line.accounts(self) -> List<Account> {
+  claim result.map(account => account.label) == cut_counts(self).keys()
+  claim every account in result {
+    cut_counts(self).get(account.label) == account.cut
+      and total(account.now) == account.cut
+      and is_right(account.now, @brigade.floor.ledger.bundles, account.label)
+  }
+
+  accounts_of(@brigade.floor.ledger)
+}
 
 // Returns the work that waits in front of each operation. It's valid until the line next changes.
 export fn Line.piles(self) -> [Pile] { @brigade.floor.piles }
