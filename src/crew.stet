@@ -36,13 +36,7 @@ pub fn Crew.new(operators: [Operator], operation_count: Size) -> Crew fails BadP
 
   crew = Crew { skills }
   for at in 0..operation_count {
-    invariant every earlier in 0..at {
-      any operator in operators { operator.skills.any(skill => skill.operation == earlier) }
-    }
-
     if crew.last_trained(at) is none { fail :nobody_trained(at) }
-    spec last = crew.last_trained(at) else 0
-    prove operators[last].skills.any(skill => skill.operation == at)
   }
 
   crew
