@@ -41,6 +41,14 @@ spec fn fits_ledger(job: Job, who: Size, at: Size, bundles: [Bundle]) -> Bool {
     and (not job.has_machine or at == bundles[job.bundle].station())
 }
 
+spec fn is_at_her_bundle(brigade: Brigade, who: Size, id: BundleId) -> Bool {
+  bundles = brigade.floor.ledger.bundles
+  who < brigade.workers.size
+    and id < bundles.size
+    and bundles[id].place == :held(who)
+    and brigade.workers[who].at == bundles[id].station()
+}
+
 // Says that nobody else has the machine where an operator stands.
 spec fn is_free_for(who: Size, workers: [Worker], route: Route) -> Bool {
   every other, worker in workers {
@@ -261,13 +269,8 @@ fn Brigade.record_handover(edit self, giver: Size, taker: Size, job: Job) {
 }
 
 fn Brigade.begin_piece(edit self, who: Size, job: Job) {
-  proved require who < @workers.size and is_free_for(who, @workers, @floor.ledger.route)
-  proved require fits_ledger(
-    Job { ..job, has_machine: true },
-    who,
-    @workers[who].at,
-    @floor.ledger.bundles,
-  )
+  proved require is_at_her_bundle(self, who, job.bundle)
+  proved require is_free_for(who, @workers, @floor.ledger.route)
 
   // **Each operation once.** The piece is due in the first millisecond by which its work, with
   // that of those who had it before her, comes to one operation's worth.
@@ -312,19 +315,8 @@ fn Brigade.end_activity(edit self, who: Size) {
 }
 
 fn Brigade.finish_piece(edit self, who: Size, id: BundleId) {
-  proved require who < @workers.size and @workers[who].job is none
-  proved require fits_ledger(
-    Job { bundle: id, has_machine: true },
-    who,
-    @workers[who].at,
-    @floor.ledger.bundles,
-  )
-  claim fits_ledger(
-    Job { bundle: id, has_machine: true },
-    who,
-    @workers[who].at,
-    @floor.ledger.bundles,
-  )
+  proved require is_at_her_bundle(self, who, id) and @workers[who].job is none
+  claim is_at_her_bundle(self, who, id)
 
   at = @workers[who].at
   operation = @floor.ledger.route.operations[at]
