@@ -37,13 +37,17 @@
 - At one operation, the bundle that has the machine is furthest along. Then come those in other
   hands, the later in the chain first, and then the pile.
 - She walks straight there, and chooses again when she arrives.
-- A bundle is only taken over at its machine, and not while it's being carried. A repair can be taken
-  over too, and counts in the verdict like any other handover.
+- A bundle is only taken over at its machine, and not while it's being carried or is already changing
+  hands. She waits there for it. A repair can be taken over too, and counts in the verdict like any
+  other handover.
+- When a finished bundle makes work for the very next operation, its operator goes on with that if
+  she's trained for it, and passes the pile. Otherwise the bundle reaches its own next pile or join
+  at once. Piles and joins serve bundles in the order in which they came.
 - A bundle keeps its machine until all its pieces are done. If several people want a machine, the one
   who's last in the chain gets it.
 - The first part on the line is started in the order in which it was cut. A later part is only
-  started once the operation before its first has done pieces of the same batch and size. So if
-  collars come first, a lot with no collars stays unstarted.
+  started once the operation before its first has done pieces of the same batch and size, and just
+  enough bundles to keep up. So if collars come first, a lot with no collars stays unstarted.
 - If a join has parts for only some of a bundle's bodies, those go on as a bundle of their own, and
   the rest wait. Piles have no limit.
 - Practice is per operator and operation, and counts credited pieces. A repair, or an inspection that

@@ -82,29 +82,59 @@ whole history: 250,000 garments of 40 operations take about a second and 80 MB.
 
 ## What's proved
 
-All bundles and credits are kept in one ledger (src/ledger.stet). For any plan and any cuts:
+These hold for any plan and any cuts. All bundles and credits are kept in one ledger
+(src/ledger.stet), which is proved to have the planner's own operations, training and cuts.
 
 - **No mixed garments.** A join only pairs bodies with parts of the same batch and size, and in each
-  batch and size it has used exactly the parts that its bodies needed.
+  batch and size it has used exactly the parts that its bodies needed. It never refuses two waiting
+  bundles that would make a garment. That they're brought to it is only tested.
 - **Trained hands only.** Nobody holds a bundle at an operation that she has no skill for, or is
-  credited with one.
+  credited with one. She only sews the bundle that the ledger gives her, at the operation that it has
+  reached, and only takes one over from someone earlier in the chain.
 - **Each operation once.** An operation's credits always equal the pieces that are beyond it, and a
   handover changes neither those nor the count of finished pieces. Nothing is joined or finished
-  with an operation still to do. That a bundle only moves on once all its pieces are done is checked
-  on every call.
-- **No piece lost.** For each batch, size and part, the places that `accounts` reports add up to the
-  pieces that were entered as cut.
-- **No fault forgotten.** The faults made equal those repaired plus those still on some piece.
+  with an operation still to do.
+- **A handover keeps the seam's work.** It passes on what the seam had before, plus what the giver
+  has sewn at her own speed. Whoever sits down to an unfinished seam is due to finish in the first
+  millisecond that makes up one operation's worth, at the speed that her own practice gives her. That
+  each new piece starts from nothing, and ends when it's due, is only tested.
+- **No piece lost.** For each batch, size and part, `accounts` reports each piece in the place where
+  the ledger has it, and those add up to the pieces that `cut` accepted.
+- **No fault forgotten.** The faults made equal those repaired plus those still on some piece. A
+  fault is recorded under the operation that made it and the operator who finished it. A piece that's
+  sent back keeps every fault, and the first to be mended is the latest of those that were found.
+  Which garment gets a joined part's fault, and what `defects` reports, are only tested.
+- **One person at a machine.** Two people never sew or repair on one machine at once.
 - Practice never slows anyone, or takes her beyond her best speed.
+- `cut` and `run_for` accept all that's within their limits, and change nothing when they refuse. The
+  checks on a plan's operations and skills refuse just those that break a rule in `BadPlan`.
+
+The proofs are about calls that return. They don't show that a call ends, or that it can't abort.
+
+## What's checked on every call
+
+The proofs above rely on these, and a call aborts if one fails: that a bundle only moves on once all
+its pieces are done, that a piece which awaits a repair earns no credit, and that a bundle which is
+picked up from a pile isn't already in someone's hands. Overflow and the ranges of the plan's
+numbers are checked in the same way.
 
 ## What's only tested
 
-Everything that decides what happens next: who walks where, the timing, the part of a seam that's
-carried across a handover, that one person uses a machine at a time, and that every garment with all
-its parts does get finished. So are the piles, the handover points and verdicts, the list of defects
-and its counts, and that slicing time differently changes nothing. So is the way from C to the
-ledger, and that an operator sews at the operation where the ledger has her bundle.
+Everything that decides what happens next: who goes where and when, the order of the piles, when a
+part is started, that nobody waits without a reason, and that every garment with all its parts does
+get finished. So are the times of walks and repairs, the piles' counts, the timesheets, the handover
+points and verdicts, the list of defects and its counts, that slicing time differently changes
+nothing, and the C interface itself.
 
-The tests try invented lines at every event, and compare simple ones with the published theory of
-bucket brigades. Nothing has been compared with a real factory. NOTES.md has the choices that the
-spec left open.
+| Where | What it does |
+|-|-|
+| tests/agreement.tests | Compares every report but the verdict with a plain model's (tests/model.tests), on invented lines |
+| tests/seams.tests | Adds up the sewing on each piece with a stopwatch of its own, and sees who made each fault |
+| tests/waiting.tests | Finds a reason for each wait, without asking the code that moves the operators |
+| tests/rules.tests | Checks what each invented line has made and credited by the end |
+| tests/theory.tests | Compares simple lines with the published theory of bucket brigades |
+| test/hosts.sh | Calls the built library from C, on the planner's line and on very large ones |
+
+The model was written with the library's code in view, so it catches a later slip, and not a
+misreading that they share. Nothing has been compared with a real factory. NOTES.md has the choices
+that the spec left open.
