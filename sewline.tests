@@ -1,5 +1,6 @@
 import ./src/accounts { Whereabouts }
-import ./src/samples { all_rounder, plan_of, sew, shirt }
+import ./src/floor { Pile }
+import ./src/samples { all_rounder, join, plan_of, sew, shirt }
 
 fn Line.cut_shirts(edit self, lot: Lot, count: Int) {
   @cut(lot, :collar, count)
@@ -38,6 +39,27 @@ test "parts of different sizes make no shirts until their own partners come" {
   line.run_until_idle()
   expect line.finished_garments() == 4
   expect line.piles().map(pile => pile.unmatched) == [0, 0, 0, 1, 2, 0]
+}
+
+test "sleeves that need no work before their join don't pile up just by being cut" {
+  var line = Line.new(plan_of([sew(:body), join(:sleeve, 2)], [all_rounder(2)]))
+  line.cut(small, :sleeve, 3600)
+  expect line.accounts()[0].now == Whereabouts { not_started: 3600 }
+
+  line.cut(small, :body, 4)
+  line.run_until_idle()
+  expect line.accounts()[0].now == Whereabouts { not_started: 3592, joined: 8 }
+  expect line.piles() == [Pile {}, Pile {}]
+}
+
+test "an order doesn't pile up at a line's first operation because that's a join" {
+  var line = Line.new(plan_of([join(:sleeve, 2)], [all_rounder(1)]))
+  for _ in 0..10 { line.cut(small, :body, 4) }
+  line.cut(small, :sleeve, 60)
+  expect line.accounts()[0].now == Whereabouts { not_started: 36, in_hand: 4 }
+
+  line.run_until_idle()
+  expect line.finished_garments() == 30 and line.piles() == [Pile {}]
 }
 
 test "an operator's report counts the activity that she's in the middle of" {
