@@ -92,6 +92,10 @@ pub type Ledger {
     }
   }
   claim every bundle in @bundles { bundle.place != :finished or bundle.label.part == :body }
+  // A bundle only counts as work that's held up at a join once it has had an operation.
+  claim every bundle in @bundles {
+    bundle.place != :unmatched or @route.has_work_before(bundle.label.part, bundle.next)
+  }
   // **No fault forgotten.**
   claim @faults_made == @faults_repaired + @bundles.sum(bundle => faults_in(bundle))
   claim every method except [finish_repair] { @faults_repaired == old @faults_repaired }

@@ -81,6 +81,24 @@ test "when whole garments are cut, each piece earns one credit at each of its op
   }
 }
 
+// Returns the pieces that wait in front of each operation, and those that the accounts have
+// waiting.
+fn work_waiting(line: Line) -> List<Int> {
+  in_accounts = line.accounts().sum(account => account.now.piled + account.now.unmatched)
+  line.piles().map(pile => pile.ready + pile.unmatched) + [in_accounts]
+}
+
+test "only sewing makes work pile up, and cutting never does" (seed: Int) {
+  story = scenario(seed)
+  var line = Line.new(story.plan)
+  for delivery in story.deliveries {
+    line.run_for(delivery.at_ms - line.now_ms())
+    before = work_waiting(line)
+    line.cut(delivery.label.lot, delivery.label.part, delivery.count)
+    for at, pieces in work_waiting(line) { expect pieces <= before[at] }
+  }
+}
+
 test "work only passes to a trained operator who is later in the chain" (seed: Int) {
   story = scenario(seed)
   line = played(story)
