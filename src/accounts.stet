@@ -4,11 +4,11 @@ import ./ledger { Bundle, Label, Ledger, Place, pieces_with }
 
 // Where the pieces are. Each is counted in just one field.
 pub data Whereabouts {
-  // Cut, and not yet picked up.
+  // Cut, and not yet worked on. Bodies count as piled once they're matched with parts that were.
   not_started: Size = 0,
   // Between machines, and ready for an operator.
   piled: Size = 0,
-  // At a join, and waiting for the other parts of their lot.
+  // Worked on, and now at a join, waiting for the other parts of their lot.
   unmatched: Size = 0,
   in_hand: Size = 0,
   // Sleeves and collars that now travel with a body.
@@ -26,7 +26,7 @@ pub spec fn total(now: Whereabouts) -> Int {
 
 // This leaves out the pieces in hand, since the total settles those.
 pub spec fn is_right(now: Whereabouts, bundles: [Bundle], label: Label) -> Bool {
-  now.not_started == pieces_in(:cut, bundles, label)
+  now.not_started == pieces_in(:cut, bundles, label) + pieces_in(:cut_unmatched, bundles, label)
     and now.piled == pieces_in(:piled, bundles, label)
     and now.unmatched == pieces_in(:unmatched, bundles, label)
     and now.joined == pieces_in(:joined, bundles, label)
@@ -69,7 +69,7 @@ pub fn accounts_of(ledger: Ledger) -> List<Account> {
 
 fn Whereabouts.add(edit self, bundle: Bundle) {
   match bundle.place {
-    :cut => @not_started += bundle.pieces.size
+    :cut | :cut_unmatched => @not_started += bundle.pieces.size
     :piled => @piled += bundle.pieces.size
     :unmatched => @unmatched += bundle.pieces.size
     :held(_) => @in_hand += bundle.pieces.size

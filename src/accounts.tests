@@ -1,14 +1,23 @@
 import ./crew { Crew }
-import ./ledger { Lot }
-import ./samples { all_rounder, join, route_of }
+import ./ledger { BundleId, Lot }
+import ./samples { all_rounder, join, route_of, sew }
+
+fn Ledger.do_operation(edit self, id: BundleId) {
+  expect @hand_to(id, 0)
+  for _ in 0..@bundles[id].pieces.size { @finish_piece(id) }
+  @set_down(id)
+}
 
 test "an account follows its pieces through the line" {
   bodies = Label { lot: Lot { batch: 1, size: 38 }, part: :body }
   sleeves = Label { ..bodies, part: :sleeve }
-  var ledger = Ledger.new(route_of([join(:sleeve, 2)]), Crew.new([all_rounder(1)], 1))
+  route = route_of([sew(:sleeve), sew(:body), join(:sleeve, 2)])
+  var ledger = Ledger.new(route, Crew.new([all_rounder(3)], 3))
   expect accounts_of(ledger).is_empty()
 
-  ready = ledger.join(ledger.cut(bodies, 3), ledger.cut(sleeves, 3)) else panic("they match")
+  (body_id, sleeve_id) = (ledger.cut(bodies, 3), ledger.cut(sleeves, 3))
+  for id in [body_id, sleeve_id] { ledger.do_operation(id) }
+  ready = ledger.join(body_id, sleeve_id) else panic("they match")
   expect accounts_of(ledger) == [
     Account { label: bodies, cut: 3, now: Whereabouts { piled: 1, unmatched: 2 } },
     Account { label: sleeves, cut: 3, now: Whereabouts { joined: 2, unmatched: 1 } },

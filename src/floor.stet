@@ -1,13 +1,14 @@
 // The piles between the machines. This moves bundles from one to the next, brings matching parts
 // together at the joins, and decides when a cut bundle may be started.
 
-import ./ledger { BundleId, Fault, Label, Ledger, Lot, is_own_fault, leaves_held_alone }
+import ./ledger { Bundle, BundleId, Fault, Label, Ledger, Lot, is_own_fault, leaves_held_alone }
 
 export const max_bundle_pieces = 1_000_000
 
 pub type BadCut = bad_count | part_not_in_style
 
-// The work that waits in front of an operation, in pieces. It leaves out bundles that are only cut.
+// The work that waits in front of an operation, in pieces. It leaves out bundles that are only cut,
+// even at a join, until they're bodies that have been matched with parts that have had work.
 pub data Pile {
   // Ready for an operator.
   ready: Size = 0,
@@ -159,7 +160,7 @@ fn Floor.deliver(edit self, id: BundleId) {
       @queues[bundle.next].push_back(id)
       @piles[bundle.next].ready += bundle.pieces.size
     }
-    :unmatched => @meet(id)
+    :cut_unmatched | :unmatched => @meet(id)
     :joined | :finished => {}
     :held(_) => panic("a bundle is set down before it's delivered")
   }
@@ -172,7 +173,7 @@ fn Floor.meet(edit self, id: BundleId) {
   bundle = @ledger.bundles[id]
   at = bundle.next
   key = (bundle.label.lot, at)
-  @piles[at].unmatched += bundle.pieces.size
+  @piles[at].unmatched += unmatched_work(bundle)
 
   edit meeting = @meetings.get_or_insert(key, Meeting {})
   if bundle.label.part == :body {
@@ -187,15 +188,21 @@ fn Floor.meet(edit self, id: BundleId) {
   while meeting.bodies.first() is some(bodies) {
     invariant leaves_held_alone(old @ledger.bundles, @ledger.bundles)
 
-    parts_before = @ledger.bundles[parts].pieces.size
+    work_before = unmatched_work(@ledger.bundles[bodies]) + unmatched_work(@ledger.bundles[parts])
     matched = @ledger.join(bodies, parts) else return
     if matched == bodies { meeting.bodies.pop_front() }
 
-    garments = @ledger.bundles[matched].pieces.size
-    @piles[at].unmatched -= garments + parts_before - @ledger.bundles[parts].pieces.size
-    @piles[at].ready += garments
+    work_left = unmatched_work(@ledger.bundles[bodies]) + unmatched_work(@ledger.bundles[parts])
+    @piles[at].unmatched -= work_before - work_left
+    garments = @ledger.bundles[matched]
+    if garments.place == :piled { @piles[at].ready += garments.pieces.size }
     @queues[at].push_back(matched)
   }
+}
+
+// Returns what a bundle adds to its join's count of unmatched pieces.
+fn unmatched_work(bundle: Bundle) -> Size {
+  if bundle.place == :unmatched { bundle.pieces.size } else { 0 }
 }
 
 // Releases cut bundles to `operation`, which is their part's first, to keep up with `pieces` more

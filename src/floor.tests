@@ -92,13 +92,17 @@ test "a returned piece goes to the front of the pile for its repair, and then of
 }
 
 test "one delivery of parts can release several bundles of bodies" {
-  var floor = floor_for([join(:sleeve, 2)])
-  for _ in 0..3 { floor.cut(label(1, :body), 2) }
+  var floor = floor_for([sew(:body), join(:sleeve, 2)])
+  for _ in 0..3 {
+    floor.cut(label(1, :body), 2)
+    _ = floor.carry_from(0)
+  }
+
   floor.cut(label(2, :sleeve), 20)
-  expect floor.piles[0] == Pile { unmatched: 26 }
+  expect floor.piles[1] == Pile { unmatched: 6 }
 
   floor.cut(label(1, :sleeve), 11)
-  expect floor.piles[0] == Pile { ready: 5, unmatched: 22 } and floor.queues[0].size == 3
+  expect floor.piles[1] == Pile { ready: 5, unmatched: 1 } and floor.queues[1].size == 3
 }
 
 test "a bundle that's empty, huge or not of this style is refused" {

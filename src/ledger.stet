@@ -11,9 +11,10 @@ pub data Lot { batch: Int, size: Int }
 
 pub data Label { lot: Lot, part: Part }
 
-// An `unmatched` bundle is at a join, and waits for the other parts of its lot. A `joined` one is
-// sleeves or collars that now travel with their bodies.
-pub type Place = cut | piled | unmatched | held(Size) | joined | finished
+// A `cut` or `piled` bundle is ready for an operator, and a `cut_unmatched` or `unmatched` one
+// waits for the other parts of its lot at a join. Of each pair, the first has had no work yet. A
+// `joined` one is sleeves or collars that now travel with their bodies.
+pub type Place = cut | piled | cut_unmatched | unmatched | held(Size) | joined | finished
 
 // A bundle's position in the ledger. It never changes.
 pub type BundleId = Size
@@ -44,6 +45,8 @@ pub fn Bundle.station(self) -> Size {
 }
 
 pub fn Bundle.needs_repair(self) -> Bool { not @repairs.is_empty() }
+
+pub fn Bundle.is_unmatched(self) -> Bool { @place is :cut_unmatched | :unmatched }
 
 pub type Ledger {
   pub readonly route: Route,
@@ -93,9 +96,7 @@ pub type Ledger {
   }
   claim every bundle in @bundles { bundle.place != :finished or bundle.label.part == :body }
   // A bundle only counts as work that's held up at a join once it has had an operation.
-  claim every bundle in @bundles {
-    bundle.place != :unmatched or @route.has_work_before(bundle.label.part, bundle.next)
-  }
+  claim every bundle in @bundles { bundle.place != :unmatched or has_had_work(bundle, @route) }
   // **No fault forgotten.**
   claim @faults_made == @faults_repaired + @bundles.sum(bundle => faults_in(bundle))
   claim every method except [finish_repair] { @faults_repaired == old @faults_repaired }
@@ -129,7 +130,8 @@ spec fn pieces_joined(bundle: Bundle, lot: Lot, at: Int) -> Int {
 }
 
 spec fn bodies_matched(bundle: Bundle, lot: Lot, at: Int) -> Int {
-  is_matched = bundle.next > at or (bundle.next == at and bundle.place != :unmatched)
+  is_matched =
+    bundle.next > at or (bundle.next == at and bundle.place is not :cut_unmatched | :unmatched)
   if bundle.label == Label { lot, part: :body } and is_matched { bundle.pieces.size } else { 0 }
 }
 
@@ -156,7 +158,7 @@ spec fn is_on_route(bundle: Bundle, route: Route) -> Bool {
   match bundle.place {
     :cut | :piled => operation.part == bundle.label.part and bundle.done == 0
     :held(_) => operation.part == bundle.label.part
-    :unmatched => is_own_join(operation, bundle.label.part) and bundle.done == 0
+    :cut_unmatched | :unmatched => is_own_join(operation, bundle.label.part) and bundle.done == 0
     :joined => operation.joins(bundle.label.part) and bundle.done == 0
     :finished => false
   }
@@ -167,6 +169,10 @@ spec fn is_held_back(bundle: Bundle, route: Route) -> Bool {
   bundle.place is :piled | :held(_)
     and bundle.done == 0
     and route.operations.get(bundle.next)?.task == :inspect
+}
+
+spec fn has_had_work(bundle: Bundle, route: Route) -> Bool {
+  route.operations.first_items(bundle.next).any(operation => operation.part == bundle.label.part)
 }
 
 spec fn is_own_join(operation: Operation, part: Part) -> Bool {
@@ -187,7 +193,7 @@ pub fn Ledger.cut(edit self, label: Label, count: Size) -> BundleId {
   }
 
   next = @route.next_stop(label.part, 0)
-  place: Place = if @route.operations[next].task is :join(_) { :unmatched } else { :cut }
+  place: Place = if @route.operations[next].task is :join(_) { :cut_unmatched } else { :cut }
   @bundles.push(Bundle { label, pieces: List.filled(count, Piece {}), next, place })
   @cut_counts.get_or_insert(label, 0) += count
   @bundles.size - 1
@@ -212,7 +218,7 @@ pub fn Ledger.hand_to(edit self, id: BundleId, operator: Size) -> Bool {
   claim @credits == old @credits
 
   edit bundle = @bundles[id]
-  if bundle.place is :unmatched | :joined | :finished { return false }
+  if bundle.is_unmatched() or bundle.place is :joined | :finished { return false }
   if not @crew.is_trained(operator, bundle.station()) { return false }
   bundle.place = :held(operator)
   true
@@ -369,11 +375,13 @@ pub fn Ledger.join(edit self, bodies: BundleId, parts: BundleId) -> BundleId? {
 
   spec body = old @bundles[bodies].label
   spec part = old @bundles[parts].label
+  spec is_only_cut =
+    old @bundles[bodies].place == :cut_unmatched and old @bundles[parts].place == :cut_unmatched
   claim if result is some(ready) {
     body.lot.batch == part.lot.batch
       and body.lot.size == part.lot.size
       and @bundles[ready].label == body
-      and @bundles[ready].place == :piled
+      and @bundles[ready].place == if is_only_cut { :cut } else { :piled }
   } else {
     identical(@bundles, old @bundles)
   }
@@ -385,15 +393,19 @@ pub fn Ledger.join(edit self, bodies: BundleId, parts: BundleId) -> BundleId? {
   garments = min(@bundles[bodies].pieces.size, @bundles[parts].pieces.size / per_garment)
   if garments == 0 { return none }
 
+  // The bodies count as work on the line if either they or their parts have had some.
+  is_worked = @bundles[bodies].place == :unmatched or @bundles[parts].place == :unmatched
+  place: Place = if is_worked { :piled } else { :cut }
+
   var used = top_of(edit @bundles[parts], garments * per_garment, :joined)
   if garments == @bundles[bodies].pieces.size {
     move_faults(edit used.pieces, edit @bundles[bodies].pieces, per_garment)
-    @bundles[bodies].place = :piled
+    @bundles[bodies].place = place
     @bundles.push(used)
     return bodies
   }
 
-  var matched = top_of(edit @bundles[bodies], garments, :piled)
+  var matched = top_of(edit @bundles[bodies], garments, place)
   move_faults(edit used.pieces, edit matched.pieces, per_garment)
   @bundles.push(used)
   @bundles.push(matched)
@@ -403,8 +415,8 @@ pub fn Ledger.join(edit self, bodies: BundleId, parts: BundleId) -> BundleId? {
 // Says that two bundles of one lot wait at the same join, with a body and enough parts for it.
 spec fn make_a_garment(bodies: Bundle, parts: Bundle, route: Route) -> Bool {
   bodies.label == Label { lot: parts.label.lot, part: :body }
-    and bodies.place == :unmatched
-    and parts.place == :unmatched
+    and bodies.place is :cut_unmatched | :unmatched
+    and parts.place is :cut_unmatched | :unmatched
     and bodies.next == parts.next
     and route.operations.get(bodies.next)?.task is some(:join(join))
     and join.part == parts.label.part
@@ -432,7 +444,7 @@ fn move_faults(edit parts: [Piece], edit bodies: [Piece], per_garment: Int) {
 // Returns how many of `parts` each body takes, or none if the two don't belong together.
 fn Ledger.pieces_per_body(self, bodies: Bundle, parts: Bundle) -> Int? {
   if bodies.label != Label { lot: parts.label.lot, part: :body } { return none }
-  if bodies.place != :unmatched or parts.place != :unmatched { return none }
+  if not (bodies.is_unmatched() and parts.is_unmatched()) { return none }
   if bodies.next != parts.next { return none }
 
   :join(join) = @route.operations[bodies.next].task else return none
@@ -449,7 +461,7 @@ fn top_of(edit bundle: Bundle, count: Size, place: Place) -> Bundle {
 // can take a sleeve from each.
 pub fn Ledger.stack(edit self, from: BundleId, onto: BundleId) {
   require from < @bundles.size, onto < @bundles.size, from != onto
-  require @bundles[from].place == :unmatched, @bundles[onto].place == :unmatched
+  require @bundles[from].is_unmatched(), @bundles[onto].place == @bundles[from].place
   require @bundles[from].label == @bundles[onto].label, @bundles[from].next == @bundles[onto].next
   claim leaves_held_alone(old @bundles, @bundles)
 

@@ -64,7 +64,7 @@ test "bodies take the sleeves that they need, and the rest go on waiting" {
   (body_id, sleeve_id) = (ledger.cut(bodies, 2), ledger.cut(sleeves, 7))
   expect ledger.join(body_id, sleeve_id) == body_id
   expect ledger.bundles.map(bundle => (bundle.pieces.size, bundle.place))
-    == [(2, :piled), (3, :unmatched), (4, :joined)]
+    == [(2, :cut), (3, :cut_unmatched), (4, :joined)]
   expect ledger.join(body_id, sleeve_id) is none
 }
 
@@ -73,8 +73,17 @@ test "a bundle of bodies is split when sleeves are short" {
   (body_id, sleeve_id) = (ledger.cut(bodies, 5), ledger.cut(sleeves, 7))
   expect ledger.join(body_id, sleeve_id) == 3
   expect ledger.bundles.map(bundle => (bundle.pieces.size, bundle.place))
-    == [(2, :unmatched), (1, :unmatched), (6, :joined), (3, :piled)]
+    == [(2, :cut_unmatched), (1, :cut_unmatched), (6, :joined), (3, :cut)]
   expect ledger.join(body_id, sleeve_id) is none
+}
+
+test "matched bodies are piled if either they or their sleeves have had work" {
+  worked = each(Part.body, Part.sleeve)
+  var ledger = ledger_for(route_of([sew(worked), join(:sleeve, 2)]))
+  (body_id, sleeve_id) = (ledger.cut(bodies, each(2, 5)), ledger.cut(sleeves, 7))
+  ledger.do_operation(if worked == :body { body_id } else { sleeve_id })
+  ready = ledger.join(body_id, sleeve_id) else panic("they match")
+  expect ledger.bundles[ready].place == :piled
 }
 
 test "sleeves of another batch or size aren't joined" {

@@ -84,11 +84,6 @@ pub fn Route.next_stop(self, part: Part, from: Size) -> Size {
 
 pub fn Route.has(self, part: Part) -> Bool { @next_stop(part, 0) < @end() }
 
-// Returns whether any operation before this one works on a part.
-pub fn Route.has_work_before(self, part: Part, at: Size) -> Bool {
-  @operations.first_items(at).any(operation => operation.part == part)
-}
-
 // Returns whether an operation is the first on its part.
 pub fn Route.begins_part(self, at: Size) -> Bool { @next_stop(@operations[at].part, 0) == at }
 

@@ -77,11 +77,12 @@ pub fn Model.new(plan: Plan) -> Model {
 // The pieces' way through the line.
 
 pub fn Model.cut(edit self, label: Label, count: Size) {
-  stack = Stack { label, pieces: List.filled(count, []), next: @stop_from(0, label) }
+  pieces = List<Piece>.filled(count, [])
+  stack = Stack { label, pieces, next: @stop_from(0, label), is_started: false }
   if @plan.operations[stack.next].task is :join(_) {
     @bring_to_join(stack)
   } else {
-    @held_back.push(Stack { ..stack, is_started: false })
+    @held_back.push(stack)
     @release()
   }
 
@@ -137,6 +138,7 @@ fn Model.bring_to_join(edit self, arrival: Stack) {
   label = Label { ..arrival.label, part: join.part }
   waiting = replace(edit @unmatched, []) + [arrival]
   var parts = waiting.filter(stack => stack.label == label).flat_map(stack => stack.pieces)
+  are_parts_started = @stop_from(0, label) < arrival.next
   for stack in waiting.filter(stack => stack.label != label) {
     if stack.label.lot != label.lot or stack.next != arrival.next {
       @unmatched.push(stack)
@@ -149,11 +151,12 @@ fn Model.bring_to_join(edit self, arrival: Stack) {
     for at, part in used { garments[at / join.per_garment] += part }
 
     @gone.get_or_insert(label, 0) += used.size
-    if count > 0 { @ready.push(Stack { ..stack, pieces: garments }) }
+    is_started = stack.is_started or are_parts_started
+    if count > 0 { @ready.push(Stack { ..stack, pieces: garments, is_started }) }
     if count < stack.pieces.size { @unmatched.push(rest) }
   }
 
-  @unmatched.push(Stack { label, pieces: parts, next: arrival.next })
+  @unmatched.push(Stack { label, pieces: parts, next: arrival.next, is_started: are_parts_started })
 }
 
 fn Model.report(edit self, lot: Lot, flaw: Flaw, found_by: Size?) {
@@ -397,7 +400,7 @@ fn Model.in_hand(self) -> List<Stack> { @people.filter_map(person => person.hold
 pub fn Model.piles(self) -> List<Pile> {
   List.filled_by(@peaks.size, at => Pile {
     ready: pieces_in(@ready, stack => stack.is_started and stack.station() == at),
-    unmatched: pieces_in(@unmatched, stack => stack.next == at),
+    unmatched: pieces_in(@unmatched, stack => stack.is_started and stack.next == at),
     peak: @peaks[at],
   })
 }
@@ -406,9 +409,9 @@ pub fn Model.whereabouts(self, label: Label) -> Whereabouts {
   gone = @gone.get(label) else 0
   Whereabouts {
     not_started: pieces_in(@held_back, stack => stack.label == label)
-      + pieces_in(@ready, stack => stack.label == label and not stack.is_started),
+      + pieces_in(@ready + @unmatched, stack => stack.label == label and not stack.is_started),
     piled: pieces_in(@ready, stack => stack.label == label and stack.is_started),
-    unmatched: pieces_in(@unmatched, stack => stack.label == label),
+    unmatched: pieces_in(@unmatched, stack => stack.label == label and stack.is_started),
     in_hand: pieces_in(@in_hand(), stack => stack.label == label),
     joined: if label.part == :body { 0 } else { gone },
     finished: if label.part == :body { gone } else { 0 },

@@ -44,10 +44,11 @@ fn station_of(bundle: Bundle) -> Size { bundle.repairs.last()?.operation else bu
 
 fn is_open_to(plan: Plan, bundles: [Bundle], bundle: Bundle, who: Size) -> Bool {
   match bundle.place {
+    :cut if plan.operations[bundle.next].task is :join(_) => true
     :cut => bundle.next == 0 or is_falling_behind(plan, bundles, bundle.label, bundle.next)
     :piled => not bundle.pieces.is_empty()
     :held(holder) => holder < who
-    :unmatched | :joined | :finished => false
+    :cut_unmatched | :unmatched | :joined | :finished => false
   }
 }
 
@@ -76,7 +77,7 @@ test "no body waits at a join that has enough of its lot's parts" (seed: Int) {
   story = scenario(seed)
   _ = play(story, brigade => {
     waiting = brigade.floor.ledger.bundles.filter(bundle => {
-      bundle.place == :unmatched and not bundle.pieces.is_empty()
+      bundle.place is :cut_unmatched | :unmatched and not bundle.pieces.is_empty()
     })
 
     for bodies in waiting.filter(bundle => bundle.label.part == :body) {

@@ -75,12 +75,12 @@ static void test_garments_are_made_and_accounted_for(void) {
 
   sewline_Line_run_until_idle(&line);
   EXPECT(sewline_Line_is_idle(&line) && sewline_Line_finished_garments(&line) == 5);
-  EXPECT(sewline_Line_piles(&line).size == 3 && sewline_Line_piles(&line).data[1].unmatched == 4);
+  EXPECT(sewline_Line_piles(&line).size == 3 && sewline_Line_piles(&line).data[1].unmatched == 1);
 
   sewline_AccountList accounts = sewline_Line_accounts(&line);
   EXPECT(accounts.size == 3 && accounts.data[0].cut == 11);
   EXPECT(accounts.data[0].now.joined == 10 && accounts.data[0].now.unmatched == 1);
-  EXPECT(accounts.data[2].label.lot.size == 42 && accounts.data[2].now.unmatched == 3);
+  EXPECT(accounts.data[2].label.lot.size == 42 && accounts.data[2].now.not_started == 3);
   sewline_drop_AccountList(&accounts);
   sewline_drop_Line(&line);
 }
