@@ -62,6 +62,16 @@ test "an order doesn't pile up at a line's first operation because that's a join
   expect line.finished_garments() == 30 and line.piles() == [Pile {}]
 }
 
+test "bodies that begin at a join wait for their collars to be sewn, as other bodies do" {
+  var line = Line.new(plan_of([sew(:collar), join(:sleeve, 2), join(:collar, 1)], [all_rounder(3)]))
+  for _ in 0..100 { line.cut_shirts(small, 4) }
+
+  // Each bundle takes 12 s from its first collar to its last shirt.
+  line.run_for(120_000)
+  expect line.finished_garments() == 40
+  expect line.piles().map(pile => pile.peak) == [0, 0, 4]
+}
+
 test "an operator's report counts the activity that she's in the middle of" {
   var line = Line.new(plan_of([sew(:body)], [all_rounder(1)]))
   line.run_for(100)
