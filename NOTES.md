@@ -47,7 +47,8 @@
   who's last in the chain gets it.
 - The first part on the line is started in the order in which it was cut. A later part is only
   started once the operation before its first has done pieces of the same batch and size, and just
-  enough bundles to keep up. So if collars come first, a lot with no collars stays unstarted.
+  enough bundles to keep up. That holds for bodies that begin at a join too. So if collars come
+  first, a lot with no collars stays unstarted.
 - If a join has parts for only some of a bundle's bodies, those go on as a bundle of their own, and
   the rest wait. Piles have no limit.
 - Practice is per operator and operation, and counts credited pieces. A repair, or an inspection that

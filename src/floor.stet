@@ -56,10 +56,12 @@ pub fn Floor.cut(edit self, label: Label, count: Int) fails BadCut {
   if not @ledger.route.has(label.part) { fail :part_not_in_style }
 
   id = @ledger.cut(label, count)
-  bundle = @ledger.bundles[id]
-  if bundle.place == :cut and bundle.next > 0 {
+  first = @ledger.bundles[id].next
+
+  // Sleeves or collars with no operation of their own go to their join, since nobody starts them.
+  if first > 0 and @ledger.route.operations[first].part == label.part {
     @supplies.get_or_insert(label, Supply {}).bundles.push_back(id)
-    @call_for(label.lot, bundle.next, 0)
+    @call_for(label.lot, first, 0)
   } else {
     @deliver(id)
   }
@@ -208,6 +210,8 @@ fn unmatched_work(bundle: Bundle) -> Size {
 // Releases cut bundles to `operation`, which is their part's first, to keep up with `pieces` more
 // that the operation before it has done.
 fn Floor.call_for(edit self, lot: Lot, operation: Size, pieces: Size) {
+  claim leaves_held_alone(old @ledger.bundles, @ledger.bundles)
+
   route = @ledger.route
   part = route.operations[operation].part
   calling_part = route.operations[operation - 1].part
@@ -216,8 +220,11 @@ fn Floor.call_for(edit self, lot: Lot, operation: Size, pieces: Size) {
 
   edit supply = @supplies.get_or_insert(Label { lot, part }, Supply {})
   supply.owed += pieces * per_garment
+  var released = List<BundleId>()
   while supply.owed > 0 and supply.bundles.pop_front() is some(id) {
     supply.owed -= @ledger.bundles[id].pieces.size * calling_per_garment
-    @queues[operation].push_back(id)
+    released.push(id)
   }
+
+  for id in released { @deliver(id) }
 }

@@ -79,7 +79,7 @@ pub fn Model.new(plan: Plan) -> Model {
 pub fn Model.cut(edit self, label: Label, count: Size) {
   pieces = List<Piece>.filled(count, [])
   stack = Stack { label, pieces, next: @stop_from(0, label), is_started: false }
-  if @plan.operations[stack.next].task is :join(_) {
+  if @plan.operations[stack.next].part != label.part {
     @bring_to_join(stack)
   } else {
     @held_back.push(stack)
@@ -103,7 +103,7 @@ fn Model.release(edit self) {
   for stack in replace(edit @held_back, []) {
     if @is_called_for(stack) {
       @released.get_or_insert(stack.label, 0) += stack.pieces.size
-      @ready.push(stack)
+      @bring_to_next(stack)
     } else {
       @held_back.push(stack)
     }
@@ -123,14 +123,17 @@ fn Model.send_on(edit self, stack: Stack) {
   if next == @plan.operations.size {
     @gone.get_or_insert(stack.label, 0) += stack.pieces.size
     for flaw in stack.pieces.flat_map(piece => piece) { @report(stack.label.lot, flaw, none) }
-  } else if @plan.operations[next].task is :join(_) {
-    @bring_to_join(moved)
   } else {
-    @ready.push(moved)
+    @bring_to_next(moved)
   }
 
   @sent_on.get_or_insert((stack.label.lot, stack.next), 0) += stack.pieces.size
   @release()
+}
+
+fn Model.bring_to_next(edit self, stack: Stack) {
+  if @plan.operations[stack.next].task is :join(_) { return @bring_to_join(stack) }
+  @ready.push(stack)
 }
 
 fn Model.bring_to_join(edit self, arrival: Stack) {

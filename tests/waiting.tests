@@ -45,18 +45,21 @@ fn station_of(bundle: Bundle) -> Size { bundle.repairs.last()?.operation else bu
 fn is_open_to(plan: Plan, bundles: [Bundle], bundle: Bundle, who: Size) -> Bool {
   match bundle.place {
     :cut if plan.operations[bundle.next].task is :join(_) => true
-    :cut => bundle.next == 0 or is_falling_behind(plan, bundles, bundle.label, bundle.next)
+    :cut => is_called_for(plan, bundles, bundle)
     :piled => not bundle.pieces.is_empty()
     :held(holder) => holder < who
     :cut_unmatched | :unmatched | :joined | :finished => false
   }
 }
 
-// Returns whether a part has been started for fewer garments than the operation before its first
-// has sent on.
-fn is_falling_behind(plan: Plan, bundles: [Bundle], label: Label, first: Size) -> Bool {
+// Returns whether a cut bundle's part is first on the line, or has been started for fewer garments
+// than the operation before its first has sent on.
+fn is_called_for(plan: Plan, bundles: [Bundle], cut: Bundle) -> Bool {
+  (label, first) = (cut.label, cut.next)
+  if first == 0 { return true }
+
   leader = Label { ..label, part: plan.operations[first - 1].part }
-  started = bundles.filter(bundle => bundle.label == label and bundle.place != :cut)
+  started = bundles.filter(bundle => bundle.label == label and bundle.place != cut.place)
   sent_on = bundles.filter(bundle => bundle.label == leader and bundle.next >= first)
   started.sum(bundle => bundle.pieces.size) * per_garment(plan, leader.part)
     < sent_on.sum(bundle => bundle.pieces.size) * per_garment(plan, label.part)
@@ -73,14 +76,19 @@ test "nobody waits unless her machine is in use, her neighbor isn't ready, or th
   })
 }
 
-test "no body waits at a join that has enough of its lot's parts" (seed: Int) {
+test "no body that's started or called for waits at a join that has enough parts" (seed: Int) {
   story = scenario(seed)
   _ = play(story, brigade => {
-    waiting = brigade.floor.ledger.bundles.filter(bundle => {
+    bundles = brigade.floor.ledger.bundles[..]
+    waiting = bundles.filter(bundle => {
       bundle.place is :cut_unmatched | :unmatched and not bundle.pieces.is_empty()
     })
 
     for bodies in waiting.filter(bundle => bundle.label.part == :body) {
+      if bodies.place == :cut_unmatched and not is_called_for(story.plan, bundles, bodies) {
+        continue
+      }
+
       :join(join) = story.plan.operations[bodies.next].task else panic("bodies only wait at a join")
       parts = waiting.filter(bundle => bundle.label == Label { ..bodies.label, part: join.part })
       expect parts.sum(bundle => bundle.pieces.size) < join.per_garment
