@@ -69,6 +69,16 @@ test "a fault is put down to the operator who finished its seam" {
     == [(1, 1000), (1, 2500)]
 }
 
+test "of the collars that wait at a join, the oldest goes first, and its fault with it" {
+  var line = Line.new(plan_of([careless(sew(:collar)), join(:collar, 1)], [all_rounder(2)]))
+  for _ in 0..3 { line.cut(lot, :collar, 1) }
+  line.run_until_idle()
+  for _ in 0..2 { line.cut(lot, :body, 1) }
+  line.run_until_idle()
+  expect line.defects().map(defect => (defect.fault.made_at_ms, defect.ended_at_ms))
+    == [(1000, 4000), (2000, 5000)]
+}
+
 test "an earlier inspection stops a fault sooner" {
   line = sewn(
     one_operator([careless(sew(:collar)), inspect(:collar), join(:collar, 1), inspect(:body)]),
