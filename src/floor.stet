@@ -27,8 +27,8 @@ type Supply {
   owed: Int = 0,
 }
 
-// What waits at one join for one lot. The parts are stacked into a single bundle.
-type Meeting { bodies: Deque<BundleId> = Deque(), parts: BundleId? = none }
+// What waits at one join for one lot, in the order in which it came.
+type Meeting { bodies: Deque<BundleId> = Deque(), parts: Deque<BundleId> = Deque() }
 
 pub type Floor {
   pub readonly ledger: Ledger,
@@ -174,22 +174,22 @@ fn Floor.meet(edit self, id: BundleId) {
 
   bundle = @ledger.bundles[id]
   at = bundle.next
+  :join(join) = @ledger.route.operations[at].task else panic("an unmatched bundle is at a join")
   key = (bundle.label.lot, at)
   @piles[at].unmatched += unmatched_work(bundle)
 
   edit meeting = @meetings.get_or_insert(key, Meeting {})
   if bundle.label.part == :body {
     meeting.bodies.push_back(id)
-  } else if meeting.parts is some(stack) {
-    @ledger.stack(id, stack)
   } else {
-    meeting.parts = id
+    meeting.parts.push_back(id)
   }
 
-  parts = meeting.parts else return
   while meeting.bodies.first() is some(bodies) {
     invariant leaves_held_alone(old @ledger.bundles, @ledger.bundles)
 
+    wanted = @ledger.bundles[bodies].pieces.size * join.per_garment
+    parts = meeting.stack_parts(edit @ledger, wanted) else return
     work_before = unmatched_work(@ledger.bundles[bodies]) + unmatched_work(@ledger.bundles[parts])
     matched = @ledger.join(bodies, parts) else return
     if matched == bodies { meeting.bodies.pop_front() }
@@ -200,6 +200,23 @@ fn Floor.meet(edit self, id: BundleId) {
     if garments.place == :piled { @piles[at].ready += garments.pieces.size }
     @queues[at].push_back(matched)
   }
+}
+
+// Makes one bundle of the parts that came first, with at least `wanted` pieces if there are that
+// many. The oldest are on top, since that's where a join takes them from.
+fn Meeting.stack_parts(edit self, edit ledger: Ledger, wanted: Int) -> BundleId? {
+  claim leaves_held_alone(old ledger.bundles, ledger.bundles)
+
+  var oldest = List<BundleId>(), count = 0
+  while count < wanted and @parts.pop_front() is some(id) {
+    oldest.push(id)
+    count += ledger.bundles[id].pieces.size
+  }
+
+  bottom = try oldest.pop()
+  for id in reverse oldest { ledger.stack(id, bottom) }
+  @parts.push_front(bottom)
+  bottom
 }
 
 // Returns what a bundle adds to its join's count of unmatched pieces.

@@ -4,7 +4,7 @@
 //
 // Three things are arbitrary, and done as the library does them so that the same dice fall on the
 // same pieces: the order of the throws, which piece takes a rejected one's place, and that a join
-// takes its pieces from the top.
+// takes a bundle's pieces from its top.
 
 import random { Rng }
 import /sewline { FaultCounts, OperatorReport, Practice }
@@ -140,7 +140,8 @@ fn Model.bring_to_join(edit self, arrival: Stack) {
   :join(join) = @plan.operations[arrival.next].task else panic("it's at a join")
   label = Label { ..arrival.label, part: join.part }
   waiting = replace(edit @unmatched, []) + [arrival]
-  var parts = waiting.filter(stack => stack.label == label).flat_map(stack => stack.pieces)
+  var parts =
+    waiting.reversed().filter(stack => stack.label == label).flat_map(stack => stack.pieces)
   are_parts_started = @stop_from(0, label) < arrival.next
   for stack in waiting.filter(stack => stack.label != label) {
     if stack.label.lot != label.lot or stack.next != arrival.next {
