@@ -10,7 +10,11 @@
 - **Who is credited with a piece that changes hands halfway through a seam?** Whoever finishes it.
   Any fault in that seam is put down to her too.
 - **When is a line balanced?** When its handover points have stopped moving and hardly anyone waits.
-  The planner says how much of each it will tolerate.
+  The planner says how much of each it will tolerate. Piles aren't part of the verdict.
+- **Should waiting count when nobody is taking over?** It only counts between a period's first and
+  last handovers, so that running out of cut work isn't held against the line. But a day with a
+  steady first hour is then `balanced` even if someone waits out the rest behind one huge bundle. The
+  timesheets show that wait. The alternative is to count the whole period, idle time and all.
 - **Can a piece be beyond repair?** No. The spec doesn't mention scrap, so a repair always works.
 - **What if the work outlasts the clock?** The plan's ranges allow it, with eleven million repairs
   that each take 27 years. `run_until_idle` then aborts when the clock overflows, after some 290
@@ -51,6 +55,9 @@
   first, a lot with no collars stays unstarted.
 - If a join has parts for only some of a bundle's bodies, those go on as a bundle of their own, and
   the rest wait. Piles have no limit.
+- Pieces that are only cut are in no pile, and count as not started, even if they begin at a join.
+  Bodies count as piled there once they're matched with parts that have had work. Parts count as
+  joined from when they're matched, which is before they're sewn on.
 - Practice is per operator and operation, and counts credited pieces. A repair, or an inspection that
   a piece fails, earns neither credit nor practice.
 - A piece that fails goes alone to the front of the pile of the operation at fault, and after its

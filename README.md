@@ -114,24 +114,27 @@ The proofs are about calls that return. They don't show that a call ends, or tha
 ## What's checked on every call
 
 The proofs above rely on these, and a call aborts if one fails: that a bundle only moves on once all
-its pieces are done, that a piece which awaits a repair earns no credit, and that a bundle which is
-picked up from a pile isn't already in someone's hands. Overflow and the ranges of the plan's
-numbers are checked in the same way.
+its pieces are done, that a piece which awaits a repair earns no credit, that the parts which are
+stacked together at a join are of one batch and size, and that a bundle which is picked up from a
+pile isn't already in someone's hands. Overflow and the ranges of the plan's numbers are checked in
+the same way.
 
 ## What's only tested
 
 Everything that decides what happens next: who goes where and when, the order of the piles, when a
 part is started, that nobody waits without a reason, and that every garment with all its parts does
-get finished. So are the times of walks and repairs, the piles' counts, the timesheets, the handover
-points and verdicts, the list of defects and its counts, that slicing time differently changes
-nothing, and the C interface itself.
+get finished. So are the times of walks and repairs, every report but `accounts`, that the speeds
+and distances in use are the plan's, that slicing time differently changes nothing, and the C
+interface itself.
 
 | Where | What it does |
 |-|-|
 | tests/agreement.tests | Compares every report but the verdict with a plain model's (tests/model.tests), on invented lines |
 | tests/seams.tests | Adds up the sewing on each piece with a stopwatch of its own, and sees who made each fault |
 | tests/waiting.tests | Finds a reason for each wait, without asking the code that moves the operators |
-| tests/rules.tests | Checks what each invented line has made and credited by the end |
+| tests/starting.tests | Checks that no part is started far ahead of the one before it |
+| tests/joining.tests | Marks pieces with faults, to see that a join uses the oldest bundles first |
+| tests/rules.tests | Checks what each invented line has made and credited, and that cutting piles nothing up |
 | tests/theory.tests | Compares simple lines with the published theory of bucket brigades |
 | test/hosts.sh | Calls the built library from C, on the planner's line and on very large ones |
 
