@@ -1,24 +1,7 @@
 # Notes
 
 ## Open questions about the spec
-- **What does an operator do when she isn't trained for her neighbor's work?** She leaves it, and
-  goes to the furthest-along work that she is trained for, which may be with someone earlier in the
-  chain. If there's none, she waits.
-- **How do three kinds of part share one chain?** The planner lists all operations in one order. An
-  operator who finishes the collars leaves them at their join, and goes on to the next operation's
-  part, of the same batch and size.
-- **Who is credited with a piece that changes hands halfway through a seam?** Whoever finishes it.
-  Any fault in that seam is put down to her too.
-- **When is a line balanced?** When its handover points have stopped moving and hardly anyone waits.
-  The planner says how much of each it will tolerate. Piles aren't part of the verdict.
-- **Should waiting count when nobody is taking over?** It only counts between a period's first and
-  last handovers, so that running out of cut work isn't held against the line. But a day with a
-  steady first hour is then `balanced` even if someone waits out the rest behind one huge bundle. The
-  timesheets show that wait. The alternative is to count the whole period, idle time and all.
-- **Can a piece be beyond repair?** No. The spec doesn't mention scrap, so a repair always works.
-- **What if the work outlasts the clock?** The plan's ranges allow it, with eleven million repairs
-  that each take 27 years. `run_until_idle` then aborts when the clock overflows, after some 290
-  million years, and doesn't return as though it had finished. Its `try_` form reports that instead.
+None.
 
 ## What must always hold
 1. **No mixed garments.** A body only gets sleeves and collars of its own size and cutting batch.
@@ -32,8 +15,20 @@
    all cut is finished, and two people never use one machine at once.
 7. **Looking changes nothing.** The same plan and cuts give the same results, however the planner
    slices the time.
+8. **The waiting share agrees with the timesheets.** It's what the planner would get by reading them
+   at both ends of the period, and leaving out the time when the line was idle.
+9. **No false approval.** A line is never called balanced for a period in which it waited more than
+   the planner tolerates.
+10. **A judgment stands.** That of a period that's over is the same whenever the planner asks, and
+    however she sliced the time.
 
 ## Other rules
+- The three kinds of part share one chain, since the planner lists all operations in one order. An
+  operator who finishes the collars leaves them at their join, and goes on to the next operation's
+  part, of the same batch and size.
+- An operator who isn't trained for her neighbor's work leaves it, and goes to the furthest-along
+  work that she is trained for, which may be with someone earlier in the chain. If there's none, she
+  waits.
 - An empty-handed operator goes to the furthest-along work that she's trained for, on a pile or with
   someone earlier in the chain. She leaves a pile that's ahead of her to those later in the chain,
   unless none of them is trained for it, or she has nothing else to do. With nothing else to do, she
@@ -44,6 +39,8 @@
 - A bundle is only taken over at its machine, and not while it's being carried or is already changing
   hands. She waits there for it. A repair can be taken over too, and counts in the verdict like any
   other handover.
+- A piece that changes hands halfway through a seam is credited to whoever finishes it. Any fault in
+  that seam is put down to her too.
 - When a finished bundle makes work for the very next operation, its operator goes on with that if
   she's trained for it, and passes the pile. Otherwise the bundle reaches its own next pile or join
   at once. Piles and joins serve bundles in the order in which they came.
@@ -64,6 +61,12 @@
   repair to the front of the inspection's. Those trips take no time. The fault that was made last is
   mended first, or of two made at once, that of the later operation. A faulty part that's already
   joined takes its garment back with it.
+- No piece is beyond repair, so a repair always works and nothing is scrapped.
+- A line is balanced when its handover points have stopped moving and hardly anyone waits. The
+  planner says how much of each it will tolerate. Piles aren't part of the verdict.
 - Each piece's time and each walk is rounded up to a whole millisecond. There are no breaks or shifts.
 - The spec gives no limits, but the plan's numbers have wide ranges so that no piece's or walk's time
   overflows. They're in src/plan.stet and the C header. A bundle has 1 to 1,000,000 pieces.
+- Work can outlast the clock, as with eleven million repairs that each take 27 years.
+  `run_until_idle` then aborts when the clock overflows, after some 290 million years, and doesn't
+  return as though it had finished. Its `try_` form reports that instead.
