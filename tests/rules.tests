@@ -1,6 +1,7 @@
 // Tries the rules in NOTES.md on invented lines, through the calls that a planner has.
 
 import /sewline { Line }
+import /src/balance { Tolerance }
 import /src/ledger { Label, Lot }
 import /src/plan { Part }
 import /src/samples { per_garment }
@@ -126,6 +127,13 @@ test "it makes no difference how the time is sliced" (seed: Int) {
   expect sliced.now_ms() == whole.now_ms() and sliced.operators() == whole.operators()
   expect sliced.handovers() == whole.handovers() and sliced.defects() == whole.defects()
   expect sliced.accounts() == whole.accounts() and sliced.piles() == whole.piles()
+
+  tolerance = Tolerance { mean_shift: 0.5, waiting_share: 0.5 }
+  for from_ms in [0, whole.now_ms() / 3] {
+    for to_ms in [whole.now_ms() / 2, whole.now_ms()] {
+      expect sliced.balance(from_ms, to_ms, tolerance) == whole.balance(from_ms, to_ms, tolerance)
+    }
+  }
 }
 
 test "the invented lines do reach handovers, repairs, escapes and shortages" {
