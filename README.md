@@ -80,6 +80,12 @@ Free what `accounts`, `operators` and `balance` return, with its `sewline_drop_â
 `piles` and `defects` point into the line, and are valid until it next changes. A line keeps its
 whole history: 250,000 garments of 40 operations take about a second and 80 MB.
 
+`balance` takes any two times, and judges the period from the first up to just before the second.
+Its waiting share is the part of the operators' time that their timesheets count as waiting, whether
+or not anyone took over, and including while the line fills and empties. It leaves out any time
+before 0, after the present, or when the line was idle, so running out of cuts isn't held against
+the line. If no time is left there's no share. Otherwise there is one, whatever the verdict.
+
 ## What's proved
 
 These hold for any plan and any cuts. All bundles and credits are kept in one ledger
@@ -131,6 +137,8 @@ interface itself.
 |-|-|
 | tests/agreement.tests | Compares every report but the verdict with a plain model's (tests/model.tests), on invented lines |
 | tests/seams.tests | Adds up the sewing on each piece with a stopwatch of its own, and sees who made each fault |
+| tests/timesheets.tests | Compares the waiting share and the verdict with the timesheets, and asks again later |
+| tests/verdicts.tests | Judges periods of a small line whose waiting was worked out by hand |
 | tests/waiting.tests | Finds a reason for each wait, without asking the code that moves the operators |
 | tests/starting.tests | Checks that no part is started far ahead of the one before it |
 | tests/joining.tests | Marks pieces with faults, to see that a join uses the oldest bundles first |

@@ -134,13 +134,16 @@ export fn Line.piles(self) -> [Pile] { @brigade.floor.piles }
 // Returns every handover so far, oldest first. It's valid until the line next changes.
 export fn Line.handovers(self) -> [Handover] { @brigade.handovers }
 
-// Judges whether the line balanced itself, by the handovers from one time up to just before
-// another.
+// Judges whether the line balanced itself, by its handovers and all of its waiting from one time up
+// to just before another. Time in which it was idle is left out. Any two times may be given, and if
+// they're in the wrong order the period is empty.
 export fn Line.balance(self, from_ms: Int, to_ms: Int, tolerance: Tolerance) -> Balance {
   all = @brigade.handovers[..]
   since = all[all.partition_point(handover => handover.at_ms < from_ms)..]
   period = since[..since.partition_point(handover => handover.at_ms < to_ms)]
-  balance_of(period, @brigade.workers.size, tolerance)
+  operator_count = @brigade.workers.size
+  tally = @brigade.workload.tally(from_ms, min(to_ms, @brigade.now_ms), operator_count)
+  balance_of(period, tally.waiting_share(), operator_count, tolerance)
 }
 
 // Returns every fault that has been found or has escaped, in the order in which they came to light.

@@ -42,8 +42,10 @@ pub data Balance {
   verdict: Verdict,
   // One for each operator who took over any work, in the chain's order.
   boundaries: List<Boundary>,
-  // The share of the operators' time that they waited, between the period's first and last
-  // handovers. There's none unless some time passed between those.
+  // The share of the operators' time that they waited, as their timesheets count it. It covers the
+  // whole period, whether or not anyone took over, except for any time before 0, after the present,
+  // or when the line was idle. There's none if that leaves no time, and otherwise there's one
+  // whatever the verdict.
   waiting_share: F64?,
 }
 
@@ -67,8 +69,13 @@ pub fn WorkScale.point(self, operation: Size, share_done: F64) -> F64 {
   (start + share_done * (end - start)) / F64(@work_before[@work_before.size - 1])
 }
 
-// Judges a period by its handovers, which are in order of time.
-pub fn balance_of(handovers: [Handover], operator_count: Size, tolerance: Tolerance) -> Balance {
+// Judges a period by its waiting and its handovers, which are in order of time.
+pub fn balance_of(
+  handovers: [Handover],
+  waiting_share: F64?,
+  operator_count: Size,
+  tolerance: Tolerance,
+) -> Balance {
   var points = List.filled(operator_count, List<F64>())
   for handover in handovers { points[handover.taker].push(handover.point) }
 
@@ -77,7 +84,6 @@ pub fn balance_of(handovers: [Handover], operator_count: Size, tolerance: Tolera
     if boundary_of(taker, own_points) is some(boundary) { boundaries.push(boundary) }
   }
 
-  waiting_share = waiting_share_of(handovers)
   verdict = verdict_of(boundaries, operator_count, waiting_share, tolerance)
   Balance { verdict, boundaries, waiting_share }
 }
@@ -96,13 +102,6 @@ fn boundary_of(taker: Size, points: [F64]) -> Boundary? {
   Boundary { taker, handovers: points.size, mean, lowest, highest, mean_shift }
 }
 
-fn waiting_share_of(handovers: [Handover]) -> F64? {
-  first = try handovers.first()
-  last = try handovers.last()
-  if first.at_ms == last.at_ms { return none }
-  (last.mean_waiting_ms - first.mean_waiting_ms) / F64(last.at_ms - first.at_ms)
-}
-
 fn verdict_of(
   boundaries: [Boundary],
   operator_count: Size,
@@ -110,10 +109,8 @@ fn verdict_of(
   tolerance: Tolerance,
 ) -> Verdict {
   waiting = waiting_share else return :too_few_handovers
-  if boundaries.count(boundary => boundary.handovers >= 2) < operator_count - 1 {
-    return :too_few_handovers
-  }
-
+  regular_takers = boundaries.count(boundary => boundary.handovers >= 2)
+  if operator_count == 1 or regular_takers < operator_count - 1 { return :too_few_handovers }
   if boundaries.any(boundary => boundary.mean_shift > tolerance.mean_shift) { return :shifting }
   if waiting > tolerance.waiting_share { :held_up } else { :balanced }
 }

@@ -3,7 +3,7 @@ import ./samples { route_of, shirt }
 const strict = Tolerance { mean_shift: 0.125, waiting_share: 0.25 }
 
 // Operator 1 takes over at each point in turn, a second apart.
-fn handovers_at(points: [F64], waiting_share: F64 = 0.0) -> List<Handover> {
+fn handovers_at(points: [F64]) -> List<Handover> {
   List.filled_by(points.size, at => Handover {
     at_ms: 1000 * (at + 5),
     giver: 0,
@@ -14,7 +14,7 @@ fn handovers_at(points: [F64], waiting_share: F64 = 0.0) -> List<Handover> {
     pieces: 1,
     pieces_done: 0,
     point: points[at],
-    mean_waiting_ms: 4000.0 + waiting_share * 1000.0 * F64(at),
+    mean_waiting_ms: 0.0,
   })
 }
 
@@ -25,7 +25,7 @@ test "a point counts the work on both sleeves" {
 }
 
 test "points that swing back and forth are shifting" {
-  balance = balance_of(handovers_at([0.25, 0.75, 0.25, 0.75]), 2, strict)
+  balance = balance_of(handovers_at([0.25, 0.75, 0.25, 0.75]), 0.0, 2, strict)
   expect balance.verdict == :shifting
   expect balance.boundaries == [
     Boundary { taker: 1, handovers: 4, mean: 0.5, lowest: 0.25, highest: 0.75, mean_shift: 0.5 },
@@ -34,7 +34,7 @@ test "points that swing back and forth are shifting" {
 
 test "a boundary's lowest and highest points may come at any handover" {
   points = each([0.25, 0.5, 0.75], [0.75, 0.5, 0.25], [0.5, 0.25, 0.75], [0.5, 0.75, 0.25])
-  boundary = balance_of(handovers_at(points), 2, strict).boundaries[0]
+  boundary = balance_of(handovers_at(points), 0.0, 2, strict).boundaries[0]
   expect (boundary.lowest, boundary.mean, boundary.highest) == (0.25, 0.5, 0.75)
 }
 
@@ -46,28 +46,29 @@ fn handovers_of_two(second: [F64], third: [F64]) -> List<Handover> {
 
 test "one point that shifts is enough, whoever's it is" {
   (steady, moving) = ([0.5, 0.5, 0.5], [0.25, 0.5, 0.25])
-  expect balance_of(handovers_of_two(steady, steady), 3, strict).verdict == :balanced
-  expect balance_of(handovers_of_two(steady, moving), 3, strict).verdict == :shifting
-  expect balance_of(handovers_of_two(moving, steady), 3, strict).verdict == :shifting
+  expect balance_of(handovers_of_two(steady, steady), 0.0, 3, strict).verdict == :balanced
+  expect balance_of(handovers_of_two(steady, moving), 0.0, 3, strict).verdict == :shifting
+  expect balance_of(handovers_of_two(moving, steady), 0.0, 3, strict).verdict == :shifting
 }
 
 test "a line that both shifts and waits is called shifting" {
-  expect balance_of(handovers_at([0.25, 0.75], 0.5), 2, strict).verdict == :shifting
+  expect balance_of(handovers_at([0.25, 0.75]), 0.5, 2, strict).verdict == :shifting
 }
 
 test "a line that's just at both tolerances is balanced" {
-  expect balance_of(handovers_at([0.25, 0.375, 0.5], 0.25), 2, strict).verdict == :balanced
+  expect balance_of(handovers_at([0.25, 0.375, 0.5]), 0.25, 2, strict).verdict == :balanced
 }
 
 test "steady points don't make up for waiting" {
-  balance = balance_of(handovers_at([0.5, 0.5, 0.5], 0.5), 2, strict)
+  balance = balance_of(handovers_at([0.5, 0.5, 0.5]), 0.5, 2, strict)
   expect balance.verdict == :held_up and balance.waiting_share == 0.5
 }
 
 test "there's no verdict until everyone after the first has taken over twice" {
-  expect balance_of([], each(1, 2), strict).verdict == :too_few_handovers
-  expect balance_of(handovers_at([0.5]), 2, strict).verdict == :too_few_handovers
-  expect balance_of(handovers_at([0.5, 0.5]), 3, strict).verdict == :too_few_handovers
-  expect balance_of(handovers_of_two([0.5, 0.5], [0.5]), 3, strict).verdict == :too_few_handovers
-  expect balance_of(handovers_of_two([0.5, 0.5], [0.5, 0.5]), 3, strict).verdict == :balanced
+  expect balance_of([], each(none, some(0.0)), each(1, 2), strict).verdict == :too_few_handovers
+  expect balance_of(handovers_at([0.5]), 0.0, 2, strict).verdict == :too_few_handovers
+  expect balance_of(handovers_at([0.5, 0.5]), 0.0, 3, strict).verdict == :too_few_handovers
+  expect balance_of(handovers_of_two([0.5, 0.5], [0.5]), 0.0, 3, strict).verdict
+    == :too_few_handovers
+  expect balance_of(handovers_of_two([0.5, 0.5], [0.5, 0.5]), 0.0, 3, strict).verdict == :balanced
 }

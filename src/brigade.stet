@@ -10,6 +10,7 @@ import ./plan { BadPlan, Plan, WalkingSpeed }
 import ./quality { Quality }
 import ./route { Route }
 import ./worker { Activity, Job, Worker }
+import ./workload { Workload }
 
 pub type Brigade {
   pub readonly floor: Floor,
@@ -17,10 +18,13 @@ pub type Brigade {
   pub readonly workers: List<Worker>,
   pub readonly now_ms: Int = 0,
   pub readonly handovers: List<Handover> = [],
+  // C holds a Line by value, so its size is part of the interface. The Box and the two u32s keep
+  // it.
+  pub readonly workload: Box<Workload> = Box.of(Workload.new()),
   scale: WorkScale,
   walking_cm_per_second: WalkingSpeed,
-  handover_ms: Int,
-  repair_percent: Int,
+  handover_ms: u32,
+  repair_percent: u32,
 }
   // **Trained hands only.** She has the bundle that the ledger says, and only sews it at the
   // operation that it has reached, which the ledger's own claim says that she's trained for.
@@ -83,8 +87,8 @@ pub fn Brigade.new(plan: Plan) -> Brigade fails BadPlan {
     // `List.filled` would read a Worker's padding, which a host's Valgrind reports.
     workers: List.filled_by(plan.operators.size, _ => Worker.new()),
     walking_cm_per_second: plan.walking_cm_per_second,
-    handover_ms: plan.handover_ms,
-    repair_percent: plan.repair_percent,
+    handover_ms: u32(plan.handover_ms),
+    repair_percent: u32(plan.repair_percent),
   }
 }
 
@@ -143,6 +147,7 @@ fn Brigade.make_moves(edit self) {
   }
 
   @floor.record_peaks()
+  @workload.record(@now_ms, @workers.count(worker => worker.activity != :waiting))
 }
 
 // Returns false if she has to go on waiting.
