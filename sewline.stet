@@ -1,7 +1,7 @@
 // Simulates a sewing line whose operators walk back to take over one another's bundles.
 
 import ./src/accounts { Account, accounts_of, is_right, total }
-import ./src/balance { Balance, Handover, Tolerance, balance_of }
+import ./src/balance { Balance, Handover, Tolerance, balance_of, has_settled }
 import ./src/brigade { Brigade }
 import ./src/crew { speed_after, speed_per_percent }
 import ./src/floor { BadCut, Pile }
@@ -138,6 +138,19 @@ export fn Line.handovers(self) -> [Handover] { @brigade.handovers }
 // to just before another. Time in which it was idle is left out. Any two times may be given, and if
 // they're in the wrong order the period is empty.
 export fn Line.balance(self, from_ms: Int, to_ms: Int, tolerance: Tolerance) -> Balance {
+  // **No false approval.**
+  claim if result.verdict == :balanced {
+    result.waiting_share is some(share) and not share > tolerance.waiting_share
+  }
+
+  // A line whose points have settled is held up just when it waits more than the planner tolerates.
+  claim if result.waiting_share is some(share)
+      and has_settled(result.boundaries, @brigade.workers.size, tolerance) {
+    result.verdict == if share > tolerance.waiting_share { :held_up } else { :balanced }
+  } else {
+    result.verdict is :too_few_handovers | :shifting
+  }
+
   all = @brigade.handovers[..]
   since = all[all.partition_point(handover => handover.at_ms < from_ms)..]
   period = since[..since.partition_point(handover => handover.at_ms < to_ms)]

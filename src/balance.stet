@@ -49,6 +49,13 @@ pub data Balance {
   waiting_share: F64?,
 }
 
+// Says that all but one of the operators took over at least twice, and that no point moved too far.
+pub spec fn has_settled(boundaries: [Boundary], operator_count: Int, tolerance: Tolerance) -> Bool {
+  operator_count != 1
+    and boundaries.count(boundary => boundary.handovers >= 2) >= operator_count - 1
+    and every boundary in boundaries { not boundary.mean_shift > tolerance.mean_shift }
+}
+
 // Measures progress along the line by standard time.
 pub type WorkScale { work_before: List<Int> }
 
