@@ -138,6 +138,15 @@ export fn Line.handovers(self) -> [Handover] { @brigade.handovers }
 // to just before another. Time in which it was idle is left out. Any two times may be given, and if
 // they're in the wrong order the period is empty.
 export fn Line.balance(self, from_ms: Int, to_ms: Int, tolerance: Tolerance) -> Balance {
+  // The share is that of the time when the line wasn't idle, up to the present.
+  spec end_ms = min(to_ms, @brigade.now_ms)
+  spec total_ms = @brigade.workers.size * @brigade.workload.running_ms(from_ms, end_ms)
+  spec waiting_ms = total_ms - @brigade.workload.busy_ms(from_ms, end_ms)
+  claim identical(
+    result.waiting_share,
+    if total_ms == 0 { none } else { some(F64(waiting_ms) / F64(total_ms)) },
+  )
+
   // **No false approval.**
   claim if result.verdict == :balanced {
     result.waiting_share is some(share) and not share > tolerance.waiting_share
