@@ -44,6 +44,10 @@ pub data FaultCounts {
 pub type Line { brigade: Brigade }
   // **No piece lost.** Only the planner's cuts add to what has to be accounted for.
   claim every method except [cut] { identical(cut_counts(self), cut_counts(old self)) }
+  // **The waiting share agrees with the timesheets.** The workload that it comes from does so at
+  // every moment, and what it says of the past never changes.
+  claim @brigade.fits_timesheets()
+  claim every method { @brigade.extends(old @brigade) }
   // The operations and the training stay as the plan gave them.
   claim every method {
     identical(@brigade.floor.ledger.route, old @brigade.floor.ledger.route)
@@ -109,7 +113,11 @@ export fn Line.run_for(edit self, ms: Int) fails BadTime {
 export fn Line.run_until_idle(edit self) { @brigade.run_until_idle() }
 
 // Returns whether nothing more can be done with what has been cut.
-export fn Line.is_idle(self) -> Bool { @brigade.next_event_ms() is none }
+export fn Line.is_idle(self) -> Bool {
+  claim result == (@brigade.workload.busy_at(@brigade.now_ms) == 0)
+
+  @brigade.next_event_ms() is none
+}
 
 export fn Line.now_ms(self) -> Int { @brigade.now_ms }
 
@@ -187,6 +195,11 @@ export fn Line.fault_counts(self) -> FaultCounts {
 
 // Returns a report on each operator, in the plan's order.
 export fn Line.operators(self) -> List<OperatorReport> {
+  claim result.size == @brigade.workers.size
+  claim every who, report in result {
+    report.time.waiting_ms == @brigade.workers[who].waited_by(@brigade.now_ms)
+  }
+
   List.filled_by(@brigade.workers.size, who => {
     worker = @brigade.workers[who]
     OperatorReport {

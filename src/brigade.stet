@@ -9,8 +9,8 @@ import ./ledger { Bundle, BundleId, Fault, Label, Ledger }
 import ./plan { BadPlan, Plan, WalkingSpeed }
 import ./quality { Quality }
 import ./route { Route }
-import ./worker { Activity, Job, Worker }
-import ./workload { Workload }
+import ./worker { Activity, Job, Worker, time_passes }
+import ./workload { Workload, stays_steady }
 
 pub type Brigade {
   pub readonly floor: Floor,
@@ -38,6 +38,38 @@ pub type Brigade {
   claim every who, worker in @workers {
     if worker.job?.has_machine == true { is_free_for(who, @workers, @floor.ledger.route) }
   }
+  // Nothing is overdue, and nothing is recorded ahead of the clock.
+  claim every worker in @workers { (worker.until_ms else @now_ms) >= @now_ms }
+  claim @now_ms >= 0 and @workload.ends_by(@now_ms)
+  // Only the clock's running adds to the waiting on the timesheets.
+  claim every method except [run_until, run_until_idle, step_to, advance_clock] {
+    @now_ms == old @now_ms
+      and @workers.size == old @workers.size
+      and @waited_ms() == (old self).waited_ms()
+  }
+  // The workload keeps in step with the timesheets, and its past stays as it was.
+  claim every pub method {
+    if (old self).fits_timesheets() { @fits_timesheets() }
+  }
+  claim every pub method { @extends(old self) }
+
+// Says that the workload has the present count of busy operators, and accounts for all the waiting
+// on their timesheets.
+pub spec fn Brigade.fits_timesheets(self) -> Bool {
+  @workload.busy_at(@now_ms) == @busy_count()
+    and @waited_ms() == @workers.size * @now_ms - @workload.busy_ms(0, @now_ms)
+}
+
+spec fn Brigade.busy_count(self) -> Int { @workers.count(worker => worker.activity != :waiting) }
+
+spec fn Brigade.waited_ms(self) -> Int { @workers.sum(worker => worker.waited_by(@now_ms)) }
+
+// Says that the record of the time before some earlier state is as it was then.
+pub spec fn Brigade.extends(self, earlier: Brigade) -> Bool {
+  @now_ms >= earlier.now_ms and @workers.size == earlier.workers.size and every ms: Int {
+    ms >= earlier.now_ms or @workload.busy_at(ms) == earlier.workload.busy_at(ms)
+  }
+}
 
 spec fn fits_ledger(job: Job, who: Size, at: Size, bundles: [Bundle]) -> Bool {
   job.bundle < bundles.size
@@ -78,6 +110,8 @@ spec fn own_speed(ledger: Ledger, who: Size, at: Size) -> Int {
 type Opening { operation: Size, holder: Size? }
 
 pub fn Brigade.new(plan: Plan) -> Brigade fails BadPlan {
+  claim if succeeds { result.fits_timesheets() }
+
   route = Route.new(plan.operations, plan.machines)
   crew = Crew.new(plan.operators, route.end())
   Brigade {
@@ -101,7 +135,7 @@ pub fn Brigade.run_until(edit self, end_ms: Int) {
   require end_ms >= @now_ms
 
   while @next_event_ms() is some(moment) and moment <= end_ms { @step_to(moment) }
-  @now_ms = end_ms
+  @advance_clock(end_ms)
 }
 
 // Runs until everyone is waiting, which only a new cut can change.
@@ -110,6 +144,9 @@ pub fn Brigade.run_until_idle(edit self) {
 }
 
 pub fn Brigade.next_event_ms(self) -> Int? {
+  claim (result is none) == @workers.all(worker => worker.activity == :waiting)
+  claim if result is some(moment) { @now_ms <= moment and @has_nothing_due_before(moment) }
+
   var earliest: Int? = none
   for worker in @workers {
     if worker.until_ms is some(until) { earliest = min(until, earliest else until) }
@@ -118,13 +155,35 @@ pub fn Brigade.next_event_ms(self) -> Int? {
   earliest
 }
 
+spec fn Brigade.has_nothing_due_before(self, moment: Int) -> Bool {
+  every worker in @workers { (worker.until_ms else moment) >= moment }
+}
+
+fn Brigade.advance_clock(edit self, moment: Int) {
+  proved require @now_ms <= moment and @has_nothing_due_before(moment)
+  claim if (old self).fits_timesheets() { @fits_timesheets() }
+
+  proof time_passes(@workers, @now_ms, moment)
+  proof stays_steady(@workload.value, @now_ms, moment)
+  @now_ms = moment
+}
+
 // Every activity that's due ends before anyone moves, so a piece that's finished just as a neighbor
 // arrives belongs to the operator who sewed it.
 fn Brigade.step_to(edit self, moment: Int) {
-  @now_ms = moment
+  proved require @now_ms <= moment and @has_nothing_due_before(moment)
+  claim @now_ms == moment and @extends(old self)
+  claim if (old self).fits_timesheets() { @fits_timesheets() }
+
+  @advance_clock(moment)
+  spec before = self
   bundle_count = @floor.ledger.bundles.size
   var is_anyone_free = false
   for who in reverse 0..@workers.size {
+    invariant @now_ms == moment and identical(@workload, before.workload)
+    invariant @workers.size == before.workers.size and @waited_ms() == before.waited_ms()
+    invariant is_anyone_free or @busy_count() == before.busy_count()
+
     if @workers[who].until_ms != moment { continue }
     @end_activity(who)
     if @workers[who].activity == :waiting { is_anyone_free = true }
@@ -138,6 +197,9 @@ fn Brigade.step_to(edit self, moment: Int) {
 // Lets the waiting operators act until none can. Those later in the chain go first, so they get a
 // machine that several want.
 fn Brigade.make_moves(edit self) {
+  claim @extends(old self) and @workload.busy_at(@now_ms) == @busy_count()
+  claim @workload.busy_ms(0, @now_ms) == (old @workload).busy_ms(0, @now_ms)
+
   var has_anyone_moved = true
   while has_anyone_moved {
     has_anyone_moved = false

@@ -33,6 +33,11 @@ pub type Worker {
   pub readonly until_ms: Int? = none,
   earlier: Timesheet = Timesheet {},
 }
+  claim (@activity == :waiting) == (@until_ms is none)
+
+pub spec fn Worker.waited_by(self, now_ms: Int) -> Int {
+  @earlier.waiting_ms + if @activity == :waiting { now_ms - @since_ms } else { 0 }
+}
 
 pub fn Worker.new() -> Worker { Worker {} }
 
@@ -40,6 +45,8 @@ pub fn Worker.is_working(self) -> Bool { @activity is :sewing | :repairing }
 
 // Starts an activity. One that takes no time is over at once.
 pub fn Worker.begin(edit self, activity: Activity, now_ms: Int, lasting_ms: Int) {
+  proved require activity != :waiting
+
   @stop(now_ms)
   if lasting_ms > 0 { (@activity, @until_ms) = (activity, now_ms + lasting_ms) }
 }
@@ -61,4 +68,13 @@ pub fn Worker.timesheet(self, now_ms: Int) -> Timesheet {
   }
 
   sheet
+}
+
+// While nobody changes what she's doing, the timesheets gain the time of all those who wait.
+pub proof fn time_passes(workers: [Worker], from_ms: Int, to_ms: Int) {
+  claim workers.sum(worker => worker.waited_by(to_ms))
+    == workers.sum(worker => worker.waited_by(from_ms))
+      + (to_ms - from_ms) * (workers.size - workers.count(worker => worker.activity != :waiting))
+
+  if workers.size > 0 { time_passes(workers[..workers.size - 1], from_ms, to_ms) }
 }

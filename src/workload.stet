@@ -40,7 +40,7 @@ pub fn Workload.new() -> Workload { Workload {} }
 
 // Notes how many are busy from now on.
 pub fn Workload.record(edit self, now_ms: Int, busy: Size) {
-  require (@changes.last()?.at_ms else now_ms) <= now_ms
+  proved require @ends_by(now_ms)
   claim @ends_by(now_ms)
   claim every ms: Int {
     @busy_at(ms) == if ms < now_ms { (old self).busy_at(ms) } else { busy }
@@ -105,13 +105,7 @@ proof fn between_changes(changes: [Change], count: Int, ms: Int) {
 }
 
 // What a stretch of time adds to a period, if the same number are busy all through it.
-pub proof fn steady_stretch(
-  workload: Workload,
-  from_ms: Int,
-  start_ms: Int,
-  end_ms: Int,
-  busy: Int,
-) {
+proof fn steady_stretch(workload: Workload, from_ms: Int, start_ms: Int, end_ms: Int, busy: Int) {
   require from_ms <= start_ms <= end_ms
   require every ms in start_ms..end_ms { workload.busy_at(ms) == busy }
   decreases end_ms - start_ms
@@ -123,4 +117,14 @@ pub proof fn steady_stretch(
   if start_ms < end_ms {
     steady_stretch(workload, from_ms, start_ms, end_ms - 1, busy)
   }
+}
+
+// The last count goes on until another is recorded.
+pub proof fn stays_steady(workload: Workload, now_ms: Int, later_ms: Int) {
+  require 0 <= now_ms <= later_ms and workload.ends_by(now_ms)
+  claim workload.busy_at(later_ms) == workload.busy_at(now_ms)
+  claim workload.busy_ms(0, later_ms)
+    == workload.busy_ms(0, now_ms) + workload.busy_at(now_ms) * (later_ms - now_ms)
+
+  steady_stretch(workload, 0, now_ms, later_ms, workload.busy_at(now_ms))
 }
