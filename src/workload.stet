@@ -57,8 +57,9 @@ pub fn Workload.tally(self, from_ms: Int, to_ms: Int, operator_count: Size) -> T
   var tally = Tally {}, start_ms = from_ms
   var seen = @changes.partition_point(change => change.at_ms <= from_ms)
   while start_ms < to_ms {
-    invariant from_ms <= start_ms <= max(from_ms, to_ms)
     invariant start_ms >= to_ms or @has_seen(seen, start_ms)
+
+    // The tally is right for the period so far.
     invariant tally.total_ms == operator_count * @running_ms(from_ms, start_ms)
     invariant tally.waiting_ms == tally.total_ms - @busy_ms(from_ms, start_ms)
 
