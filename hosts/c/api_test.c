@@ -108,6 +108,28 @@ static void test_handovers_are_reported_and_judged(void) {
   sewline_drop_Line(&line);
 }
 
+static void test_a_huge_bundle_holds_the_line_up(void) {
+  Sample sample;
+  fill(&sample);
+  for (int at = 0; at < 2; at++) {
+    sample.operations[at] = (sewline_Operation){.part = sewline_Part_body, .machine = at, .standard_ms = 1000};
+    sample.machines[at].position_cm = 0;
+    sample.operators[at].skills.size = 2;
+  }
+  sample.plan.operations.size = 2;
+  sewline_Line line = new_line(&sample);
+  for (int bundle = 0; bundle < 20; bundle++) cut(&line, 40, sewline_Part_body, 1);
+  cut(&line, 40, sewline_Part_body, 100);
+  sewline_Line_run_until_idle(&line);
+
+  sewline_Tolerance tolerance = {.mean_shift = 0.1, .waiting_share = 0.05};
+  sewline_Balance balance = sewline_Line_balance(&line, INT64_MIN, INT64_MAX, &tolerance);
+  EXPECT(balance.verdict == sewline_Verdict_held_up);
+  EXPECT(balance.waiting_share.is_some && balance.waiting_share.value == 200.0 / 440.0);
+  sewline_drop_Balance(&balance);
+  sewline_drop_Line(&line);
+}
+
 static void test_defects_are_traced(void) {
   Sample sample;
   fill(&sample);
@@ -169,6 +191,7 @@ static void test_a_number_out_of_range_stops_the_call(void) {
 int main(void) {
   test_garments_are_made_and_accounted_for();
   test_handovers_are_reported_and_judged();
+  test_a_huge_bundle_holds_the_line_up();
   test_defects_are_traced();
   test_a_refused_call_leaves_the_line_usable();
   test_a_bad_plan_is_explained();
