@@ -78,7 +78,8 @@ int main(void) {
 
 Free what `accounts`, `operators` and `balance` return, with its `sewline_drop_…`. `handovers`,
 `piles` and `defects` point into the line, and are valid until it next changes. A line keeps its
-whole history: 250,000 garments of 40 operations take about a second and 80 MB.
+whole history. With 40 operations and 12 operators, 250,000 garments take about a second and 80 MB
+in bundles of 10, or 5 seconds and 500 MB in bundles of 1.
 
 `balance` takes any two times, and judges the period from the first up to just before the second.
 Its waiting share is the part of the operators' time that their timesheets count as waiting, whether
@@ -111,6 +112,13 @@ These hold for any plan and any cuts. All bundles and credits are kept in one le
   sent back keeps every fault, and the first to be mended is the latest of those that were found.
   Which garment gets a joined part's fault, and what `defects` reports, are only tested.
 - **One person at a machine.** Two people never sew or repair on one machine at once.
+- **The waiting share agrees with the timesheets.** The line's record of how many operators were busy
+  accounts for all the waiting that `operators` reports, and has nobody busy just when `is_idle` says
+  so. For any two times, the share is what that record gives for the period up to the present, less
+  its idle time. The record of the past never changes, so nor does the share of a period that's over.
+- **No false approval.** A line is never called `balanced` with a share above the planner's
+  tolerance. If the boundaries that are reported have settled, it's `held_up` just when the share is
+  above it. Working out the boundaries is only tested.
 - Practice never slows anyone, or takes her beyond her best speed.
 - `cut` and `run_for` accept all that's within their limits, and change nothing when they refuse. The
   checks on a plan's operations and skills refuse just those that break a rule in `BadPlan`.
@@ -129,9 +137,9 @@ the same way.
 
 Everything that decides what happens next: who goes where and when, the order of the piles, when a
 part is started, that nobody waits without a reason, and that every garment with all its parts does
-get finished. So are the times of walks and repairs, every report but `accounts`, that the speeds
-and distances in use are the plan's, that slicing time differently changes nothing, and the C
-interface itself.
+get finished. So are the times of walks and repairs, all that the reports say beyond what's proved
+above, that the speeds and distances in use are the plan's, that the boundaries of a period that's
+over stay the same, that slicing time differently changes nothing, and the C interface itself.
 
 | Where | What it does |
 |-|-|
