@@ -21,6 +21,10 @@ None.
    the planner tolerates.
 10. **A judgment stands.** That of a period that's over is the same whenever the planner asks, and
     however she sliced the time.
+11. **No machine wasted or shared.** Nobody waits for a machine while one that her bundle's operation
+    may use is free, and no two bundles ever have the same machine.
+12. **The machines agree with the operators.** Their working times add up to the timesheets' sewing
+    and repairing, and their pieces add up to the operators' credits.
 
 ## Other rules
 - The three kinds of part share one chain, since the planner lists all operations in one order. An
@@ -33,19 +37,35 @@ None.
   someone earlier in the chain. She leaves a pile that's ahead of her to those later in the chain,
   unless none of them is trained for it, or she has nothing else to do. With nothing else to do, she
   goes to the first such pile in the order of the operations.
-- At one operation, the bundle that has the machine is furthest along. Then come those in other
-  hands, the later in the chain first, and then the pile.
-- She walks straight there, and chooses again when she arrives.
-- A bundle is only taken over at its machine, and not while it's being carried or is already changing
-  hands. She waits there for it. A repair can be taken over too, and counts in the verdict like any
-  other handover.
+- At one operation, the bundles that have machines are furthest along, then those in other hands, and
+  then the pile. Of two that have machines, or two that don't, the one that's held later in the chain
+  is further along, whatever their progress.
+- She walks straight there, from the machine where she really is, and chooses again when she arrives.
+- A bundle is only taken over at the machine that it has, or else at its operation's own, and not
+  while it's being carried or is already changing hands. She waits there for it. A repair can be
+  taken over too, and counts in the verdict like any other handover.
 - A piece that changes hands halfway through a seam is credited to whoever finishes it. Any fault in
   that seam is put down to her too.
 - When a finished bundle makes work for the very next operation, its operator goes on with that if
   she's trained for it, and passes the pile. Otherwise the bundle reaches its own next pile or join
   at once. Piles and joins serve bundles in the order in which they came.
-- A bundle keeps its machine until all its pieces are done. If several people want a machine, the one
-  who's last in the chain gets it.
+- Any operation may list spares from the plan's machines, even ones that other operations use. A plan
+  is refused if a spare isn't in it, is listed twice for one operation, or is that operation's own.
+- An operation has one pile, at its own machine. An operator picks up a bundle there, and carries
+  there any bundle that has yet to get a machine, even if she's already at one of the spares.
+- There she takes the operation's own machine if it's free, or else the first free spare in the order
+  listed, however far off. If none is free, she waits there for any of them. If several people want
+  machines at once, the last in the chain chooses first. A repair gets its machine in the same way.
+- A bundle has its machine from the moment it's taken, so nobody else can have it during the walk
+  there. It keeps that one until all its pieces are done, even if it changes hands or another comes
+  free, and is never split between machines.
+- Bundles may overtake one another, and go on in the order in which they finish. If two finish at
+  once, the one that's held later in the chain goes first. Each repaired piece goes to the front of a
+  pile, so there the one that went first ends up behind.
+- Training, practice, mistakes and handover points belong to the operation, whichever machine is
+  used. A defect's distance is measured between the operations' own machines.
+- The reports on machines and operations count from time 0 to the present millisecond. An operation's
+  waiting is only that with a bundle in hand, and leaves out the time that a handover takes.
 - The first part on the line is started in the order in which it was cut. A later part is only
   started once the operation before its first has done pieces of the same batch and size, and just
   enough bundles to keep up. That holds for bodies that begin at a join too. So if collars come
