@@ -18,13 +18,11 @@ pub type Brigade {
   pub readonly workers: List<Worker>,
   pub readonly now_ms: Int = 0,
   pub readonly handovers: List<Handover> = [],
-  // C holds a Line by value, so its size is part of the interface. The Box and the two u32s keep
-  // it.
-  pub readonly workload: Box<Workload> = Box.of(Workload.new()),
+  pub readonly workload: Workload = Workload.new(),
   scale: WorkScale,
   walking_cm_per_second: WalkingSpeed,
-  handover_ms: u32,
-  repair_percent: u32,
+  handover_ms: Int,
+  repair_percent: Int,
 }
   // **Trained hands only.** She has the bundle that the ledger says, and only sews it at the
   // operation that it has reached, which the ledger's own claim says that she's trained for.
@@ -121,8 +119,8 @@ pub fn Brigade.new(plan: Plan) -> Brigade fails BadPlan {
     // `List.filled` would read a Worker's padding, which a host's Valgrind reports.
     workers: List.filled_by(plan.operators.size, _ => Worker.new()),
     walking_cm_per_second: plan.walking_cm_per_second,
-    handover_ms: u32(plan.handover_ms),
-    repair_percent: u32(plan.repair_percent),
+    handover_ms: plan.handover_ms,
+    repair_percent: plan.repair_percent,
   }
 }
 
@@ -164,7 +162,7 @@ fn Brigade.advance_clock(edit self, moment: Int) {
   claim if (old self).fits_timesheets() { @fits_timesheets() }
 
   proof time_passes(@workers, @now_ms, moment)
-  proof stays_steady(@workload.value, @now_ms, moment)
+  proof stays_steady(@workload, @now_ms, moment)
   @now_ms = moment
 }
 

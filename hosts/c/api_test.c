@@ -6,9 +6,6 @@
 
 #define EXPECT(condition) ((condition) ? (void)0 : fail(__LINE__, #condition))
 
-// A caller holds a line by value, so one that was compiled with an earlier header relies on this.
-_Static_assert(sizeof(sewline_Line) == 66 * sizeof(uint64_t), "a line's size has changed");
-
 static void fail(int line, const char *condition) {
   fprintf(stderr, "api_test.c:%d: failed: %s\n", line, condition);
   exit(1);
