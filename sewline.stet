@@ -27,6 +27,8 @@ pub data OperatorReport {
   time: Timesheet,
   // In the order of the operations.
   practice: List<Practice>,
+  // The machine that she's at, or is walking to.
+  machine: Size,
 }
 
 // What became of the faults. The other four add up to `made`.
@@ -208,6 +210,7 @@ export fn Line.operators(self) -> List<OperatorReport> {
       bundle: worker.job?.bundle,
       time: worker.timesheet(@brigade.now_ms),
       practice: @practice_of(who),
+      machine: worker.machine,
     }
   })
 }

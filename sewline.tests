@@ -84,8 +84,20 @@ test "an operator's report counts the activity that she's in the middle of" {
       bundle: 0,
       time: Timesheet { waiting_ms: 100, sewing_ms: 2500 },
       practice: [Practice { operation: 0, pieces_credited: 2, speed_percent: 100.0 }],
+      machine: 0,
     },
   ]
+}
+
+test "an operator starts at the first operation's machine, and reports the one that she walks to" {
+  var plan = plan_of([sew(:body), sew(:body)], [all_rounder(2)], gap_cm: 100)
+  (plan.operations[0].machine, plan.operations[1].machine) = (1, 0)
+  var line = Line.new(plan)
+  expect line.operators()[0].machine == 1
+
+  line.cut(small, :body, 1)
+  line.run_for(1500)
+  expect line.operators() is [OperatorReport { activity: :walking, operation: 1, machine: 0, .. }]
 }
 
 test "the clock doesn't run backward or overflow" {

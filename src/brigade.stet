@@ -112,12 +112,13 @@ pub fn Brigade.new(plan: Plan) -> Brigade fails BadPlan {
 
   route = Route.new(plan.operations, plan.machines)
   crew = Crew.new(plan.operators, route.end())
+  first_machine = route.own_machine(0)
   Brigade {
     scale: WorkScale.new(route),
     floor: Floor.new(Ledger.new(route, crew)),
     quality: Quality.new(plan.seed),
     // `List.filled` would read a Worker's padding, which a host's Valgrind reports.
-    workers: List.filled_by(plan.operators.size, _ => Worker.new()),
+    workers: List.filled_by(plan.operators.size, _ => Worker.new(first_machine)),
     walking_cm_per_second: plan.walking_cm_per_second,
     handover_ms: plan.handover_ms,
     repair_percent: plan.repair_percent,
@@ -214,14 +215,17 @@ fn Brigade.make_moves(edit self) {
 fn Brigade.make_move(edit self, who: Size) -> Bool {
   if @workers[who].job is some(job) {
     operation = @bundle_of(job).station()
-    if @workers[who].at != operation { return @walk(who, operation) }
+    if @workers[who].at != operation { return @walk(who, operation, @own_machine(operation)) }
     if not job.has_machine and @is_machine_taken(operation) { return false }
     @begin_piece(who, job)
     return true
   }
 
   opening = @choose_opening(who) else return false
-  if @workers[who].at != opening.operation { return @walk(who, opening.operation) }
+  if @workers[who].at != opening.operation {
+    return @walk(who, opening.operation, @own_machine(opening.operation))
+  }
+
   if opening.holder is some(holder) { return @take_over(who, holder) }
   @workers[who].job = Job { bundle: @floor.pick_up(opening.operation, who) }
   true
@@ -264,19 +268,19 @@ fn Brigade.furthest_takeover(self, who: Size) -> Opening? {
   furthest
 }
 
-fn Brigade.walk(edit self, who: Size, to: Size) -> Bool {
+fn Brigade.walk(edit self, who: Size, operation: Size, machine: Size) -> Bool {
   proved require who < @workers.size and @workers[who].job?.has_machine != true
 
   // She arrives in the first millisecond by which she has covered the distance.
-  spec cm = (old @floor.ledger.route).distance_cm(old @workers[who].at, to)
+  spec cm = (old @floor.ledger.route).cm_between_machines(old @workers[who].machine, machine)
   claim if cm > 0 {
     @workers[who].until_ms is some(until)
       and just_covers(until - @now_ms, @walking_cm_per_second, 1000 * cm)
   }
 
   edit worker = @workers[who]
-  distance_cm = @floor.ledger.route.distance_cm(worker.at, to)
-  worker.at = to
+  distance_cm = @floor.ledger.route.cm_between_machines(worker.machine, machine)
+  (worker.at, worker.machine) = (operation, machine)
   worker.begin(:walking, @now_ms, (distance_cm * 1000).ceil_div(@walking_cm_per_second))
   true
 }
@@ -396,6 +400,8 @@ fn Brigade.finish_piece(edit self, who: Size, id: BundleId) {
 }
 
 fn Brigade.bundle_of(self, job: Job) -> read Bundle { @floor.ledger.bundles[job.bundle] }
+
+fn Brigade.own_machine(self, operation: Size) -> Size { @floor.ledger.route.own_machine(operation) }
 
 fn Brigade.is_machine_taken(self, operation: Size) -> Bool {
   operations = @floor.ledger.route.operations

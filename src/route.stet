@@ -97,11 +97,14 @@ pub fn Route.per_garment(self, part: Part) -> Int? {
   none
 }
 
-// Returns the distance between two operations' machines.
+// Returns the machine where an operation has its pile.
+pub fn Route.own_machine(self, operation: Size) -> Size { @operations[operation].machine }
+
+// Returns the distance between two operations' own machines.
 pub fn Route.distance_cm(self, from: Size, to: Size) -> Int {
-  (@position_cm(from) - @position_cm(to)).abs()
+  @cm_between_machines(@own_machine(from), @own_machine(to))
 }
 
-fn Route.position_cm(self, operation: Size) -> Int {
-  @machines[@operations[operation].machine].position_cm
+pub fn Route.cm_between_machines(self, from: Size, to: Size) -> Int {
+  (@machines[from].position_cm - @machines[to].position_cm).abs()
 }

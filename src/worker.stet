@@ -26,6 +26,8 @@ pub data Job {
 pub type Worker {
   // The operation that she's at, or is walking to.
   pub at: Size = 0,
+  // The machine that she's at, or is walking to.
+  pub machine: Size,
   pub job: Job? = none,
   pub readonly activity: Activity = :waiting,
   pub readonly since_ms: Int = 0,
@@ -39,7 +41,7 @@ pub spec fn Worker.waited_by(self, now_ms: Int) -> Int {
   @earlier.waiting_ms + if @activity == :waiting { now_ms - @since_ms } else { 0 }
 }
 
-pub fn Worker.new() -> Worker { Worker {} }
+pub fn Worker.new(machine: Size) -> Worker { Worker { machine } }
 
 pub fn Worker.is_working(self) -> Bool { @activity is :sewing | :repairing }
 

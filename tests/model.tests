@@ -441,6 +441,7 @@ pub fn Model.operator(self, who: Size) -> OperatorReport {
   OperatorReport {
     activity: person.activity,
     operation: person.at,
+    machine: @plan.operations[person.at].machine,
     bundle: person.holds.map(_ => 0),
     time: person.time,
     practice: trained.map(operation => Practice {
