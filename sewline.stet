@@ -8,6 +8,7 @@ import ./src/floor { BadCut, Pile }
 import ./src/ledger { Label, Lot }
 import ./src/plan { BadPlan, Part, Plan }
 import ./src/quality { Defect }
+import ./src/usage { MachineReport }
 import ./src/worker { Activity, Timesheet }
 
 // `run_for` won't take the clock beyond this, which is some 30,000 years.
@@ -213,6 +214,11 @@ export fn Line.operators(self) -> List<OperatorReport> {
       machine: worker.machine,
     }
   })
+}
+
+// Returns a report on each machine, in the plan's order.
+export fn Line.machines(self) -> List<MachineReport> {
+  @brigade.usage.so_far(@brigade.workers, @brigade.now_ms).machines
 }
 
 fn Line.practice_of(self, who: Size) -> List<Practice> {

@@ -1,6 +1,6 @@
 import ./src/accounts { Whereabouts }
 import ./src/floor { Pile }
-import ./src/samples { all_rounder, join, plan_of, sew, shirt }
+import ./src/samples { all_rounder, join, machines, plan_of, sew, shirt }
 
 fn Line.cut_shirts(edit self, lot: Lot, count: Int) {
   @cut(lot, :collar, count)
@@ -98,6 +98,17 @@ test "an operator starts at the first operation's machine, and reports the one t
   line.cut(small, :body, 1)
   line.run_for(1500)
   expect line.operators() is [OperatorReport { activity: :walking, operation: 1, machine: 0, .. }]
+}
+
+test "a machine's report counts the piece that's under way, and an unused machine has one too" {
+  var line = Line.new(Plan { ..plan_of([sew(:body)], [all_rounder(1)]), machines: machines(2, 0) })
+  line.cut(small, :body, 3)
+  line.run_for(2500)
+  expect line.machines()
+    == [MachineReport { operator: 0, working_ms: 2500, pieces_credited: 2 }, MachineReport {}]
+
+  line.run_until_idle()
+  expect line.machines()[0] == MachineReport { working_ms: 3000, pieces_credited: 3 }
 }
 
 test "the clock doesn't run backward or overflow" {

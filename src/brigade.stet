@@ -9,6 +9,7 @@ import ./ledger { Bundle, BundleId, Fault, Label, Ledger }
 import ./plan { BadPlan, Plan, WalkingSpeed }
 import ./quality { Quality }
 import ./route { Route }
+import ./usage { Usage }
 import ./worker { Activity, Job, Worker, time_passes }
 import ./workload { Workload, stays_steady }
 
@@ -19,6 +20,7 @@ pub type Brigade {
   pub readonly now_ms: Int = 0,
   pub readonly handovers: List<Handover> = [],
   pub readonly workload: Workload = Workload.new(),
+  pub readonly usage: Usage,
   scale: WorkScale,
   walking_cm_per_second: WalkingSpeed,
   handover_ms: Int,
@@ -119,6 +121,7 @@ pub fn Brigade.new(plan: Plan) -> Brigade fails BadPlan {
     quality: Quality.new(plan.seed),
     // `List.filled` would read a Worker's padding, which a host's Valgrind reports.
     workers: List.filled_by(plan.operators.size, _ => Worker.new(first_machine)),
+    usage: Usage.new(plan.machines.size),
     walking_cm_per_second: plan.walking_cm_per_second,
     handover_ms: plan.handover_ms,
     repair_percent: plan.repair_percent,
@@ -216,7 +219,10 @@ fn Brigade.make_move(edit self, who: Size) -> Bool {
   if @workers[who].job is some(job) {
     operation = @bundle_of(job).station()
     if @workers[who].at != operation { return @walk(who, operation, @own_machine(operation)) }
-    if not job.has_machine and @is_machine_taken(operation) { return false }
+    if not job.has_machine and @usage.machines[@workers[who].machine].operator is not none {
+      return false
+    }
+
     @begin_piece(who, job)
     return true
   }
@@ -311,9 +317,10 @@ fn Brigade.take_over(edit self, who: Size, holder: Size) -> Bool {
   if giver.is_working() { job.progress += (@now_ms - giver.since_ms) * @speed(holder) }
   if not @floor.hand_over(job.bundle, who) { return false }
 
+  @stop(holder)
   @workers[holder].job = none
-  @workers[holder].stop(@now_ms)
   @workers[who].job = job
+  if job.has_machine { @usage.machines[@workers[who].machine].operator = who }
   @workers[who].begin(:taking_over, @now_ms, @handover_ms)
   @record_handover(holder, who, job)
   true
@@ -361,21 +368,26 @@ fn Brigade.begin_piece(edit self, who: Size, job: Job) {
   activity: Activity = if bundle.needs_repair() { :repairing } else { :sewing }
   work_left = @work_per_piece(bundle) - job.progress
   @workers[who].job = Job { ..job, has_machine: true }
+  @usage.machines[@workers[who].machine].operator = who
   @workers[who].begin(activity, @now_ms, work_left.ceil_div(@speed(who)))
 }
 
 fn Brigade.end_activity(edit self, who: Size) {
   activity = @workers[who].activity
-  @workers[who].stop(@now_ms)
+  @stop(who)
   if activity is not :sewing | :repairing { return }
 
-  job = @workers[who].job.take() else panic("an operator who works has a bundle")
-  if activity == :repairing { return @floor.finish_repair(job.bundle) }
-
-  @finish_piece(who, job.bundle)
-  if @bundle_of(job).done < @bundle_of(job).pieces.size {
-    return @begin_piece(who, Job { ..job, progress: 0 })
+  job = @workers[who].job else panic("an operator who works has a bundle")
+  if activity == :sewing {
+    @finish_piece(who, job.bundle)
+    if @bundle_of(job).done < @bundle_of(job).pieces.size {
+      return @begin_piece(who, Job { ..job, progress: 0 })
+    }
   }
+
+  @workers[who].job = none
+  @usage.machines[@workers[who].machine].operator = none
+  if activity == :repairing { return @floor.finish_repair(job.bundle) }
 
   @workers[who].job = @floor.pass_on(job.bundle, who).map(bundle => Job { bundle })
   if @bundle_of(job).place == :finished {
@@ -383,33 +395,33 @@ fn Brigade.end_activity(edit self, who: Size) {
   }
 }
 
+fn Brigade.stop(edit self, who: Size) {
+  @usage.add_time(@workers[who], @now_ms)
+  @workers[who].stop(@now_ms)
+}
+
 fn Brigade.finish_piece(edit self, who: Size, id: BundleId) {
-  proved require is_at_her_bundle(self, who, id) and @workers[who].job is none
+  proved require is_at_her_bundle(self, who, id)
   claim is_at_her_bundle(self, who, id)
 
   at = @workers[who].at
   operation = @floor.ledger.route.operations[at]
   if operation.task == :inspect {
     is_found = @quality.inspect(@floor.ledger.route, @floor.ledger.bundles[id], @now_ms)
-    if is_found.has(true) { @floor.send_back(id, is_found) } else { @floor.finish_piece(id) }
+    if is_found.has(true) { return @floor.send_back(id, is_found) }
+    @floor.finish_piece(id)
   } else if @quality.is_mistake_made(operation) {
     @floor.finish_piece(id, Fault { operation: at, operator: who, made_at_ms: @now_ms })
   } else {
     @floor.finish_piece(id)
   }
+
+  @usage.machines[@workers[who].machine].pieces_credited += 1
 }
 
 fn Brigade.bundle_of(self, job: Job) -> read Bundle { @floor.ledger.bundles[job.bundle] }
 
 fn Brigade.own_machine(self, operation: Size) -> Size { @floor.ledger.route.own_machine(operation) }
-
-fn Brigade.is_machine_taken(self, operation: Size) -> Bool {
-  operations = @floor.ledger.route.operations
-  @workers.any(worker => {
-    worker.job?.has_machine == true
-      and operations[worker.at].machine == operations[operation].machine
-  })
-}
 
 // In the units of a Job's progress.
 fn Brigade.work_per_piece(self, bundle: Bundle) -> Int {

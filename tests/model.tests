@@ -15,6 +15,7 @@ import /src/ledger { Fault, Label, Lot }
 import /src/plan { Plan, Skill }
 import /src/quality { Defect }
 import /src/samples { per_garment }
+import /src/usage { MachineReport }
 import /src/worker { Activity, Timesheet }
 
 // A fault with an odometer, which is moved on by each operation that its piece has.
@@ -63,6 +64,8 @@ pub type Model {
   released: Map<Label, Size> = Map(),
   peaks: List<Size>,
   repaired: Size = 0,
+  // These leave out who has each machine.
+  machine_totals: List<MachineReport>,
   pub readonly now_ms: Int = 0,
   // These give every bundle the number 0.
   pub readonly handovers: List<Handover> = [],
@@ -71,7 +74,13 @@ pub type Model {
 
 pub fn Model.new(plan: Plan) -> Model {
   people = plan.operators.map(_ => Person {})
-  Model { plan, dice: random.new(plan.seed), people, peaks: plan.operations.map(_ => 0) }
+  Model {
+    plan,
+    dice: random.new(plan.seed),
+    people,
+    peaks: plan.operations.map(_ => 0),
+    machine_totals: plan.machines.map(_ => MachineReport {}),
+  }
 }
 
 // The pieces' way through the line.
@@ -198,7 +207,11 @@ pub fn Model.pass(edit self, ms: Int) {
     if activity == :waiting { continue }
     person.to_go -= ms * person.pace
     is_at_work = activity is :sewing | :repairing
-    if is_at_work and edit person.holds is some(stack) { stack.work += ms * person.pace }
+    if is_at_work and edit person.holds is some(stack) {
+      stack.work += ms * person.pace
+      @machine_totals[@plan.operations[stack.station()].machine].working_ms += ms
+    }
+
     if person.to_go > 0 { continue }
 
     person.activity = :waiting
@@ -218,6 +231,7 @@ fn Model.end_piece(edit self, who: Size) {
 
   if @operate(edit stack, who) {
     @people[who].credits.get_or_insert(stack.next, 0) += 1
+    @machine_totals[@plan.operations[stack.next].machine].pieces_credited += 1
     stack.done += 1
   }
 
@@ -432,6 +446,18 @@ pub fn Model.fault_counts(self) -> FaultCounts {
     repaired: @repaired,
     escaped: @defects.count(defect => defect.found_by is none),
   }
+}
+
+pub fn Model.machines(self) -> List<MachineReport> {
+  List.filled_by(@plan.machines.size, machine => {
+    MachineReport { ..@machine_totals[machine], operator: @user_of(machine) }
+  })
+}
+
+fn Model.user_of(self, machine: Int) -> Size? {
+  @people.find_where(person => {
+    person.holds?.has_machine == true and @plan.operations[person.at].machine == machine
+  })
 }
 
 // Gives every bundle the number 0.

@@ -121,12 +121,32 @@ test "an operator's timesheet covers all of the time" (seed: Int) {
   }
 }
 
+test "the machines' times and pieces add up to the operators', even in the middle of the work" (
+  seed: Int,
+) {
+  story = scenario(seed)
+  var line = Line.new(story.plan)
+  for delivery in story.deliveries {
+    line.cut(delivery.label.lot, delivery.label.part, delivery.count)
+  }
+
+  while not line.is_idle() {
+    line.run_for(1777)
+    (machines, operators) = (line.machines(), line.operators())
+    expect machines.sum(machine => machine.working_ms)
+      == operators.sum(report => report.time.sewing_ms + report.time.repairing_ms)
+    expect machines.sum(machine => machine.pieces_credited)
+      == operators.sum(report => report.practice.sum(record => record.pieces_credited))
+  }
+}
+
 test "it makes no difference how the time is sliced" (seed: Int) {
   story = scenario(seed)
   (whole, sliced) = (played(story), played(story, each(250, 333)))
   expect sliced.now_ms() == whole.now_ms() and sliced.operators() == whole.operators()
   expect sliced.handovers() == whole.handovers() and sliced.defects() == whole.defects()
   expect sliced.accounts() == whole.accounts() and sliced.piles() == whole.piles()
+  expect sliced.machines() == whole.machines()
 
   tolerance = Tolerance { mean_shift: 0.5, waiting_share: 0.5 }
   for from_ms in [0, whole.now_ms() / 3] {
