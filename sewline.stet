@@ -8,7 +8,7 @@ import ./src/floor { BadCut, Pile }
 import ./src/ledger { Label, Lot }
 import ./src/plan { BadPlan, Part, Plan }
 import ./src/quality { Defect }
-import ./src/usage { MachineReport }
+import ./src/usage { MachineReport, OperationReport }
 import ./src/worker { Activity, Timesheet }
 
 // `run_for` won't take the clock beyond this, which is some 30,000 years.
@@ -219,6 +219,12 @@ export fn Line.operators(self) -> List<OperatorReport> {
 // Returns a report on each machine, in the plan's order.
 export fn Line.machines(self) -> List<MachineReport> {
   @brigade.usage.so_far(@brigade.workers, @brigade.now_ms).machines
+}
+
+// Returns a report on each operation, in the plan's order. The one with the most waiting is where a
+// spare machine would help.
+export fn Line.operations(self) -> List<OperationReport> {
+  @brigade.usage.so_far(@brigade.workers, @brigade.now_ms).operations
 }
 
 fn Line.practice_of(self, who: Size) -> List<Practice> {

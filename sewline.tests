@@ -111,6 +111,14 @@ test "a machine's report counts the piece that's under way, and an unused machin
   expect line.machines()[0] == MachineReport { working_ms: 3000, pieces_credited: 3 }
 }
 
+test "an operation's waiting is only that with a bundle in hand, added up over everyone" {
+  var line = Line.new(plan_of([sew(:body)], List.filled(4, all_rounder(1))))
+  line.run_for(100)
+  for _ in 0..3 { line.cut(small, :body, 3) }
+  line.run_for(250)
+  expect line.operations() == [OperationReport { waiting_ms: 500.0 }]
+}
+
 test "the clock doesn't run backward or overflow" {
   var line = shirt_line()
   line.run_for(1)

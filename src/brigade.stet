@@ -121,7 +121,7 @@ pub fn Brigade.new(plan: Plan) -> Brigade fails BadPlan {
     quality: Quality.new(plan.seed),
     // `List.filled` would read a Worker's padding, which a host's Valgrind reports.
     workers: List.filled_by(plan.operators.size, _ => Worker.new(first_machine)),
-    usage: Usage.new(plan.machines.size),
+    usage: Usage.new(plan.machines.size, plan.operations.size),
     walking_cm_per_second: plan.walking_cm_per_second,
     handover_ms: plan.handover_ms,
     repair_percent: plan.repair_percent,
@@ -223,6 +223,7 @@ fn Brigade.make_move(edit self, who: Size) -> Bool {
       return false
     }
 
+    @stop(who)
     @begin_piece(who, job)
     return true
   }
@@ -233,6 +234,9 @@ fn Brigade.make_move(edit self, who: Size) -> Bool {
   }
 
   if opening.holder is some(holder) { return @take_over(who, holder) }
+
+  // The wait that she has had so far was empty-handed, so it mustn't count against the operation.
+  @stop(who)
   @workers[who].job = Job { bundle: @floor.pick_up(opening.operation, who) }
   true
 }
@@ -395,6 +399,7 @@ fn Brigade.end_activity(edit self, who: Size) {
   }
 }
 
+// Ends an operator's activity, and adds its time to her machine's or her operation's.
 fn Brigade.stop(edit self, who: Size) {
   @usage.add_time(@workers[who], @now_ms)
   @workers[who].stop(@now_ms)

@@ -1,4 +1,4 @@
-// Who has each machine, and what has been done on it.
+// Who has each machine, what has been done on it, and how long bundles have waited for one.
 
 import ./worker { Worker }
 
@@ -11,17 +11,31 @@ pub data MachineReport {
   pieces_credited: Size = 0,
 }
 
-// An activity's time is only added when it ends.
-pub data Usage { machines: List<MachineReport> }
+// An operation's record from time 0 to the present, including any wait that's under way.
+pub data OperationReport {
+  // The time that operators have waited here for a machine, with a bundle in hand, added up over
+  // all of them. It's a float since a large crew's could overflow an Int, and is exact up to
+  // 285,000 years.
+  waiting_ms: F64 = 0.0,
+}
 
-pub fn Usage.new(machine_count: Size) -> Usage {
-  Usage { machines: List.filled_by(machine_count, _ => MachineReport {}) }
+// An activity's time is only added when it ends.
+pub data Usage { machines: List<MachineReport>, operations: List<OperationReport> }
+
+pub fn Usage.new(machine_count: Size, operation_count: Size) -> Usage {
+  Usage {
+    machines: List.filled_by(machine_count, _ => MachineReport {}),
+    operations: List.filled(operation_count, OperationReport {}),
+  }
 }
 
 // Adds the time that an operator has spent on her present activity.
 pub fn Usage.add_time(edit self, worker: Worker, now_ms: Int) {
+  elapsed = now_ms - worker.since_ms
   if worker.is_working() {
-    @machines[worker.machine].working_ms += now_ms - worker.since_ms
+    @machines[worker.machine].working_ms += elapsed
+  } else if worker.activity == :waiting and worker.job is not none {
+    @operations[worker.at].waiting_ms += F64(elapsed)
   }
 }
 

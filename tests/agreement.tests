@@ -13,7 +13,7 @@ fn expect_agreement(line: Line, model: Model) {
 
   for account in line.accounts() { expect account.now == model.whereabouts(account.label) }
   expect line.piles() == model.piles() and line.fault_counts() == model.fault_counts()
-  expect line.machines() == model.machines()
+  expect line.machines() == model.machines() and line.operations() == model.operations()
   expect line.defects() == model.defects
   expect line.handovers().map(handover => Handover { ..handover, bundle: 0 }) == model.handovers
 }

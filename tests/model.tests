@@ -15,7 +15,7 @@ import /src/ledger { Fault, Label, Lot }
 import /src/plan { Plan, Skill }
 import /src/quality { Defect }
 import /src/samples { per_garment }
-import /src/usage { MachineReport }
+import /src/usage { MachineReport, OperationReport }
 import /src/worker { Activity, Timesheet }
 
 // A fault with an odometer, which is moved on by each operation that its piece has.
@@ -66,6 +66,7 @@ pub type Model {
   repaired: Size = 0,
   // These leave out who has each machine.
   machine_totals: List<MachineReport>,
+  waits_ms: List<Int>,
   pub readonly now_ms: Int = 0,
   // These give every bundle the number 0.
   pub readonly handovers: List<Handover> = [],
@@ -80,6 +81,7 @@ pub fn Model.new(plan: Plan) -> Model {
     people,
     peaks: plan.operations.map(_ => 0),
     machine_totals: plan.machines.map(_ => MachineReport {}),
+    waits_ms: plan.operations.map(_ => 0),
   }
 }
 
@@ -204,7 +206,11 @@ pub fn Model.pass(edit self, ms: Int) {
       :repairing => person.time.repairing_ms += ms
     }
 
-    if activity == :waiting { continue }
+    if activity == :waiting {
+      if person.holds is some(stack) { @waits_ms[stack.station()] += ms }
+      continue
+    }
+
     person.to_go -= ms * person.pace
     is_at_work = activity is :sewing | :repairing
     if is_at_work and edit person.holds is some(stack) {
@@ -452,6 +458,10 @@ pub fn Model.machines(self) -> List<MachineReport> {
   List.filled_by(@plan.machines.size, machine => {
     MachineReport { ..@machine_totals[machine], operator: @user_of(machine) }
   })
+}
+
+pub fn Model.operations(self) -> List<OperationReport> {
+  @waits_ms.map(ms => OperationReport { waiting_ms: F64(ms) })
 }
 
 fn Model.user_of(self, machine: Int) -> Size? {

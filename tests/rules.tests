@@ -146,7 +146,7 @@ test "it makes no difference how the time is sliced" (seed: Int) {
   expect sliced.now_ms() == whole.now_ms() and sliced.operators() == whole.operators()
   expect sliced.handovers() == whole.handovers() and sliced.defects() == whole.defects()
   expect sliced.accounts() == whole.accounts() and sliced.piles() == whole.piles()
-  expect sliced.machines() == whole.machines()
+  expect sliced.machines() == whole.machines() and sliced.operations() == whole.operations()
 
   tolerance = Tolerance { mean_shift: 0.5, waiting_share: 0.5 }
   for from_ms in [0, whole.now_ms() / 3] {
