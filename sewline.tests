@@ -134,6 +134,9 @@ test "each refusal of a plan names the operation or the operator at fault" {
     :joined_twice(7),
     :never_joined(7),
     :nobody_trained(7),
+    :unknown_spare(7),
+    :repeated_spare(7),
+    :own_machine_as_spare(7),
   ]
   for problem in of_operations { expect explain(problem).contains("operation 7") }
 

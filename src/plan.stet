@@ -28,11 +28,15 @@ pub data Operation {
   // The bundles that it works on. A join works on bodies.
   part: Part,
   task: Task = :sew,
+  // Its own machine, where its pile is.
   machine: Int,
   // The time for one piece, at a speed of 100%.
   standard_ms: StandardMs,
   // The chance of leaving a fault in a piece. For an inspection, it's that of missing each fault.
   mistake_chance: Share = 0.0,
+  // Other machines that it may use. If its own is taken, a bundle gets the first of these that's
+  // free, however far off. Other operations may use them too.
+  spares: List<Int> = [],
 }
 
 pub fn Operation.joins(self, part: Part) -> Bool { @task is :join(join) and join.part == part }
@@ -77,6 +81,9 @@ pub type BadPlan =
   | repeated_skill(Int)
   | slower_with_practice(Int)
   | nobody_trained(Int)
+  | unknown_spare(Int)
+  | repeated_spare(Int)
+  | own_machine_as_spare(Int)
 
 BadPlan is Shown {
   fn text(self) -> Text {
@@ -90,6 +97,9 @@ BadPlan is Shown {
       :repeated_skill(at) => "operator {at} has two skills for one operation"
       :slower_with_practice(at) => "operator {at} has a best speed below her first speed"
       :nobody_trained(at) => "nobody is trained for operation {at}"
+      :unknown_spare(at) => "operation {at} names a spare that isn't in the plan"
+      :repeated_spare(at) => "operation {at} lists the same spare twice"
+      :own_machine_as_spare(at) => "operation {at} lists its own machine as a spare"
     }
   }
 }

@@ -27,6 +27,7 @@ pub fn Route.new(operations: [Operation], machines: [Machine]) -> Route fails Ba
   if not operations.any(operation => operation.part == :body) { fail :no_body_operation }
   for at, operation in operations {
     if not 0 <= operation.machine < machines.size { fail :unknown_machine(at) }
+    check_spares(operation, at, machines.size)
     if operation.task is :join(join) {
       if operation.part != :body or join.part == :body { fail :not_joined_to_body(at) }
       if operations[..at].any(earlier => earlier.joins(join.part)) { fail :joined_twice(at) }
@@ -45,11 +46,31 @@ pub fn Route.new(operations: [Operation], machines: [Machine]) -> Route fails Ba
   Route { operations, machines }
 }
 
+fn check_spares(operation: Operation, at: Size, machine_count: Size) fails BadPlan {
+  claim succeeds == has_sound_spares(operation, machine_count)
+
+  var seen = Set<Int>()
+  for spare in operation.spares {
+    if not 0 <= spare < machine_count { fail :unknown_spare(at) }
+    if spare == operation.machine { fail :own_machine_as_spare(at) }
+    if not seen.add(spare) { fail :repeated_spare(at) }
+  }
+}
+
+spec fn has_sound_spares(operation: Operation, machine_count: Int) -> Bool {
+  every at, spare in operation.spares {
+    0 <= spare < machine_count
+      and spare != operation.machine
+      and every earlier in 0..at { operation.spares[earlier] != spare }
+  }
+}
+
 // Says that there's work on bodies, and that each other part is joined to them once, after all the
 // work on it.
 spec fn can_make_garments(operations: [Operation], machines: [Machine]) -> Bool {
   (any operation in operations { operation.part == :body }) and every at, operation in operations {
     0 <= operation.machine < machines.size
+      and has_sound_spares(operation, machines.size)
       and (operation.part == :body or any later in operations[at..] { later.joins(operation.part) })
       and if operation.task is :join(join) {
         operation.part == :body

@@ -49,3 +49,22 @@ test "an operation needs a machine that exists" {
   operation = Operation { ..sew(:body), machine: each(-1, 2) }
   expect Route.new([operation], machines(2, 100)) fails :unknown_machine(0)
 }
+
+// The plan has machines 0 and 1, and both operations' own machine is 0.
+fn with_spares(first: [Int], second: [Int]) -> Route {
+  operations = [
+    Operation { ..sew(:body), spares: first },
+    Operation { ..sew(:body), spares: second },
+  ]
+  Route.new(operations, machines(2, 100))
+}
+
+test "a spare has to be in the plan, listed once, and not the operation's own machine" {
+  expect with_spares([], [each(2, -1)]) fails :unknown_spare(1)
+  expect with_spares([], [1, 1]) fails :repeated_spare(1)
+  expect with_spares([], [0]) fails :own_machine_as_spare(1)
+}
+
+test "two operations may have the same spare" {
+  expect with_spares([1], [1]).operations.all(operation => operation.spares == [1])
+}
