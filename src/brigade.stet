@@ -196,8 +196,8 @@ fn Brigade.step_to(edit self, moment: Int) {
   if is_anyone_free or @floor.ledger.bundles.size > bundle_count { @make_moves() }
 }
 
-// Lets the waiting operators act until none can. Those later in the chain go first, so they get a
-// machine that several want.
+// Lets the waiting operators act until none can. Those later in the chain go first, so they have
+// the first choice of machines.
 fn Brigade.make_moves(edit self) {
   claim @extends(old self) and @workload.busy_at(@now_ms) == @busy_count()
   claim @workload.busy_ms(0, @now_ms) == (old @workload).busy_ms(0, @now_ms)
@@ -217,20 +217,15 @@ fn Brigade.make_moves(edit self) {
 // Returns false if she has to go on waiting.
 fn Brigade.make_move(edit self, who: Size) -> Bool {
   if @workers[who].job is some(job) {
-    operation = @bundle_of(job).station()
-    if @workers[who].at != operation { return @walk(who, operation, @own_machine(operation)) }
-    if not job.has_machine and @usage.machines[@workers[who].machine].operator is not none {
-      return false
-    }
-
-    @stop(who)
+    if not job.has_machine { return @seek_machine(who, job) }
     @begin_piece(who, job)
     return true
   }
 
   opening = @choose_opening(who) else return false
-  if @workers[who].at != opening.operation {
-    return @walk(who, opening.operation, @own_machine(opening.operation))
+  machine = @machine_for(opening)
+  if not @workers[who].is_at(opening.operation, machine) {
+    return @walk(who, opening.operation, machine)
   }
 
   if opening.holder is some(holder) { return @take_over(who, holder) }
@@ -239,6 +234,30 @@ fn Brigade.make_move(edit self, who: Size) -> Bool {
   @stop(who)
   @workers[who].job = Job { bundle: @floor.pick_up(opening.operation, who) }
   true
+}
+
+// Carries a bundle to its operation's own machine, and from there to the first one that's free,
+// which it has from the moment that she sets out. Returns false if none is.
+fn Brigade.seek_machine(edit self, who: Size, job: Job) -> Bool {
+  operation = @bundle_of(job).station()
+  own = @floor.ledger.route.own_machine(operation)
+  if not @workers[who].is_at(operation, own) { return @walk(who, operation, own) }
+
+  machine = @usage.first_free(@floor.ledger.route.operations[operation]) else return false
+  @stop(who)
+  _ = @walk(who, operation, machine)
+  @workers[who].job = Job { ..job, has_machine: true }
+  @usage.machines[machine].operator = who
+  true
+}
+
+// Returns the machine that an opening's bundle has, or else its operation's own.
+fn Brigade.machine_for(self, opening: Opening) -> Size {
+  if opening.holder is some(holder) and @workers[holder].job?.has_machine == true {
+    return @workers[holder].machine
+  }
+
+  @floor.ledger.route.own_machine(opening.operation)
 }
 
 // Chooses the furthest-along work that she's trained for, on a pile or with someone earlier in the
@@ -263,7 +282,7 @@ fn Brigade.choose_opening(self, who: Size) -> Opening? {
   nearest_ahead
 }
 
-// Of two operators at one operation, the one who has the machine is further along.
+// Of two operators at one operation, one who has a machine is further along, or else the later.
 fn Brigade.furthest_takeover(self, who: Size) -> Opening? {
   var furthest: Opening? = none, furthest_place = (0, false)
   for holder in 0..who {
@@ -317,7 +336,8 @@ fn Brigade.take_over(edit self, who: Size, holder: Size) -> Bool {
 
   giver = @workers[holder]
   var job = giver.job else panic("an opening's holder has a bundle")
-  if giver.at != @workers[who].at or giver.activity is :walking | :taking_over { return false }
+  if not @workers[who].is_at(giver.at, giver.machine) { return false }
+  if giver.activity is :walking | :taking_over { return false }
   if giver.is_working() { job.progress += (@now_ms - giver.since_ms) * @speed(holder) }
   if not @floor.hand_over(job.bundle, who) { return false }
 
@@ -362,7 +382,7 @@ fn Brigade.begin_piece(edit self, who: Size, job: Job) {
   }
 
   spec to_do = old @floor.ledger.route.operations[at].standard_ms * percent * 100 - job.progress
-  claim @workers[who].job == Job { ..job, has_machine: true } and @workers[who].since_ms == @now_ms
+  claim @workers[who].job == job and @workers[who].since_ms == @now_ms
   claim if to_do > 0 {
     @workers[who].until_ms is some(until)
       and just_covers(until - @now_ms, own_speed(@floor.ledger, who, at), to_do)
@@ -371,8 +391,7 @@ fn Brigade.begin_piece(edit self, who: Size, job: Job) {
   bundle = @bundle_of(job)
   activity: Activity = if bundle.needs_repair() { :repairing } else { :sewing }
   work_left = @work_per_piece(bundle) - job.progress
-  @workers[who].job = Job { ..job, has_machine: true }
-  @usage.machines[@workers[who].machine].operator = who
+  @workers[who].job = job
   @workers[who].begin(activity, @now_ms, work_left.ceil_div(@speed(who)))
 }
 
@@ -425,8 +444,6 @@ fn Brigade.finish_piece(edit self, who: Size, id: BundleId) {
 }
 
 fn Brigade.bundle_of(self, job: Job) -> read Bundle { @floor.ledger.bundles[job.bundle] }
-
-fn Brigade.own_machine(self, operation: Size) -> Size { @floor.ledger.route.own_machine(operation) }
 
 // In the units of a Job's progress.
 fn Brigade.work_per_piece(self, bundle: Bundle) -> Int {

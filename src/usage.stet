@@ -1,5 +1,6 @@
 // Who has each machine, what has been done on it, and how long bundles have waited for one.
 
+import ./plan { Operation }
 import ./worker { Worker }
 
 // A machine's use from time 0 to the present, including the work that's under way.
@@ -27,6 +28,16 @@ pub fn Usage.new(machine_count: Size, operation_count: Size) -> Usage {
     machines: List.filled_by(machine_count, _ => MachineReport {}),
     operations: List.filled(operation_count, OperationReport {}),
   }
+}
+
+// Returns an operation's own machine if it's free, or else the first of its spares that is.
+pub fn Usage.first_free(self, operation: Operation) -> Size? {
+  if @machines[operation.machine].operator is none { return operation.machine }
+  for spare in operation.spares {
+    if @machines[spare].operator is none { return spare }
+  }
+
+  none
 }
 
 // Adds the time that an operator has spent on her present activity.

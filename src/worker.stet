@@ -17,7 +17,7 @@ pub data Timesheet {
 // A bundle in someone's hands. A handover passes all of this on.
 pub data Job {
   bundle: BundleId,
-  // A bundle keeps its machine from its first piece to its last.
+  // If it has one, that's its holder's machine. It keeps it until its last piece is done.
   has_machine: Bool = false,
   // The work that the current piece had before her present activity, as milliseconds times speed.
   progress: Int = 0,
@@ -42,6 +42,10 @@ pub spec fn Worker.waited_by(self, now_ms: Int) -> Int {
 }
 
 pub fn Worker.new(machine: Size) -> Worker { Worker { machine } }
+
+pub fn Worker.is_at(self, operation: Size, machine: Size) -> Bool {
+  @at == operation and @machine == machine
+}
 
 pub fn Worker.is_working(self) -> Bool { @activity is :sewing | :repairing }
 
