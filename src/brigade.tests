@@ -162,8 +162,10 @@ test "at every moment, each operator has her own bundle and machine, and is trai
       job = worker.job else continue
       expect bundles[job.bundle].place == :held(who) and worker.at == bundles[job.bundle].station()
       expect story.plan.operators[who].skills.any(skill => skill.operation == worker.at)
-      if worker.is_working() {
-        expect machines_in_use.add(story.plan.operations[worker.at].machine)
+      if worker.is_working() or job.has_machine {
+        operation = story.plan.operations[worker.at]
+        expect worker.machine == operation.machine or operation.spares.has(worker.machine)
+        expect machines_in_use.add(worker.machine)
       }
     }
   })
@@ -205,5 +207,6 @@ test "a step that skips the round of moves misses none" (seed: Int) {
 
 fn identical_workers(one: Brigade, other: Brigade) -> Bool {
   one.workers.map(worker => (worker.at, worker.job, worker.activity, worker.until_ms))
-    == other.workers.map(worker => (worker.at, worker.job, worker.activity, worker.until_ms))
+      == other.workers.map(worker => (worker.at, worker.job, worker.activity, worker.until_ms))
+    and one.workers.map(worker => worker.machine) == other.workers.map(worker => worker.machine)
 }

@@ -1,6 +1,6 @@
-// Invents small, awkward lines: parts in any order, shared machines, gaps in training, careless
-// work, and cuts that are late, short or of the wrong lot. Most times are coarse, so that many
-// things happen at once, and some have to be rounded.
+// Invents small, awkward lines: parts in any order, shared and spare machines, gaps in training,
+// careless work, and cuts that are late, short or of the wrong lot. Most times are coarse, so that
+// many things happen at once, and some have to be rounded.
 
 import random { Rng }
 import ./brigade { Brigade }
@@ -29,7 +29,7 @@ pub fn scenario(seed: Int) -> Scenario {
     mistake_chance: pick(edit rng, [0.0, 0.0, 0.3, 1.0]),
   })
 
-  plan = Plan {
+  var plan = Plan {
     operators: operators_for(edit rng, operations.size),
     operations,
     machines,
@@ -50,6 +50,7 @@ pub fn scenario(seed: Int) -> Scenario {
     deliveries.push(Delivery { at_ms, label, count: rng.between(1, 7) })
   }
 
+  if rng.chance(0.5) { add_spares(edit rng, edit plan) }
   Scenario { plan, deliveries }
 }
 
@@ -110,6 +111,17 @@ fn tasks_for(edit rng: Rng, parts: [Part]) -> List<Operation> {
   }
 
   operations
+}
+
+// Gives each operation up to three spares, which other operations may use too.
+fn add_spares(edit rng: Rng, edit plan: Plan) {
+  machine_count = plan.machines.size
+  for edit operation in plan.operations {
+    for _ in 0..rng.below(4) {
+      spare = rng.below(machine_count)
+      if spare != operation.machine { _ = operation.spares.push_unique(spare) }
+    }
+  }
 }
 
 fn operators_for(edit rng: Rng, operation_count: Size) -> List<Operator> {

@@ -30,7 +30,7 @@ data Stack {
   done: Size = 0,
   repairs: List<Flaw> = [],
   is_started: Bool = true,
-  has_machine: Bool = false,
+  machine: Size? = none,
   // The work on its current piece, as milliseconds times hundredths of a percent.
   work: Int = 0,
 }
@@ -39,6 +39,7 @@ fn Stack.station(self) -> Size { @repairs.last()?.fault.operation else @next }
 
 data Person {
   at: Size = 0,
+  machine: Size,
   holds: Stack? = none,
   activity: Activity = :waiting,
   // Each millisecond of an activity takes `pace` from `to_go`, until that's used up.
@@ -74,7 +75,7 @@ pub type Model {
 }
 
 pub fn Model.new(plan: Plan) -> Model {
-  people = plan.operators.map(_ => Person {})
+  people = plan.operators.map(_ => Person { machine: plan.operations[0].machine })
   Model {
     plan,
     dice: random.new(plan.seed),
@@ -215,7 +216,7 @@ pub fn Model.pass(edit self, ms: Int) {
     is_at_work = activity is :sewing | :repairing
     if is_at_work and edit person.holds is some(stack) {
       stack.work += ms * person.pace
-      @machine_totals[@plan.operations[stack.station()].machine].working_ms += ms
+      @machine_totals[person.machine].working_ms += ms
     }
 
     if person.to_go > 0 { continue }
@@ -232,12 +233,12 @@ fn Model.end_piece(edit self, who: Size) {
   stack.work = 0
   if stack.repairs.pop() is not none {
     @repaired += 1
-    return @ready.insert(0, Stack { ..stack, has_machine: false })
+    return @ready.insert(0, Stack { ..stack, machine: none })
   }
 
   if @operate(edit stack, who) {
     @people[who].credits.get_or_insert(stack.next, 0) += 1
-    @machine_totals[@plan.operations[stack.next].machine].pieces_credited += 1
+    @machine_totals[@people[who].machine].pieces_credited += 1
     stack.done += 1
   }
 
@@ -300,9 +301,12 @@ fn Model.move(edit self, who: Size) -> Bool {
   (at, holder) =
     (person.holds.map(stack => (stack.station(), some(who))) else @best_work(who)) else return false
 
-  if at != person.at {
-    @people[who].at = at
-    @start(who, :walking, 1000 * @cm(person.at, at), @plan.walking_cm_per_second)
+  var machine: Size = @plan.operations[at].machine
+  if holder is some(other) and @people[other].holds?.machine is some(taken) { machine = taken }
+  if (at, machine) != (person.at, person.machine) {
+    cm = @plan.machines[machine].position_cm - @plan.machines[person.machine].position_cm
+    @people[who] = Person { ..person, at, machine }
+    @start(who, :walking, 1000 * cm.abs(), @plan.walking_cm_per_second)
     return true
   }
 
@@ -328,7 +332,7 @@ fn Model.best_work(self, who: Size) -> (Size, Size?)? {
   }
 
   furthest = work.max_by(((at, holder)) => {
-    (at, holder is some(other) and @people[other].holds?.has_machine == true, holder else -1)
+    (at, holder is some(other) and @people[other].holds?.machine is not none, holder else -1)
   })
 
   furthest else last_resorts.min_by(((at, _)) => at)
@@ -341,15 +345,15 @@ fn Model.pick_up(edit self, who: Size, at: Size, from: Size) {
 
 fn Model.sew(edit self, who: Size) -> Bool {
   stack = @people[who].holds else panic("she has a bundle")
-  machine = @plan.operations[stack.station()].machine
-  for other, person in @people {
-    if other != who and person.holds is some(rival) and rival.has_machine {
-      if @plan.operations[rival.station()].machine == machine { return false }
-    }
+  if stack.machine is none {
+    operation = @plan.operations[stack.station()]
+    choices = [operation.machine] + operation.spares
+    machine = choices.first_where(choice => @user_of(choice) is none) else return false
+    @people[who].holds = Stack { ..stack, machine: Size(machine) }
+    return true
   }
 
   activity: Activity = if stack.repairs.is_empty() { :sewing } else { :repairing }
-  @people[who].holds = Stack { ..stack, has_machine: true }
   @start(who, activity, @work_needed(stack) - stack.work, @speed(who, stack.station()))
   true
 }
@@ -465,9 +469,7 @@ pub fn Model.operations(self) -> List<OperationReport> {
 }
 
 fn Model.user_of(self, machine: Int) -> Size? {
-  @people.find_where(person => {
-    person.holds?.has_machine == true and @plan.operations[person.at].machine == machine
-  })
+  @people.find_where(person => person.holds?.machine == machine)
 }
 
 // Gives every bundle the number 0.
@@ -477,7 +479,7 @@ pub fn Model.operator(self, who: Size) -> OperatorReport {
   OperatorReport {
     activity: person.activity,
     operation: person.at,
-    machine: @plan.operations[person.at].machine,
+    machine: person.machine,
     bundle: person.holds.map(_ => 0),
     time: person.time,
     practice: trained.map(operation => Practice {

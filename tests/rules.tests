@@ -5,7 +5,8 @@ import /src/balance { Tolerance }
 import /src/ledger { Label, Lot }
 import /src/plan { Part }
 import /src/samples { per_garment }
-import /src/scenarios { Delivery, Scenario, scenario }
+import /src/scenarios { Delivery, Scenario, play, scenario }
+import /src/worker { Activity }
 
 // Lets no more than `slice_ms` pass in one call, until the last delivery has been made.
 fn played(story: Scenario, slice_ms: Int = 1_000_000) -> Line {
@@ -162,4 +163,23 @@ test "the invented lines do reach handovers, repairs, escapes and shortages" {
   expect lines.count(line => line.handovers().any(handover => handover.is_repair)) >= 5
   expect lines.count(line => line.fault_counts().escaped > 0) >= 10
   expect lines.count(line => line.piles().any(pile => pile.unmatched > 0)) >= 10
+}
+
+test "the invented lines do reach each activity at a spare" {
+  var lines_with = Map<Activity, Int>()
+  for seed in 0..100 {
+    story = scenario(seed)
+    var seen = Set<Activity>()
+    _ = play(story, brigade => {
+      for worker in brigade.workers {
+        if story.plan.operations[worker.at].spares.has(worker.machine) {
+          _ = seen.add(worker.activity)
+        }
+      }
+    })
+
+    for activity in seen { lines_with.increment(activity) }
+  }
+
+  for activity in Activity.all { expect (lines_with.get(activity) else 0) >= 3 }
 }

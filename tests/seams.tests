@@ -20,11 +20,18 @@ fn stage_of(bundle: Bundle) -> Stage {
   }
 }
 
-// Someone who was sewing or repairing at the last look.
-data Sitting { who: Size, bundle: BundleId, operation: Size, stage: Stage }
+// Someone who was sewing or repairing at the last look, and the faults that were on her piece.
+data Sitting {
+  who: Size,
+  bundle: BundleId,
+  operation: Size,
+  machine: Size,
+  stage: Stage,
+  faults: List<Fault>,
+}
 
 // The work so far on one piece, as milliseconds times hundredths of a percent.
-data Seam { work: Int = 0, hands: Set<Size> = Set() }
+data Seam { machine: Size, work: Int = 0, hands: Set<Size> = Set() }
 
 type Stopwatch {
   plan: Plan,
@@ -60,7 +67,14 @@ fn Stopwatch.look(edit self, brigade: Brigade) {
     if worker.activity is :sewing | :repairing and worker.job is some(job) {
       stage = stage_of(ledger.bundles[job.bundle])
       expect (worker.activity == :repairing) == (stage.repairs > 0)
-      @sittings.push(Sitting { who, bundle: job.bundle, operation: worker.at, stage })
+      @sittings.push(Sitting {
+        who,
+        bundle: job.bundle,
+        operation: worker.at,
+        machine: worker.machine,
+        stage,
+        faults: ledger.bundles[job.bundle].pieces[stage.done].faults,
+      })
     }
   }
 }
@@ -68,12 +82,13 @@ fn Stopwatch.look(edit self, brigade: Brigade) {
 // Adds the time since the last look to a seam. It has to end in the very millisecond that gives it
 // enough work.
 fn Stopwatch.time(edit self, sitting: Sitting, stage_now: Stage, brigade: Brigade) {
-  Sitting { who, bundle, operation, stage } = sitting
+  Sitting { who, bundle, operation, machine, stage, faults } = sitting
   speed = @speed(who, operation)
   percent = if stage.repairs > 0 { @plan.repair_percent } else { 100 }
   needed = @plan.operations[operation].standard_ms * percent * 100
 
-  edit seam = @seams.get_or_insert(bundle, Seam {})
+  edit seam = @seams.get_or_insert(bundle, Seam { machine })
+  expect machine == seam.machine
   seam.work += (brigade.now_ms - @now_ms) * speed
   if brigade.now_ms > @now_ms { _ = seam.hands.add(who) }
   if stage_now == stage {
@@ -86,7 +101,9 @@ fn Stopwatch.time(edit self, sitting: Sitting, stage_now: Stage, brigade: Brigad
   _ = @seams.swap_remove(bundle)
 
   is_rejected = brigade.quality.defects.any(defect => {
-    defect.found_by == operation and defect.ended_at_ms == brigade.now_ms
+    defect.found_by == operation
+      and defect.ended_at_ms == brigade.now_ms
+      and faults.has(defect.fault)
   })
 
   if stage.repairs > 0 or is_rejected { return }

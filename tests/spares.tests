@@ -4,7 +4,7 @@ import /sewline { Line }
 import /src/balance { Tolerance }
 import /src/ledger { Lot }
 import /src/plan { Centimeters, Machine, Operation, Percent, Plan }
-import /src/samples { all_rounder, inspect, sew }
+import /src/samples { all_rounder, inspect, machines, sew, trained_for }
 
 // It takes a second, and its own machine is 0.
 fn seam(spares: [Int]) -> Operation { Operation { ..sew(:body), spares } }
@@ -110,6 +110,20 @@ test "a repair may use a spare, and its defect's distance is between the own mac
   expect line.operators()[0].time.repairing_ms == 2000 and line.fault_counts().repaired == 1
   expect line.work() == [(5000, 5), (2000, 0), (1000, 0)]
   expect line.defects().map(defect => (defect.operations_traveled, defect.distance_cm)) == [(1, 0)]
+}
+
+test "bundles go on in the order in which they finish, and in a tie the one that's held later" {
+  // The last operator only does the second seam, and takes the first bundle that reaches it.
+  var line = Line.new(Plan {
+    operations: [seam([1]), Operation { ..sew(:body), machine: 2 }],
+    machines: machines(3, 0),
+    operators: [trained_for([0], 200), trained_for([0]), trained_for([1])],
+  })
+
+  (pieces, first_on) = each((3, 1), (4, 0))
+  line.cut_bodies([2, pieces])
+  line.run_for(2000)
+  expect line.operators()[2].bundle == first_on
 }
 
 fn with_a_slow_middle(spares: [Int]) -> Line {

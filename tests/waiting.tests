@@ -12,15 +12,17 @@ type Reason = machine_in_use | neighbor_not_ready | no_work
 // Returns none if she has no reason to wait.
 fn reason_to_wait(plan: Plan, brigade: Brigade, who: Size) -> Reason? {
   bundles = brigade.floor.ledger.bundles[..]
-  at = brigade.workers[who].at
+  (at, machine) = (brigade.workers[who].at, brigade.workers[who].machine)
+  operation = plan.operations[at]
   if bundles.first_where(bundle => bundle.place == :held(who)) is some(own) {
-    is_in_use = brigade.workers.any(other => {
-      other.activity is :sewing | :repairing | :taking_over
-        and other.job?.has_machine == true
-        and plan.operations[other.at].machine == plan.operations[at].machine
+    are_all_in_use = ([operation.machine] + operation.spares).all(usable => {
+      brigade.workers.any(other => {
+        other.activity != :waiting and other.job?.has_machine == true and other.machine == usable
+      })
     })
 
-    return if station_of(own) == at and is_in_use { :machine_in_use } else { none }
+    is_at_pile = station_of(own) == at and machine == operation.machine
+    return if is_at_pile and are_all_in_use { :machine_in_use } else { none }
   }
 
   work = bundles.filter(bundle => {
@@ -35,6 +37,7 @@ fn reason_to_wait(plan: Plan, brigade: Brigade, who: Size) -> Reason? {
     bundle.place is :held(holder)
       and station_of(bundle) == at
       and brigade.workers[holder].activity is :walking | :taking_over
+      and brigade.workers[holder].machine == machine
   })
 
   if is_on_its_way { :neighbor_not_ready } else { none }
@@ -65,7 +68,7 @@ fn is_called_for(plan: Plan, bundles: [Bundle], cut: Bundle) -> Bool {
     < sent_on.sum(bundle => bundle.pieces.size) * per_garment(plan, label.part)
 }
 
-test "nobody waits unless her machine is in use, her neighbor isn't ready, or there's no work" (
+test "nobody waits unless her machines are in use, her neighbor isn't ready, or there's no work" (
   seed: Int,
 ) {
   story = scenario(seed)
