@@ -127,6 +127,41 @@ static void test_a_huge_bundle_holds_the_line_up(void) {
   sewline_drop_Line(&line);
 }
 
+static void test_a_spare_is_used_and_reported(void) {
+  Sample sample;
+  fill(&sample);
+  int64_t spares[] = {2};
+  sample.operations[0].spares = (sewline_IntList){spares, 1, 0};
+  sewline_Line line = new_line(&sample);
+  spares[0] = -1;  // The line has its own copy.
+  for (int bundle = 0; bundle < 2; bundle++) cut(&line, 40, sewline_Part_sleeve, 4);
+  EXPECT(sewline_Line_run_for(&line, 1500).kind == sewline_NothingOrBadTime_ok);
+
+  sewline_MachineReportList machines = sewline_Line_machines(&line);
+  EXPECT(machines.size == 3 && !machines.data[1].operator_.is_some);
+  EXPECT(machines.data[2].operator_.is_some && machines.data[2].operator_.value == 0);
+  EXPECT(machines.data[2].working_ms == 1300 && machines.data[2].pieces_credited == 1);
+  sewline_drop_MachineReportList(&machines);
+
+  sewline_OperatorReportList operators = sewline_Line_operators(&line);
+  EXPECT(operators.data[0].operation == 0 && operators.data[0].machine == 2);
+  sewline_drop_OperatorReportList(&operators);
+
+  sewline_OperationReportList operations = sewline_Line_operations(&line);
+  EXPECT(operations.size == 3 && operations.data[0].waiting_ms == 0);
+  sewline_drop_OperationReportList(&operations);
+  sewline_drop_Line(&line);
+}
+
+static void test_a_bad_spare_is_refused(void) {
+  Sample sample;
+  fill(&sample);
+  sample.operations[1].spares = (sewline_IntList){(int64_t[]){0, 0}, 2, 0};
+  sewline_LineOrBadPlan made = sewline_Line_new(&sample.plan);
+  EXPECT(made.kind == sewline_LineOrBadPlan_failed);
+  EXPECT(made.failed.kind == sewline_BadPlan_repeated_spare && made.failed.repeated_spare == 1);
+}
+
 static void test_defects_are_traced(void) {
   Sample sample;
   fill(&sample);
@@ -189,6 +224,8 @@ int main(void) {
   test_garments_are_made_and_accounted_for();
   test_handovers_are_reported_and_judged();
   test_a_huge_bundle_holds_the_line_up();
+  test_a_spare_is_used_and_reported();
+  test_a_bad_spare_is_refused();
   test_defects_are_traced();
   test_a_refused_call_leaves_the_line_usable();
   test_a_bad_plan_is_explained();

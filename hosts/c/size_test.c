@@ -12,6 +12,8 @@ typedef struct {
   bool has_specialists;
   int bundles, bundles_per_lot, garments_per_bundle;
   double mistake_chance;
+  // How many spare machines there are. Every operation lists them all.
+  int spares;
 } Trial;
 
 static void *allocate(size_t count, size_t size) {
@@ -24,7 +26,9 @@ static void *allocate(size_t count, size_t size) {
 static sewline_Line set_up(const Trial *trial) {
   size_t count = trial->operations, people = trial->operators;
   sewline_Operation *operations = allocate(count, sizeof *operations);
-  sewline_Machine *machines = allocate(count, sizeof *machines);
+  sewline_Machine *machines = allocate(count + trial->spares, sizeof *machines);
+  int64_t *spares = allocate(trial->spares + 1, sizeof *spares);
+  for (int at = 0; at < trial->spares; at++) spares[at] = count + at;
   for (size_t at = 0; at < count; at++) {
     machines[at].position_cm = 100 * at;
     operations[at] = (sewline_Operation){
@@ -32,6 +36,7 @@ static sewline_Line set_up(const Trial *trial) {
       .machine = at,
       .standard_ms = 20000 + 1237 * (at % 7),
       .mistake_chance = trial->mistake_chance,
+      .spares = {spares, trial->spares, 0},
     };
   }
   operations[count / 2].task = (sewline_Task){.kind = sewline_Task_join, .join = {sewline_Part_sleeve, 2}};
@@ -52,14 +57,14 @@ static sewline_Line set_up(const Trial *trial) {
 
   sewline_LineOrBadPlan made = sewline_Line_new(&(sewline_Plan){
     .operations = {operations, count, 0},
-    .machines = {machines, count, 0},
+    .machines = {machines, count + trial->spares, 0},
     .operators = {operators, people, 0},
     .walking_cm_per_second = 100,
     .handover_ms = 3000,
     .repair_percent = 200,
   });
   if (made.kind != sewline_LineOrBadPlan_ok) abort();
-  free(operations), free(machines), free(skills), free(operators);
+  free(operations), free(machines), free(spares), free(skills), free(operators);
   return made.ok;
 }
 
@@ -91,9 +96,11 @@ static void run(Trial trial) {
 }
 
 int main(void) {
-  run((Trial){"A year of 250,000 garments", 40, 12, false, 25000, 20, 10, 0.002});
-  run((Trial){"500 operations and 100 operators", 500, 100, false, 200, 20, 10, 0.0002});
-  run((Trial){"Huge piles of one lot", 8, 4, true, 200000, 200000, 1, 0.01});
-  run((Trial){"A lot for each garment", 8, 4, true, 200000, 1, 1, 0.01});
-  run((Trial){"The largest bundles", 4, 2, false, 1, 1, sewline_max_bundle_pieces, 0.1});
+  run((Trial){"A year of 250,000 garments", 40, 12, false, 25000, 20, 10, 0.002, 0});
+  run((Trial){"500 operations and 100 operators", 500, 100, false, 200, 20, 10, 0.0002, 0});
+  run((Trial){"Huge piles of one lot", 8, 4, true, 200000, 200000, 1, 0.01, 0});
+  run((Trial){"A lot for each garment", 8, 4, true, 200000, 1, 1, 0.01, 0});
+  run((Trial){"The largest bundles", 4, 2, false, 1, 1, sewline_max_bundle_pieces, 0.1, 0});
+  run((Trial){"100 operators for 40 spares", 4, 100, false, 2000, 20, 10, 0.002, 40});
+  run((Trial){"200,000 spares", 4, 100, false, 2000, 20, 10, 0.002, 200000});
 }
