@@ -22,6 +22,8 @@ diff - dist/verdicts.txt <<'END'
 balanced
 not balanced, since the handover points keep shifting
 too few handovers to judge
+steady, but held up by waiting
+balanced
 END
 
 # README.md quotes these.
@@ -30,6 +32,14 @@ diff - dist/output.txt <<'END'
 Slowest to fastest: 1156
 Fastest to slowest: 720
 Fixed stations: 844
+Six people and slow sleeves: 1632
+The same with a spare there: 1908
+END
+
+sed -n 's/^  Most waiting: //p' dist/planner.txt > dist/waiting.txt
+diff - dist/waiting.txt <<'END'
+set sleeves, for 31.9 hours
+run collar, for 0.6 hours
 END
 
 compile size_test

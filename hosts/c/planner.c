@@ -1,5 +1,5 @@
 // A small planner. It keeps one style of shirt, tries three ways to staff its line for a working
-// week, and charts the results.
+// week, and charts the results. Then it finds what holds up a larger crew, and tries a spare machine.
 #include <inttypes.h>
 #include <stdio.h>
 #include <stdlib.h>
@@ -35,7 +35,7 @@ static const struct {
   {"inspect", sewline_Part_body, INSPECT, 24, 0.1},
 };
 
-enum { OPERATIONS = COUNT(shirt), PEOPLE = 3 };
+enum { OPERATIONS = COUNT(shirt), SET_SLEEVES = 7, PEOPLE = 3, MOST_PEOPLE = 6, NOWHERE = -1 };
 
 // She's trained for the operations from `first` to `last`.
 typedef struct {
@@ -43,9 +43,18 @@ typedef struct {
   int speed_percent, best_speed_percent, first, last;
 } Person;
 
-static sewline_Line set_up(const Person people[PEOPLE]) {
+typedef struct {
+  const Person *people;
+  int headcount;
+  int set_sleeves_seconds;
+  // The operation that has a spare machine beside its own, or NOWHERE.
+  int spare_at;
+} Layout;
+
+static sewline_Line set_up(Layout layout) {
+  const Person *people = layout.people;
   sewline_Operation operations[OPERATIONS];
-  sewline_Machine machines[OPERATIONS];
+  sewline_Machine machines[OPERATIONS + 1];
   for (int at = 0; at < OPERATIONS; at++) {
     machines[at] = (sewline_Machine){.position_cm = 120 * at};
     operations[at] = (sewline_Operation){
@@ -56,10 +65,18 @@ static sewline_Line set_up(const Person people[PEOPLE]) {
       .mistake_chance = shirt[at].mistake_chance,
     };
   }
+  operations[SET_SLEEVES].standard_ms = 1000 * layout.set_sleeves_seconds;
 
-  sewline_Skill skills[PEOPLE][OPERATIONS];
-  sewline_Operator operators[PEOPLE];
-  for (int who = 0; who < PEOPLE; who++) {
+  size_t machine_count = OPERATIONS;
+  int64_t spares[] = {OPERATIONS};
+  if (layout.spare_at != NOWHERE) {
+    machines[machine_count++] = (sewline_Machine){.position_cm = machines[layout.spare_at].position_cm + 60};
+    operations[layout.spare_at].spares = (sewline_IntList){spares, COUNT(spares), 0};
+  }
+
+  sewline_Skill skills[MOST_PEOPLE][OPERATIONS];
+  sewline_Operator operators[MOST_PEOPLE];
+  for (int who = 0; who < layout.headcount; who++) {
     size_t count = 0;
     for (int at = people[who].first; at <= people[who].last; at++) {
       skills[who][count++] = (sewline_Skill){
@@ -74,8 +91,8 @@ static sewline_Line set_up(const Person people[PEOPLE]) {
 
   sewline_Plan plan = {
     .operations = {operations, OPERATIONS, 0},
-    .machines = {machines, OPERATIONS, 0},
-    .operators = {operators, PEOPLE, 0},
+    .machines = {machines, machine_count, 0},
+    .operators = {operators, layout.headcount, 0},
     .walking_cm_per_second = 110,
     .handover_ms = 4000,
     .repair_percent = 200,
@@ -97,9 +114,9 @@ static void cut(sewline_Line *line, sewline_Lot lot, sewline_Part part, int piec
   }
 }
 
-// Cuts 1,800 shirts, which is more than a week's work.
-static void cut_order(sewline_Line *line) {
-  for (int batch = 1; batch <= 6; batch++) {
+// Cuts 600 shirts for each operator, which is more than a week's work.
+static void cut_order(sewline_Line *line, int headcount) {
+  for (int batch = 1; batch <= 2 * headcount; batch++) {
     for (int bundle = 0; bundle < 75; bundle++) {
       sewline_Lot lot = {.batch = batch, .size = 38 + 2 * (bundle / 25)};
       cut(line, lot, sewline_Part_collar, BUNDLE_SHIRTS);
@@ -127,7 +144,7 @@ static void chart_handovers(const sewline_Line *line, const Person people[PEOPLE
   }
 }
 
-static void report_balance(const sewline_Line *line, const Person people[PEOPLE]) {
+static void report_balance(const sewline_Line *line, const Person *people) {
   static const char *const verdicts[] = {
     [sewline_Verdict_too_few_handovers] = "too few handovers to judge",
     [sewline_Verdict_shifting] = "not balanced, since the handover points keep shifting",
@@ -205,12 +222,41 @@ static void report_pieces(const sewline_Line *line) {
   sewline_drop_AccountList(&accounts);
 }
 
-static void try_staffing(const char *title, const Person people[PEOPLE]) {
-  sewline_Line line = set_up(people);
-  cut_order(&line);
+static void report_machines(const sewline_Line *line, Layout layout, int operation) {
+  sewline_MachineReportList reports = sewline_Line_machines(line);
+  for (int at = 0; at < (int)reports.size; at++) {
+    if (at != operation && at != OPERATIONS) continue;
+    const sewline_MachineReport *report = &reports.data[at];
+    printf("  The %s machine for %s worked for %.0f%% of the week, on %" PRId64 " pieces, and %s has it now\n",
+      at == operation ? "main" : "spare", shirt[operation].name, 100.0 * report->working_ms / sewline_Line_now_ms(line),
+      report->pieces_credited, report->operator_.is_some ? layout.people[report->operator_.value].name : "nobody");
+  }
+  sewline_drop_MachineReportList(&reports);
+}
+
+// Returns the operation where people have waited longest for a machine.
+static int report_bottleneck(const sewline_Line *line) {
+  sewline_OperationReportList reports = sewline_Line_operations(line);
+  int worst = 0;
+  for (int at = 1; at < OPERATIONS; at++) {
+    if (reports.data[at].waiting_ms > reports.data[worst].waiting_ms) worst = at;
+  }
+  printf("  Most waiting: %s, for %.1f hours\n", shirt[worst].name, reports.data[worst].waiting_ms / HOUR_MS);
+  sewline_drop_OperationReportList(&reports);
+  return worst;
+}
+
+static sewline_Line run_week(const char *title, Layout layout) {
+  sewline_Line line = set_up(layout);
+  cut_order(&line, layout.headcount);
   if (sewline_Line_run_for(&line, WEEK_HOURS * HOUR_MS).kind == sewline_NothingOrBadTime_failed) abort();
 
   printf("%s: %" PRId64 " shirts in %d hours\n", title, sewline_Line_finished_garments(&line), WEEK_HOURS);
+  return line;
+}
+
+static void try_staffing(const char *title, const Person people[PEOPLE]) {
+  sewline_Line line = run_week(title, (Layout){people, PEOPLE, shirt[SET_SLEEVES].seconds, NOWHERE});
   chart_handovers(&line, people);
   report_balance(&line, people);
   report_people(&line, people);
@@ -218,6 +264,22 @@ static void try_staffing(const char *title, const Person people[PEOPLE]) {
   report_defects(&line);
   report_pieces(&line);
   putchar('\n');
+  sewline_drop_Line(&line);
+}
+
+// Runs a line, and then runs it again with a spare for the operation that held it up most.
+static void try_spare(Layout layout) {
+  sewline_Line line = run_week("Six people and slow sleeves", layout);
+  report_balance(&line, layout.people);
+  layout.spare_at = report_bottleneck(&line);
+  report_machines(&line, layout, layout.spare_at);
+  putchar('\n');
+  sewline_drop_Line(&line);
+
+  line = run_week("The same with a spare there", layout);
+  report_balance(&line, layout.people);
+  report_bottleneck(&line);
+  report_machines(&line, layout, layout.spare_at);
   sewline_drop_Line(&line);
 }
 
@@ -233,4 +295,14 @@ int main(void) {
   bea.last = 7;
   ada.first = 8;
   try_staffing("Fixed stations", (Person[]){cam, bea, ada});
+
+  Person six[MOST_PEOPLE] = {
+    {"Dee", 60, 70, 0, OPERATIONS - 1},
+    {"Eve", 75, 85, 0, OPERATIONS - 1},
+    {"Fay", 90, 100, 0, OPERATIONS - 1},
+    {"Gia", 105, 115, 0, OPERATIONS - 1},
+    {"Hui", 120, 130, 0, OPERATIONS - 1},
+    {"Ivy", 140, 150, 0, OPERATIONS - 1},
+  };
+  try_spare((Layout){.people = six, .headcount = COUNT(six), .set_sleeves_seconds = 110, .spare_at = NOWHERE});
 }
