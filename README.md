@@ -7,7 +7,7 @@ the same, and the first starts a new one.
 You supply one style's operations, the machines, the operators' skills and the cut bundles. The
 library advances collars, sleeves and bodies, joins those of one size and batch, speeds people up
 with practice, and returns faulty pieces from inspection. It reports finished garments, handover
-points, piles, and how far each defect traveled.
+points, piles, where people wait for machines, and how far each defect traveled.
 
 ## Build it and try it
 
@@ -18,6 +18,10 @@ points, piles, and how far each defect traveled.
 The planner runs a shirt line for a week with the same three people. From slowest to fastest they
 make 1,156 shirts, and the handover points settle, drifting a little as the beginner learns. From
 fastest to slowest they make 720, and at fixed stations 844, with piles of unjoined parts.
+
+Then it gives six people a shirt whose sleeves take 110 seconds to set. They make 1,632 and are held
+up. The reports show 31.9 hours of waiting at that operation, so the planner gives it a spare machine,
+and the line balances and makes 1,908.
 
 ## Call it
 
@@ -73,19 +77,55 @@ int main(void) {
 | `handovers`, `balance` | Each takeover and its point on the line, and a verdict on any period |
 | `piles` | The pieces that wait at each operation, now and at most |
 | `defects`, `fault_counts` | Where each fault was made and found, and how far it went |
-| `operators` | What each is doing, how she spent her time, her credits and her speeds |
+| `operators` | What each is doing and at which machine, how she spent her time, her credits and her speeds |
+| `machines` | Who has each one now, the time spent working on it, and the pieces credited on it |
+| `operations` | The time that operators have waited at each for a machine, with a bundle in hand |
 | `accounts` | Where the cut pieces of each batch, size and part are |
 
-Free what `accounts`, `operators` and `balance` return, with its `sewline_drop_…`. `handovers`,
-`piles` and `defects` point into the line, and are valid until it next changes. A line keeps its
-whole history. With 40 operations and 12 operators, 250,000 garments take about a second and 80 MB
-in bundles of 10, or 5 seconds and 500 MB in bundles of 1.
+Free what `accounts`, `operators`, `machines`, `operations` and `balance` return, with its
+`sewline_drop_…`. `handovers`, `piles` and `defects` point into the line, and are valid until it next
+changes. A line keeps its whole history. With 40 operations and 12 operators, 250,000 garments take
+about a second and 80 MB in bundles of 10, or 5 seconds and 500 MB in bundles of 1.
 
 `balance` takes any two times, and judges the period from the first up to just before the second.
 Its waiting share is the part of the operators' time that their timesheets count as waiting, whether
 or not anyone took over, and including while the line fills and empties. It leaves out any time
 before 0, after the present, or when the line was idle, so running out of cuts isn't held against
 the line. If no time is left there's no share. Otherwise there is one, whatever the verdict.
+
+## Spare machines
+
+An operation with one machine caps the line at that machine's pace. If the verdict is `held_up`, look
+for the operation with the most waiting. `machines` and `operations` count from time 0 to the present,
+including what's under way, so for a period, read them at both ends and subtract.
+
+```c
+sewline_OperationReportList reports = sewline_Line_operations(line);
+for (size_t at = 0; at < reports.size; at++) printf("%zu: %.0f ms\n", at, reports.data[at].waiting_ms);
+sewline_drop_OperationReportList(&reports);
+```
+
+Then add a machine to the plan, list it as that operation's spare, and make a new line. In the
+example above, this gives the join a second machine:
+
+```c
+sewline_Machine with_spare[] = {{.position_cm = 0}, {.position_cm = 150}, {.position_cm = 210}};
+int64_t spares[] = {2};
+operations[1].spares = (sewline_IntList){spares, 1, 0};
+plan.machines = (sewline_MachineList){with_spare, 3, 0};
+```
+
+- Any operation may have any number of spares, and has none if `spares` is left zero. A spare may be
+  another operation's own machine or spare. A plan is refused with `unknown_spare`, `repeated_spare`
+  or `own_machine_as_spare` if one isn't in the plan, is listed twice, or is that operation's own.
+- The pile stays at the operation's own machine, and every bundle goes there first. Its holder takes
+  that machine if it's free, or else the first free spare in the order listed, however far off, so
+  list the nearest first. If none is free she waits, and the last in the chain chooses first. A repair
+  gets its machine in the same way.
+- A bundle has its machine from when she sets out for it until all its pieces are done, and is taken
+  over there. Bundles may overtake one another, and go on in the order in which they finish.
+- Training, practice, mistakes and handover points belong to the operation, whichever machine is
+  used. A defect's distance is measured between the operations' own machines.
 
 ## What's proved
 

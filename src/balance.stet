@@ -35,7 +35,8 @@ pub data Boundary {
 pub data Tolerance { mean_shift: Share, waiting_share: Share }
 
 // With `too_few_handovers`, some operator after the first took over less than twice, or the line
-// has just one. With `held_up`, the points have settled but the operators wait too much.
+// has just one. With `held_up`, the points have settled but the operators wait too much. The
+// reports on the operations show where.
 pub type Verdict = too_few_handovers | shifting | held_up | balanced
 
 pub data Balance {
