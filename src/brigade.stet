@@ -34,9 +34,24 @@ pub type Brigade {
   claim every worker in @workers {
     if worker.activity is :sewing | :repairing { worker.job?.has_machine == true }
   }
-  // **Two people never use one machine at once.**
+  // **No two bundles ever have the same machine,** so two people never use one at once.
   claim every who, worker in @workers {
-    if worker.job?.has_machine == true { is_free_for(who, @workers, @floor.ledger.route) }
+    if worker.job?.has_machine == true { is_free_for(who, @workers) }
+  }
+  // The machines' records name just those who have them, and each may be used for her operation.
+  claim every who, worker in @workers {
+    if worker.job?.has_machine == true {
+      @usage.machines.get(worker.machine)?.operator == who
+        and @floor.ledger.route.operations.get(worker.at) is some(operation)
+        and operation.may_use(worker.machine)
+    }
+  }
+  claim every machine, report in @usage.machines {
+    if report.operator is some(who) {
+      @workers.get(who) is some(worker)
+        and worker.job?.has_machine == true
+        and worker.machine == machine
+    }
   }
   // Nothing is overdue, and nothing is recorded ahead of the clock.
   claim every worker in @workers { (worker.until_ms else @now_ms) >= @now_ms }
@@ -86,11 +101,9 @@ spec fn is_at_her_bundle(brigade: Brigade, who: Size, id: BundleId) -> Bool {
 }
 
 // Says that nobody else has the machine where an operator stands.
-spec fn is_free_for(who: Size, workers: [Worker], route: Route) -> Bool {
+spec fn is_free_for(who: Size, workers: [Worker]) -> Bool {
   every other, worker in workers {
-    other == who
-      or worker.job?.has_machine != true
-      or route.operations.get(worker.at)?.machine != route.operations.get(workers[who].at)?.machine
+    other == who or worker.job?.has_machine != true or worker.machine != workers[who].machine
   }
 }
 
@@ -239,6 +252,8 @@ fn Brigade.make_move(edit self, who: Size) -> Bool {
 // Carries a bundle to its operation's own machine, and from there to the first one that's free,
 // which it has from the moment that she sets out. Returns false if none is.
 fn Brigade.seek_machine(edit self, who: Size, job: Job) -> Bool {
+  proved require who < @workers.size and @workers[who].job == job and not job.has_machine
+
   operation = @bundle_of(job).station()
   own = @floor.ledger.route.own_machine(operation)
   if not @workers[who].is_at(operation, own) { return @walk(who, operation, own) }
@@ -329,6 +344,7 @@ fn Brigade.take_over(edit self, who: Size, holder: Size) -> Bool {
       and @workers[holder].job is none
       and taken.bundle == given.bundle
       and taken.has_machine == given.has_machine
+      and @workers[who].machine == was.machine
       and taken.progress == given.progress + sewn_ms * own_speed(@floor.ledger, holder, was.at)
   } else {
     identical(self, old self)
@@ -341,8 +357,9 @@ fn Brigade.take_over(edit self, who: Size, holder: Size) -> Bool {
   if giver.is_working() { job.progress += (@now_ms - giver.since_ms) * @speed(holder) }
   if not @floor.hand_over(job.bundle, who) { return false }
 
-  @stop(holder)
+  @usage.add_time(@workers[holder], @now_ms)
   @workers[holder].job = none
+  @workers[holder].stop(@now_ms)
   @workers[who].job = job
   if job.has_machine { @usage.machines[@workers[who].machine].operator = who }
   @workers[who].begin(:taking_over, @now_ms, @handover_ms)
@@ -370,7 +387,7 @@ fn Brigade.record_handover(edit self, giver: Size, taker: Size, job: Job) {
 
 fn Brigade.begin_piece(edit self, who: Size, job: Job) {
   proved require is_at_her_bundle(self, who, job.bundle)
-  proved require is_free_for(who, @workers, @floor.ledger.route)
+  proved require job.has_machine and @workers[who].job?.has_machine == true
 
   // **Each operation once.** The piece is due in the first millisecond by which its work, with
   // that of those who had it before her, comes to one operation's worth.

@@ -41,6 +41,10 @@ pub data Operation {
 
 pub fn Operation.joins(self, part: Part) -> Bool { @task is :join(join) and join.part == part }
 
+pub spec fn Operation.may_use(self, machine: Int) -> Bool {
+  machine == @machine or @spares.has(machine)
+}
+
 // An operator's training for one operation.
 pub data Skill {
   operation: Int,

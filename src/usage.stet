@@ -30,8 +30,19 @@ pub fn Usage.new(machine_count: Size, operation_count: Size) -> Usage {
   }
 }
 
+spec fn Usage.is_free(self, machine: Int) -> Bool {
+  @machines.get(machine) is some(report) and report.operator is none
+}
+
+pub spec fn Usage.has_none_free(self, operation: Operation) -> Bool {
+  not @is_free(operation.machine) and every spare in operation.spares { not @is_free(spare) }
+}
+
 // Returns an operation's own machine if it's free, or else the first of its spares that is.
 pub fn Usage.first_free(self, operation: Operation) -> Size? {
+  claim if result is some(machine) { operation.may_use(machine) and @is_free(machine) }
+  claim if result is none { @has_none_free(operation) }
+
   if @machines[operation.machine].operator is none { return operation.machine }
   for spare in operation.spares {
     if @machines[spare].operator is none { return spare }
