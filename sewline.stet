@@ -203,6 +203,11 @@ export fn Line.operators(self) -> List<OperatorReport> {
     report.time.waiting_ms == @brigade.workers[who].waited_by(@brigade.now_ms)
   }
 
+  claim every who, worker in @brigade.workers {
+    result[who].time.sewing_ms + result[who].time.repairing_ms
+      == worker.worked_earlier() + worker.working_for(@brigade.now_ms)
+  }
+
   List.filled_by(@brigade.workers.size, who => {
     worker = @brigade.workers[who]
     OperatorReport {
@@ -218,6 +223,19 @@ export fn Line.operators(self) -> List<OperatorReport> {
 
 // Returns a report on each machine, in the plan's order.
 export fn Line.machines(self) -> List<MachineReport> {
+  // **The machines agree with the operators.**
+  spec workers = @brigade.workers
+  claim result.sum(report => report.working_ms)
+    == workers.sum(worker => worker.worked_earlier() + worker.working_for(@brigade.now_ms))
+  claim result.sum(report => report.pieces_credited) == @brigade.floor.ledger.total_credits()
+
+  // It names an operator just when her bundle has that machine.
+  claim every machine, report in result {
+    every who, worker in workers {
+      (report.operator == who) == (worker.job?.has_machine == true and worker.machine == machine)
+    }
+  }
+
   @brigade.usage.so_far(@brigade.workers, @brigade.now_ms).machines
 }
 

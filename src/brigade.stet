@@ -53,6 +53,9 @@ pub type Brigade {
         and worker.machine == machine
     }
   }
+  // **The machines agree with the operators,** on the work that has ended and on the credits.
+  claim @usage.working_ms() == @workers.sum(worker => worker.worked_earlier())
+  claim @usage.pieces_credited() == @floor.ledger.total_credits()
   // Nothing is overdue, and nothing is recorded ahead of the clock.
   claim every worker in @workers { (worker.until_ms else @now_ms) >= @now_ms }
   claim @now_ms >= 0 and @workload.ends_by(@now_ms)
@@ -229,6 +232,8 @@ fn Brigade.make_moves(edit self) {
 
 // Returns false if she has to go on waiting.
 fn Brigade.make_move(edit self, who: Size) -> Bool {
+  proved require who < @workers.size and @workers[who].activity == :waiting
+
   if @workers[who].job is some(job) {
     if not job.has_machine { return @seek_machine(who, job) }
     @begin_piece(who, job)
@@ -388,6 +393,7 @@ fn Brigade.record_handover(edit self, giver: Size, taker: Size, job: Job) {
 fn Brigade.begin_piece(edit self, who: Size, job: Job) {
   proved require is_at_her_bundle(self, who, job.bundle)
   proved require job.has_machine and @workers[who].job?.has_machine == true
+  proved require @workers[who].activity == :waiting
 
   // **Each operation once.** The piece is due in the first millisecond by which its work, with
   // that of those who had it before her, comes to one operation's worth.

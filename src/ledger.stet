@@ -104,6 +104,8 @@ pub type Ledger {
   claim every bundle in @bundles { is_on_route(bundle, @route) }
   claim every bundle in @bundles { bundle.repairs.is_empty() or is_held_back(bundle, @route) }
 
+pub spec fn Ledger.total_credits(self) -> Int { @credits.sum(row => row.sum()) }
+
 pub spec fn pieces_with(bundle: Bundle, label: Label) -> Int {
   if bundle.label == label { bundle.pieces.size } else { 0 }
 }

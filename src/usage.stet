@@ -23,6 +23,10 @@ pub data OperationReport {
 // An activity's time is only added when it ends.
 pub data Usage { machines: List<MachineReport>, operations: List<OperationReport> }
 
+pub spec fn Usage.working_ms(self) -> Int { @machines.sum(report => report.working_ms) }
+
+pub spec fn Usage.pieces_credited(self) -> Int { @machines.sum(report => report.pieces_credited) }
+
 pub fn Usage.new(machine_count: Size, operation_count: Size) -> Usage {
   Usage {
     machines: List.filled_by(machine_count, _ => MachineReport {}),
@@ -63,6 +67,11 @@ pub fn Usage.add_time(edit self, worker: Worker, now_ms: Int) {
 
 // Returns the usage with the activities that are under way added to it.
 pub fn Usage.so_far(self, workers: [Worker], now_ms: Int) -> Usage {
+  claim result.working_ms() == @working_ms() + workers.sum(worker => worker.working_for(now_ms))
+  claim result.pieces_credited() == @pieces_credited()
+  claim result.machines.size == @machines.size
+    and every machine, report in @machines { result.machines[machine].operator == report.operator }
+
   var usage = copy self
   for worker in workers { usage.add_time(worker, now_ms) }
   usage

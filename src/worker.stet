@@ -41,6 +41,13 @@ pub spec fn Worker.waited_by(self, now_ms: Int) -> Int {
   @earlier.waiting_ms + if @activity == :waiting { now_ms - @since_ms } else { 0 }
 }
 
+// The time that she spent sewing or repairing before her present activity.
+pub spec fn Worker.worked_earlier(self) -> Int { @earlier.sewing_ms + @earlier.repairing_ms }
+
+pub spec fn Worker.working_for(self, now_ms: Int) -> Int {
+  if @activity is :sewing | :repairing { now_ms - @since_ms } else { 0 }
+}
+
 pub fn Worker.new(machine: Size) -> Worker { Worker { machine } }
 
 pub fn Worker.is_at(self, operation: Size, machine: Size) -> Bool {
