@@ -51,6 +51,8 @@ pub type Line { brigade: Brigade }
   // every moment, and what it says of the past never changes.
   claim @brigade.fits_timesheets()
   claim every method { @brigade.extends(old @brigade) }
+  // **Nobody waits for a machine while one that her bundle's operation may use is free.**
+  claim @brigade.wastes_no_machine()
   // The operations and the training stay as the plan gave them.
   claim every method {
     identical(@brigade.floor.ledger.route, old @brigade.floor.ledger.route)

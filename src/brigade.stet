@@ -70,6 +70,25 @@ pub type Brigade {
     if (old self).fits_timesheets() { @fits_timesheets() }
   }
   claim every pub method { @extends(old self) }
+  claim every pub method {
+    if (old self).wastes_no_machine() { @wastes_no_machine() }
+  }
+
+// Says that whoever waits with a bundle is at its operation, and that it has no machine there and
+// none is free.
+pub spec fn Brigade.wastes_no_machine(self) -> Bool {
+  every who in 0..@workers.size { not @waits_needlessly(who) }
+}
+
+spec fn Brigade.waits_needlessly(self, who: Int) -> Bool {
+  worker = @workers.get(who) else return false
+  job = worker.job else return false
+  operation = @floor.ledger.route.operations.get(worker.at) else return worker.activity == :waiting
+  worker.activity == :waiting
+    and (job.has_machine
+      or @floor.ledger.bundles.get(job.bundle)?.station() != worker.at
+      or not @usage.has_none_free(operation))
+}
 
 // Says that the workload has the present count of busy operators, and accounts for all the waiting
 // on their timesheets.
@@ -126,7 +145,7 @@ spec fn own_speed(ledger: Ledger, who: Size, at: Size) -> Int {
 type Opening { operation: Size, holder: Size? }
 
 pub fn Brigade.new(plan: Plan) -> Brigade fails BadPlan {
-  claim if succeeds { result.fits_timesheets() }
+  claim if succeeds { result.fits_timesheets() and result.wastes_no_machine() }
 
   route = Route.new(plan.operations, plan.machines)
   crew = Crew.new(plan.operators, route.end())
@@ -192,6 +211,7 @@ fn Brigade.step_to(edit self, moment: Int) {
   proved require @now_ms <= moment and @has_nothing_due_before(moment)
   claim @now_ms == moment and @extends(old self)
   claim if (old self).fits_timesheets() { @fits_timesheets() }
+  claim if (old self).wastes_no_machine() { @wastes_no_machine() }
 
   @advance_clock(moment)
   spec before = self
@@ -201,6 +221,7 @@ fn Brigade.step_to(edit self, moment: Int) {
     invariant @now_ms == moment and identical(@workload, before.workload)
     invariant @workers.size == before.workers.size and @waited_ms() == before.waited_ms()
     invariant is_anyone_free or @busy_count() == before.busy_count()
+    invariant if before.wastes_no_machine() { is_anyone_free or @wastes_no_machine() }
 
     if @workers[who].until_ms != moment { continue }
     @end_activity(who)
@@ -217,11 +238,17 @@ fn Brigade.step_to(edit self, moment: Int) {
 fn Brigade.make_moves(edit self) {
   claim @extends(old self) and @workload.busy_at(@now_ms) == @busy_count()
   claim @workload.busy_ms(0, @now_ms) == (old @workload).busy_ms(0, @now_ms)
+  claim @wastes_no_machine()
 
   var has_anyone_moved = true
   while has_anyone_moved {
+    invariant has_anyone_moved or @wastes_no_machine()
+
     has_anyone_moved = false
     for who in reverse 0..@workers.size {
+      invariant has_anyone_moved
+        or every later in who..@workers.size { not @waits_needlessly(later) }
+
       while @workers[who].activity == :waiting and @make_move(who) { has_anyone_moved = true }
     }
   }
@@ -233,6 +260,7 @@ fn Brigade.make_moves(edit self) {
 // Returns false if she has to go on waiting.
 fn Brigade.make_move(edit self, who: Size) -> Bool {
   proved require who < @workers.size and @workers[who].activity == :waiting
+  claim result or (identical(self, old self) and not @waits_needlessly(who))
 
   if @workers[who].job is some(job) {
     if not job.has_machine { return @seek_machine(who, job) }
@@ -419,6 +447,11 @@ fn Brigade.begin_piece(edit self, who: Size, job: Job) {
 }
 
 fn Brigade.end_activity(edit self, who: Size) {
+  // No machine comes free if she goes straight on to her next piece.
+  claim if (old self).wastes_no_machine() and @workers[who].activity != :waiting {
+    @wastes_no_machine()
+  }
+
   activity = @workers[who].activity
   @stop(who)
   if activity is not :sewing | :repairing { return }
