@@ -293,7 +293,7 @@ fn Brigade.seek_machine(edit self, who: Size, job: Job) -> Bool {
 
   machine = @usage.first_free(@floor.ledger.route.operations[operation]) else return false
   @stop(who)
-  _ = @walk(who, operation, machine)
+  if machine != own { _ = @walk(who, operation, machine) }
   @workers[who].job = Job { ..job, has_machine: true }
   @usage.machines[machine].operator = who
   true

@@ -65,7 +65,7 @@ pub fn Worker.begin(edit self, activity: Activity, now_ms: Int, lasting_ms: Int)
 }
 
 pub fn Worker.stop(edit self, now_ms: Int) {
-  @earlier = @timesheet(now_ms)
+  if now_ms != @since_ms { @earlier = @timesheet(now_ms) }
   (@activity, @since_ms, @until_ms) = (:waiting, now_ms, none)
 }
 
