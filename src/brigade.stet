@@ -218,6 +218,7 @@ fn Brigade.step_to(edit self, moment: Int) {
   bundle_count = @floor.ledger.bundles.size
   var is_anyone_free = false
   for who in reverse 0..@workers.size {
+    // The workload only learns who is busy once the moves are made.
     invariant @now_ms == moment and identical(@workload, before.workload)
     invariant @workers.size == before.workers.size and @waited_ms() == before.waited_ms()
     invariant is_anyone_free or @busy_count() == before.busy_count()
