@@ -151,7 +151,14 @@ These hold for any plan and any cuts. All bundles and credits are kept in one le
   fault is recorded under the operation that made it and the operator who finished it. A piece that's
   sent back keeps every fault, and the first to be mended is the latest of those that were found.
   Which garment gets a joined part's fault, and what `defects` reports, are only tested.
-- **One person at a machine.** Two people never sew or repair on one machine at once.
+- **One bundle at a machine.** No two bundles ever have the same machine, so two people never sew or
+  repair on one at once. A bundle's machine is its operation's own or one of its spares, a handover
+  doesn't change it, and `machines` names just the operator who has it.
+- **No machine wasted.** Nobody waits with a bundle while a machine that its operation may use is
+  free. Which of the free ones she takes, and who chooses first, are only tested.
+- **The machines agree with the operators.** The working times that `machines` reports add up to the
+  sewing and repairing that `operators` does, and its pieces add up to the ledger's credits. Each
+  machine's part of those totals, and the waiting that `operations` reports, are only tested.
 - **The waiting share agrees with the timesheets.** The line's record of how many operators were busy
   accounts for all the waiting that `operators` reports, and has nobody busy just when `is_idle` says
   so. For any two times, the share is what that record gives for the period up to the present, less
@@ -161,7 +168,7 @@ These hold for any plan and any cuts. All bundles and credits are kept in one le
   above it. Working out the boundaries is only tested.
 - Practice never slows anyone, or takes her beyond her best speed.
 - `cut` and `run_for` accept all that's within their limits, and change nothing when they refuse. The
-  checks on a plan's operations and skills refuse just those that break a rule in `BadPlan`.
+  checks on a plan's operations, spares and skills refuse just those that break a rule in `BadPlan`.
 
 The proofs are about calls that return. They don't show that a call ends, or that it can't abort.
 
@@ -176,17 +183,19 @@ the same way.
 ## What's only tested
 
 Everything that decides what happens next: who goes where and when, the order of the piles, when a
-part is started, that nobody waits without a reason, and that every garment with all its parts does
-get finished. So are the times of walks and repairs, all that the reports say beyond what's proved
-above, that the speeds and distances in use are the plan's, that the boundaries of a period that's
-over stay the same, that slicing time differently changes nothing, and the C interface itself.
+part is started, that nobody waits empty-handed without a reason, and that every garment with all
+its parts does get finished. So are the times of walks and repairs, all that the reports say beyond
+what's proved above, that the speeds and distances in use are the plan's, that the boundaries of a
+period that's over stay the same, that slicing time differently changes nothing, and the C interface
+itself.
 
 | Where | What it does |
 |-|-|
-| tests/agreement.tests | Compares every report but the verdict with a plain model's (tests/model.tests), on invented lines |
+| tests/agreement.tests | Compares every report but the verdict with a plain model's (tests/model.tests), on invented lines with and without spares |
 | tests/seams.tests | Adds up the sewing on each piece with a stopwatch of its own, and sees who made each fault |
 | tests/timesheets.tests | Compares the waiting share and the verdict with the timesheets, and asks again later |
 | tests/verdicts.tests | Judges periods of a small line whose waiting was worked out by hand |
+| tests/spares.tests | Runs small lines with spare machines, whose results were worked out by hand |
 | tests/waiting.tests | Finds a reason for each wait, without asking the code that moves the operators |
 | tests/starting.tests | Checks that no part is started far ahead of the one before it |
 | tests/joining.tests | Marks pieces with faults, to see that a join uses the oldest bundles first |
