@@ -1,11 +1,16 @@
 # Notes
 
 ## Open questions about the spec
-None.
+- **What should become of a bundle that an operator holds when she's taken off its operation?** The
+  ticket doesn't say, and rule 2 doesn't let her keep it. For now it goes straight back to the front of
+  that operation's pile, with all the work that it has had, and gives up its machine. So it may be
+  finished on another. If it kept the machine, everyone else who is trained for it could be left
+  waiting for that machine with a bundle of her own, for ever, which rule 6 forbids.
 
 ## What must always hold
 1. **No mixed garments.** A body only gets sleeves and collars of its own size and cutting batch.
-2. **Trained hands only.** Nobody holds or takes over work that she isn't trained for.
+2. **Trained hands only.** Nobody holds or takes over work that she isn't trained for. From the
+   millisecond that she's taken off an operation, she counts as not trained for it.
 3. **Each operation once.** No operation on a piece is skipped or credited twice, however often its
    bundle changes hands.
 4. **No piece lost.** Every cut piece is in exactly one place, and no piece appears from nowhere.
@@ -13,8 +18,8 @@ None.
    left in a finished garment.
 6. **The work gets done.** If someone is trained for each operation, every garment whose parts were
    all cut is finished, and two people never use one machine at once.
-7. **Looking changes nothing.** The same plan and cuts give the same results, however the planner
-   slices the time.
+7. **Looking changes nothing.** The same plan, cuts and take-offs give the same results, however the
+   planner slices the time.
 8. **The waiting share agrees with the timesheets.** It's what the planner would get by reading them
    at both ends of the period, and leaving out the time when the line was idle.
 9. **No false approval.** A line is never called balanced for a period in which it waited more than
@@ -25,6 +30,8 @@ None.
     may use is free, and no two bundles ever have the same machine.
 12. **The machines agree with the operators.** Their working times add up to the timesheets' sewing
     and repairing, and their pieces add up to the operators' credits.
+13. **Taking someone off leaves the past alone.** It changes no credit, timesheet or handover from
+    before that moment, and a call that's refused changes nothing.
 
 ## Other rules
 - The three kinds of part share one chain, since the planner lists all operations in one order. An
@@ -58,7 +65,7 @@ None.
   machines at once, the last in the chain chooses first. A repair gets its machine in the same way.
 - A bundle has its machine from the moment it's taken, so nobody else can have it during the walk
   there. It keeps that one until all its pieces are done, even if it changes hands or another comes
-  free, and is never split between machines.
+  free. It's never split between machines, unless its holder is taken off that operation.
 - Bundles may overtake one another, and go on in the order in which they finish. If two finish at
   once, the one that's held later in the chain goes first. Each repaired piece goes to the front of a
   pile, so there the one that went first ends up behind.
@@ -75,6 +82,17 @@ None.
 - Pieces that are only cut are in no pile, and count as not started, even if they begin at a join.
   Bodies count as piled there once they're matched with parts that have had work. Parts count as
   joined from when they're matched, which is before they're sewn on.
+- Taking an operator off an operation covers its repairs too, and is for good. Anyone who is waiting
+  chooses again at once, and anyone who is walking does when she arrives. Her report keeps that
+  operation's credits and speed, and her faults there stay hers.
+- It's refused for the first of these that applies: the operator isn't in the plan, the operation
+  isn't, she isn't trained for it or is already off it, or nobody else is still trained for it.
+- If she holds a bundle for that operation, she stops sewing, repairing or taking it over at once, but
+  finishes a walk empty-handed. A handover that had begun stays on record. The bundle's trip to the
+  pile takes no time, and picking it up from there isn't a handover.
+- A bundle that's put back counts in its pile with all of its pieces, even those that are done. If it
+  has had no work at all, it counts as not started again. A seam that was left halfway is carried on
+  from there, and is credited to whoever finishes it.
 - Practice is per operator and operation, and counts credited pieces. A repair, or an inspection that
   a piece fails, earns neither credit nor practice.
 - A piece that fails goes alone to the front of the pile of the operation at fault, and after its
