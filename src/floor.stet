@@ -110,11 +110,19 @@ pub fn Floor.finish_repair(edit self, id: BundleId) {
   @expedite(id)
 }
 
-// A returned piece goes to the front of its pile, since its garment is already late.
+// Returns a bundle that someone holds to its pile. `is_mid_seam` says whether its next piece has
+// had some work.
+pub fn Floor.put_back(edit self, id: BundleId, is_mid_seam: Bool) {
+  @ledger.put_back(id, is_mid_seam)
+  @expedite(id)
+}
+
+// What's returned goes to the front of its pile, since it has already had its turn.
 fn Floor.expedite(edit self, id: BundleId) {
-  station = @ledger.bundles[id].station()
+  bundle = @ledger.bundles[id]
+  station = bundle.station()
   @queues[station].push_front(id)
-  @piles[station].ready += @ledger.bundles[id].pieces.size
+  if bundle.place == :piled { @piles[station].ready += bundle.pieces.size }
 }
 
 // Sends on a bundle that has had its operation. If that makes work for the very next operation, and

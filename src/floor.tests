@@ -91,6 +91,39 @@ test "a returned piece goes to the front of the pile for its repair, and then of
   expect floor.pick_up(1, 0) == 3
 }
 
+test "a bundle that's put back goes to the front of its pile, with the pieces that are done" {
+  var floor = floor_for([sew(:body)])
+  for _ in 0..2 { floor.cut(label(1, :body), 3) }
+  floor.finish_piece(floor.pick_up(0, 1))
+  floor.put_back(0, is_mid_seam: false)
+  expect floor.piles[0].ready == 3
+
+  expect floor.pick_up(0, 0) == 0
+  expect floor.ledger.bundles[0].done == 1 and floor.piles[0].ready == 0
+}
+
+test "a bundle that's put back is in no pile if it has had no work" {
+  var floor = floor_for([each(sew(:body), join(:sleeve, 2))])
+  floor.cut(label(1, :body), 3)
+  if floor.ledger.route.has(:sleeve) { floor.cut(label(1, :sleeve), 6) }
+
+  floor.put_back(floor.pick_up(0, 0), is_mid_seam: false)
+  expect floor.ledger.bundles[0].place == :cut and floor.piles[0].ready == 0
+
+  floor.put_back(floor.pick_up(0, 0), is_mid_seam: true)
+  expect floor.ledger.bundles[0].place == :piled and floor.piles[0].ready == 3
+}
+
+test "bodies that are put back at a join are piled if either they or their sleeves have had work" {
+  var floor = floor_for([sew(each(Part.body, Part.sleeve)), join(:sleeve, 2)])
+  floor.cut(label(1, :body), 3)
+  floor.cut(label(1, :sleeve), 6)
+  expect floor.work_through(floor.pick_up(0, 0)) == 0
+
+  floor.put_back(0, is_mid_seam: false)
+  expect floor.piles[1].ready == 3
+}
+
 test "one delivery of parts can release several bundles of bodies" {
   var floor = floor_for([sew(:body), join(:sleeve, 2)])
   for _ in 0..3 {

@@ -158,8 +158,8 @@ spec fn is_on_route(bundle: Bundle, route: Route) -> Bool {
 
   operation = route.operations[bundle.next]
   match bundle.place {
-    :cut | :piled => operation.part == bundle.label.part and bundle.done == 0
-    :held(_) => operation.part == bundle.label.part
+    :cut => operation.part == bundle.label.part and bundle.done == 0
+    :piled | :held(_) => operation.part == bundle.label.part
     :cut_unmatched | :unmatched => is_own_join(operation, bundle.label.part) and bundle.done == 0
     :joined => operation.joins(bundle.label.part) and bundle.done == 0
     :finished => false
@@ -224,6 +224,25 @@ pub fn Ledger.hand_to(edit self, id: BundleId, operator: Size) -> Bool {
   if not @crew.is_trained(operator, bundle.station()) { return false }
   bundle.place = :held(operator)
   true
+}
+
+// Takes a bundle out of its holder's hands just as it is, for someone else to carry on with.
+// `is_mid_seam` says whether its next piece has had some work.
+pub fn Ledger.put_back(edit self, id: BundleId, is_mid_seam: Bool) {
+  require id < @bundles.size, @bundles[id].place is :held(_)
+
+  // It keeps its pieces, their faults and how many are done, and nobody's credits change.
+  spec before = old @bundles[id]
+  claim @bundles == (old @bundles).with_item_at(id, Bundle { ..before, place: @bundles[id].place })
+  claim @bundles[id].place is :cut | :piled
+  claim @credits == old @credits
+
+  edit bundle = @bundles[id]
+  is_worked = is_mid_seam
+    or bundle.done > 0
+    or bundle.needs_repair()
+    or not @route.gets_only_cut_pieces(bundle.next)
+  bundle.place = if is_worked { :piled } else { :cut }
 }
 
 // Records that a bundle's holder has finished its next piece, and credits her with it, even if she

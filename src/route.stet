@@ -108,6 +108,12 @@ pub fn Route.has(self, part: Part) -> Bool { @next_stop(part, 0) < @end() }
 // Returns whether an operation is the first on its part.
 pub fn Route.begins_part(self, at: Size) -> Bool { @next_stop(@operations[at].part, 0) == at }
 
+// Returns whether the pieces that come to an operation have had no work, nor any that it joins on.
+pub fn Route.gets_only_cut_pieces(self, at: Size) -> Bool {
+  if @operations[at].task is :join(join) and @next_stop(join.part, 0) < at { return false }
+  @begins_part(at)
+}
+
 // Returns how many pieces of a part go into a garment, or none if this style doesn't have it.
 pub fn Route.per_garment(self, part: Part) -> Int? {
   if part == :body { return 1 }
