@@ -3,7 +3,7 @@
 import ./src/accounts { Account, accounts_of, is_right, total }
 import ./src/balance { Balance, Handover, Tolerance, balance_of, has_settled }
 import ./src/brigade { Brigade }
-import ./src/crew { speed_after, speed_per_percent }
+import ./src/crew { BadTakeOff, speed_after, speed_per_percent }
 import ./src/floor { BadCut, Pile }
 import ./src/ledger { Label, Lot }
 import ./src/plan { BadPlan, Part, Plan }
@@ -16,8 +16,14 @@ export const max_clock_ms = 1_000_000_000_000_000
 
 pub type BadTime = negative | beyond_clock
 
-// An operator's record at one operation that she's trained for.
-pub data Practice { operation: Size, pieces_credited: Size, speed_percent: F64 }
+// An operator's record at one operation that the plan trained her for.
+pub data Practice {
+  operation: Size,
+  pieces_credited: Size,
+  speed_percent: F64,
+  // If so, her credits and speed stay as they were when she was taken off.
+  is_taken_off: Bool = false,
+}
 
 pub data OperatorReport {
   activity: Activity,
@@ -53,10 +59,12 @@ pub type Line { brigade: Brigade }
   claim every method { @brigade.extends(old @brigade) }
   // **Nobody waits for a machine while one that her bundle's operation may use is free.**
   claim @brigade.wastes_no_machine()
-  // The operations and the training stay as the plan gave them.
+  // The operations stay as the plan gave them, and the training only changes by a take-off.
   claim every method {
     identical(@brigade.floor.ledger.route, old @brigade.floor.ledger.route)
-      and identical(@brigade.floor.ledger.crew, old @brigade.floor.ledger.crew)
+  }
+  claim every method except [take_off] {
+    identical(@brigade.floor.ledger.crew, old @brigade.floor.ledger.crew)
   }
 
 spec fn cut_counts(line: Line) -> Map<Label, Size> { line.brigade.floor.ledger.cut_counts }
@@ -97,6 +105,15 @@ export fn Line.cut(edit self, lot: Lot, part: Part, pieces: Int) fails BadCut {
   }
 
   @brigade.cut(Label { lot, part }, pieces)
+}
+
+// Takes an operator off an operation, now and for good. Both are named by their positions in the
+// plan. From this millisecond she counts as not trained for it, or for its repairs. If she holds a
+// bundle for it, that goes to the front of its pile with all the work that it has had, and gives up
+// its machine. Anyone who is waiting chooses again at once, and anyone who is walking does when she
+// arrives. A call that's refused changes nothing.
+export fn Line.take_off(edit self, operator: Int, operation: Int) fails BadTakeOff {
+  @brigade.take_off(operator, operation)
 }
 
 // Lets some time pass. Several short runs give the same results as one long one.
@@ -251,9 +268,13 @@ fn Line.practice_of(self, who: Size) -> List<Practice> {
   ledger = @brigade.floor.ledger
   var practice = List<Practice>()
   for operation, credits in ledger.credits {
-    skill = ledger.crew.skill(who, operation) else continue
-    speed_percent = F64(speed_after(skill, credits[who])) / F64(speed_per_percent)
-    practice.push(Practice { operation, pieces_credited: credits[who], speed_percent })
+    skill = ledger.crew.planned_skill(who, operation) else continue
+    practice.push(Practice {
+      operation,
+      pieces_credited: credits[who],
+      speed_percent: F64(speed_after(skill, credits[who])) / F64(speed_per_percent),
+      is_taken_off: not ledger.crew.is_trained(who, operation),
+    })
   }
 
   practice

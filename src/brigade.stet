@@ -3,7 +3,7 @@
 // jumps from the end of one activity to the next, in whole milliseconds.
 
 import ./balance { Handover, WorkScale }
-import ./crew { Crew, speed_after, speed_per_percent }
+import ./crew { BadTakeOff, Crew, speed_after, speed_per_percent }
 import ./floor { BadCut, Floor }
 import ./ledger { Bundle, BundleId, Fault, Label, Ledger }
 import ./plan { BadPlan, Plan, WalkingSpeed }
@@ -21,6 +21,8 @@ pub type Brigade {
   pub readonly handovers: List<Handover> = [],
   pub readonly workload: Workload = Workload.new(),
   pub readonly usage: Usage,
+  // The progress of each seam that was left halfway, while its bundle is back on a pile.
+  left_seams: Map<BundleId, Int> = Map(),
   scale: WorkScale,
   walking_cm_per_second: WalkingSpeed,
   handover_ms: Int,
@@ -168,6 +170,27 @@ pub fn Brigade.cut(edit self, label: Label, count: Int) fails BadCut {
   @make_moves()
 }
 
+pub fn Brigade.take_off(edit self, who: Int, operation: Int) fails BadTakeOff {
+  @floor.ledger.crew.check_take_off(who, operation)
+  if @workers[who].job is some(job) and @bundle_of(job).station() == operation {
+    @put_back(who, job)
+  }
+
+  @floor.take_off(who, operation)
+  @make_moves()
+}
+
+// Returns her bundle to its pile just as it is, even in the middle of a seam, and frees any machine
+// that it has. She stops what she's doing, unless that's a walk.
+fn Brigade.put_back(edit self, who: Size, job: Job) {
+  progress = @progress_now(who, job)
+  if progress > 0 { @left_seams[job.bundle] = progress }
+  if @workers[who].activity != :walking { @stop(who) }
+  if job.has_machine { @usage.machines[@workers[who].machine].operator = none }
+  @workers[who].job = none
+  @floor.put_back(job.bundle, is_mid_seam: progress > 0)
+}
+
 pub fn Brigade.run_until(edit self, end_ms: Int) {
   require end_ms >= @now_ms
 
@@ -279,7 +302,8 @@ fn Brigade.make_move(edit self, who: Size) -> Bool {
 
   // The wait that she has had so far was empty-handed, so it mustn't count against the operation.
   @stop(who)
-  @workers[who].job = Job { bundle: @floor.pick_up(opening.operation, who) }
+  bundle = @floor.pick_up(opening.operation, who)
+  @workers[who].job = Job { bundle, progress: @left_seams.swap_remove(bundle) else 0 }
   true
 }
 
@@ -388,7 +412,7 @@ fn Brigade.take_over(edit self, who: Size, holder: Size) -> Bool {
   var job = giver.job else panic("an opening's holder has a bundle")
   if not @workers[who].is_at(giver.at, giver.machine) { return false }
   if giver.activity is :walking | :taking_over { return false }
-  if giver.is_working() { job.progress += (@now_ms - giver.since_ms) * @speed(holder) }
+  job.progress = @progress_now(holder, job)
   if not @floor.hand_over(job.bundle, who) { return false }
 
   @usage.add_time(@workers[holder], @now_ms)
@@ -501,6 +525,13 @@ fn Brigade.finish_piece(edit self, who: Size, id: BundleId) {
 }
 
 fn Brigade.bundle_of(self, job: Job) -> read Bundle { @floor.ledger.bundles[job.bundle] }
+
+// Returns the work that an operator's current piece has had, with what she has done since she sat
+// down to it.
+fn Brigade.progress_now(self, who: Size, job: Job) -> Int {
+  worker = @workers[who]
+  job.progress + if worker.is_working() { (@now_ms - worker.since_ms) * @speed(who) } else { 0 }
+}
 
 // In the units of a Job's progress.
 fn Brigade.work_per_piece(self, bundle: Bundle) -> Int {

@@ -5,8 +5,16 @@ import ./plan { BadPlan, Operator, Skill }
 // A speed is in hundredths of a percent, so that practice raises it smoothly.
 pub const speed_per_percent = 100
 
-// Has a row for each operator, with a place in it for each operation.
-pub type Crew { skills: List<List<Skill?>> }
+// Why an operator can't be taken off an operation. It's the first of these that applies.
+// `not_trained` includes one who is already off it.
+pub type BadTakeOff = unknown_operator | unknown_operation | not_trained | only_one_trained
+
+pub type Crew {
+  // Has a row for each operator, with a place in it for each operation.
+  skills: List<List<Skill?>>,
+  // The skills that operators have been taken off, by operator and operation.
+  former_skills: Map<(Size, Size), Skill> = Map(),
+}
 
 pub fn Crew.new(operators: [Operator], operation_count: Size) -> Crew fails BadPlan {
   // An operator counts as trained for just those operations that the planner gave her skills for.
@@ -83,6 +91,28 @@ pub fn Crew.skill(self, operator: Size, operation: Size) -> Skill? {
 
 pub fn Crew.is_trained(self, operator: Size, operation: Size) -> Bool {
   @skill(operator, operation) is not none
+}
+
+// Returns the skill that the plan gave her, even if she has been taken off it.
+pub fn Crew.planned_skill(self, operator: Size, operation: Size) -> Skill? {
+  @skill(operator, operation) else @former_skills.get((operator, operation))
+}
+
+pub fn Crew.check_take_off(self, operator: Int, operation: Int) fails BadTakeOff {
+  row = @skills.get(operator) else fail :unknown_operator
+  if not 0 <= operation < row.size { fail :unknown_operation }
+  if row[operation] is none { fail :not_trained }
+  for other in 0..@size() {
+    if other != operator and @is_trained(other, operation) { return }
+  }
+
+  fail :only_one_trained
+}
+
+// Has an operator count as not trained for an operation from now on.
+pub fn Crew.take_off(edit self, operator: Size, operation: Size) {
+  skill = @skills[operator][operation].take() else panic("she's only taken off what she can do")
+  @former_skills[(operator, operation)] = skill
 }
 
 // Returns the last operator in the chain who is trained for an operation.

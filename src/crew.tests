@@ -13,6 +13,14 @@ test "an operator is trained for the operations that she has skills for" {
   expect crew.last_trained(0) == 1 and crew.last_trained(2) == 0
 }
 
+test "an operator who is taken off an operation is no longer trained for it" {
+  var crew = Crew.new([all_rounder(2), all_rounder(2)], 2)
+  skill = crew.skill(1, 0)
+  crew.take_off(1, 0)
+  expect not crew.is_trained(1, 0) and crew.planned_skill(1, 0) == skill
+  expect crew.last_trained(0) == 0 and crew.last_trained(1) == 1
+}
+
 test "a crew that can't do the work is refused" {
   expect Crew.new([], 1) fails :nobody_trained(0)
   expect Crew.new([trained_for([0, 2])], 3) fails :nobody_trained(1)

@@ -117,6 +117,10 @@ pub fn Floor.put_back(edit self, id: BundleId, is_mid_seam: Bool) {
   @expedite(id)
 }
 
+pub fn Floor.take_off(edit self, operator: Size, operation: Size) {
+  @ledger.take_off(operator, operation)
+}
+
 // What's returned goes to the front of its pile, since it has already had its turn.
 fn Floor.expedite(edit self, id: BundleId) {
   bundle = @ledger.bundles[id]

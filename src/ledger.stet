@@ -79,7 +79,7 @@ pub type Ledger {
     if bundle.place is :held(operator) { @crew.is_trained(operator, bundle.station()) }
   }
   claim every at, row in @credits {
-    every operator, pieces in row { pieces == 0 or @crew.is_trained(operator, at) }
+    every operator, pieces in row { pieces == 0 or @crew.planned_skill(operator, at) is not none }
   }
   claim @credits.size == @route.operations.size
   // **Each operation once.** An operation has one credit for each piece that's beyond it.
@@ -243,6 +243,15 @@ pub fn Ledger.put_back(edit self, id: BundleId, is_mid_seam: Bool) {
     or bundle.needs_repair()
     or not @route.gets_only_cut_pieces(bundle.next)
   bundle.place = if is_worked { :piled } else { :cut }
+}
+
+// Takes an operator off an operation, for which she mustn't be holding a bundle.
+pub fn Ledger.take_off(edit self, operator: Size, operation: Size) {
+  proved require every bundle in @bundles {
+    bundle.place != :held(operator) or bundle.station() != operation
+  }
+
+  @crew.take_off(operator, operation)
 }
 
 // Records that a bundle's holder has finished its next piece, and credits her with it, even if she
