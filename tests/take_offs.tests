@@ -3,7 +3,7 @@
 import /sewline { Line, Practice }
 import /src/ledger { Lot }
 import /src/plan { Operation, Plan }
-import /src/samples { all_rounder, inspect, plan_of, sew, trained_for }
+import /src/samples { all_rounder, inspect, machines, plan_of, sew, trained_for }
 import /src/worker { Timesheet }
 
 // Two people are trained for two seams of a second each. A meter takes a second.
@@ -142,4 +142,93 @@ test "a bundle that she's sewing is carried on by someone else, from the middle 
   line.run_until_idle()
   expect line.now_ms() == 7000 and line.passes() == [(4000, 1)]
   expect line.credits() == [[2, 0], [1, 3]] and line.operators()[0].time.sewing_ms == 1600
+}
+
+test "a bundle that she's carrying is on its pile at once, and she finishes her walk without it" {
+  var line = line_after(two_seams(), [2], 2500)
+  line.take_off(1, 1)
+  expect line.operators().map(report => (report.activity, report.bundle))
+    == [(:walking, none), (:walking, none)]
+  expect line.piles()[1].ready == 2
+
+  line.run_until_idle()
+  expect line.now_ms() == 5500 and line.operators()[1].time.walking_ms == 1000
+}
+
+fn one_seam() -> Plan { plan_of([sew(:body)], [all_rounder(1), all_rounder(1)]) }
+
+test "her machine goes to someone who is waiting for it, and her bundle comes before the pile" {
+  var line = line_after(one_seam(), [3, 2, 1], 1400)
+  line.take_off(1, 0)
+  expect line.machines()[0].operator == 0 and line.piles()[0].ready == 3
+
+  line.run_for(2000)
+  expect line.finished_garments() == 2 and line.operators()[0].bundle == 0
+
+  line.run_until_idle()
+  expect line.now_ms() == 6000 and line.credits() == [[5], [1]]
+}
+
+test "a bundle that she was only waiting with counts as not started, and her wait still counts" {
+  var line = line_after(one_seam(), [3, 2], 1400)
+  line.take_off(0, 0)
+  expect line.accounts()[0].now.not_started == 2 and line.machines()[0].operator == 1
+
+  line.run_until_idle()
+  expect line.now_ms() == 5000 and line.piles()[0].peak == 0
+  expect line.operations()[0].waiting_ms == 1400.0
+}
+
+test "a spare that she's walking to comes free at once" {
+  plan = Plan {
+    operations: [Operation { ..sew(:body), spares: [1] }],
+    machines: machines(2, 100),
+    operators: List.filled(3, all_rounder(1)),
+  }
+
+  var line = line_after(plan, [4, 4, 4], 500)
+  expect line.machines().map(machine => machine.operator) == [some(2), some(1)]
+
+  line.take_off(1, 0)
+  expect line.machines().map(machine => machine.operator) == [some(2), some(0)]
+  expect line.operators()[1].activity == :walking
+}
+
+test "a handover that she's in the middle of is cut short, and stays on record" {
+  var line = line_after(Plan { ..two_seams(), handover_ms: 1000 }, [1, 10], 4400)
+  line.take_off(1, 0)
+  report = line.operators()[1]
+  expect report.activity == :waiting and report.time.taking_over_ms == 400
+
+  line.run_until_idle()
+  expect line.now_ms() == 23_400 and line.passes() == [(4000, 0), (12_400, 1)]
+}
+
+test "a repair that she's in the middle of is finished by someone else" {
+  var line = line_after(with_faults(), [1], 4500)
+  expect line.operators()[1].activity == :repairing
+
+  line.take_off(1, 0)
+  line.run_until_idle()
+  expect line.now_ms() == 7000 and line.fault_counts().repaired == 1
+  expect line.operators().map(report => report.time.repairing_ms) == [1500, 500]
+}
+
+test "a seam that's left twice keeps the work of both who left it" {
+  var line = line_after(plan_of([sew(:body)], List.filled(3, all_rounder(1))), [1], 300)
+  line.take_off(2, 0)
+  line.run_for(500)
+  line.take_off(1, 0)
+  line.run_until_idle()
+  expect line.operators().map(report => report.time.sewing_ms) == [200, 500, 300]
+  expect line.credits() == [[1], [0], [0]]
+}
+
+test "nobody leaves a pile to an operator who has been taken off it" {
+  operators = [trained_for([0, 2]), trained_for([1]), trained_for([2])]
+  var line = Line.new(plan_of(List.filled(3, sew(:body)), operators))
+  line.take_off(2, 2)
+  line.cut_bodies([1; 100])
+  line.run_for(20_000)
+  expect line.finished_garments() >= 8
 }
