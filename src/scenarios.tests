@@ -1,8 +1,9 @@
 // Invents small, awkward lines: parts in any order, shared and spare machines, gaps in training,
-// careless work, and cuts that are late, short or of the wrong lot. Most times are coarse, so that
-// many things happen at once, and some have to be rounded.
+// careless work, cuts that are late, short or of the wrong lot, and people who are taken off their
+// work. Most times are coarse, so that many things happen at once, and some have to be rounded.
 
 import random { Rng }
+import /sewline { Line }
 import ./brigade { Brigade }
 import ./ledger { Label, Lot }
 import ./plan { Machine, Operation, Operator, Part, Plan, Skill }
@@ -10,8 +11,34 @@ import ./samples { inspect, join, sew }
 
 pub data Delivery { at_ms: Int, label: Label, count: Int }
 
+// The line may refuse it.
+pub data TakeOff { at_ms: Int, operator: Size, operation: Size }
+
 // The deliveries are in order of time.
-pub data Scenario { plan: Plan, deliveries: List<Delivery> }
+pub data Scenario { plan: Plan, deliveries: List<Delivery>, take_offs: List<TakeOff> }
+
+pub type Call = cut(Delivery) | take_off(TakeOff)
+
+pub fn Call.at_ms(self) -> Int {
+  match self {
+    :cut(delivery) => delivery.at_ms
+    :take_off(off) => off.at_ms
+  }
+}
+
+pub fn Call.make_on(self, edit line: Line) {
+  match self {
+    :cut(delivery) => line.cut(delivery.label.lot, delivery.label.part, delivery.count)
+    :take_off(off) => line.take_off(off.operator, off.operation) catch _ {}
+  }
+}
+
+// Returns the planner's calls in order of time.
+pub fn Scenario.calls(self) -> List<Call> {
+  calls =
+    @deliveries.map(delivery => Call.cut(delivery)) + @take_offs.map(off => Call.take_off(off))
+  calls.sorted_by(call => call.at_ms())
+}
 
 pub fn scenario(seed: Int) -> Scenario {
   var rng = random.new(seed)
@@ -51,7 +78,13 @@ pub fn scenario(seed: Int) -> Scenario {
   }
 
   if rng.chance(0.5) { add_spares(edit rng, edit plan) }
-  Scenario { plan, deliveries }
+  take_offs = List.filled_by(pick(edit rng, [0, 0, 4, 16]), _ => TakeOff {
+    at_ms: 250 * rng.below(pick(edit rng, [20, 80, 400])),
+    operator: rng.below(plan.operators.size),
+    operation: rng.below(plan.operations.size),
+  })
+
+  Scenario { plan, deliveries, take_offs }
 }
 
 // Puts each number of a scenario's plan at one end of its range or the other.
@@ -74,17 +107,21 @@ pub fn extreme_scenario(seed: Int) -> Scenario {
   story
 }
 
-// Plays a scenario to its end, and calls `look` after every cut and every event.
+// Plays a scenario to its end, and calls `look` after every call and every event.
 pub fn play(story: Scenario, look: fn(Brigade)) -> Brigade {
   var brigade = Brigade.new(story.plan)
-  for delivery in story.deliveries {
-    while brigade.next_event_ms() is some(moment) and moment <= delivery.at_ms {
+  for call in story.calls() {
+    while brigade.next_event_ms() is some(moment) and moment <= call.at_ms() {
       brigade.run_until(moment)
       look(brigade)
     }
 
-    brigade.run_until(delivery.at_ms)
-    brigade.cut(delivery.label, delivery.count)
+    brigade.run_until(call.at_ms())
+    match call {
+      :cut(delivery) => brigade.cut(delivery.label, delivery.count)
+      :take_off(off) => brigade.take_off(off.operator, off.operation) catch _ {}
+    }
+
     look(brigade)
   }
 
@@ -94,6 +131,16 @@ pub fn play(story: Scenario, look: fn(Brigade)) -> Brigade {
   }
 
   brigade
+}
+
+// Returns whether the planner has asked by now to take her off an operation, and the line has done
+// so.
+pub fn is_taken_off(story: Scenario, brigade: Brigade, who: Size, operation: Size) -> Bool {
+  was_asked = story.take_offs.any(off => {
+    off.operator == who and off.operation == operation and off.at_ms <= brigade.now_ms
+  })
+
+  was_asked and not brigade.floor.ledger.crew.is_trained(who, operation)
 }
 
 fn pick<T: Copy>(edit rng: Rng, choices: [T]) -> T { choices[rng.below(choices.size)] }

@@ -2,6 +2,7 @@
 
 import /sewline { Line, OperatorReport }
 import /src/balance { Handover }
+import /src/crew { BadTakeOff }
 import /src/scenarios { Scenario, extreme_scenario, scenario }
 import ./model { Model }
 
@@ -33,10 +34,20 @@ fn run_both(edit line: Line, edit model: Model, end_ms: Int) {
 
 fn delivered(story: Scenario) -> (Line, Model) {
   var line = Line.new(story.plan), model = Model.new(story.plan)
-  for delivery in story.deliveries {
-    run_both(edit line, edit model, delivery.at_ms)
-    line.cut(delivery.label.lot, delivery.label.part, delivery.count)
-    model.cut(delivery.label, delivery.count)
+  for call in story.calls() {
+    run_both(edit line, edit model, call.at_ms())
+    match call {
+      :cut(delivery) => {
+        line.cut(delivery.label.lot, delivery.label.part, delivery.count)
+        model.cut(delivery.label, delivery.count)
+      }
+      :take_off(off) => {
+        var refusal: BadTakeOff? = none
+        line.take_off(off.operator, off.operation) catch reason { refusal = reason }
+        expect refusal == model.take_off(off.operator, off.operation)
+      }
+    }
+
     expect_agreement(line, model)
   }
 

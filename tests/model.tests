@@ -10,6 +10,7 @@ import random { Rng }
 import /sewline { FaultCounts, OperatorReport, Practice }
 import /src/accounts { Whereabouts }
 import /src/balance { Handover }
+import /src/crew { BadTakeOff }
 import /src/floor { Pile }
 import /src/ledger { Fault, Label, Lot }
 import /src/plan { Plan, Skill }
@@ -47,6 +48,7 @@ data Person {
   pace: Int = 1,
   time: Timesheet = Timesheet {},
   credits: Map<Size, Size> = Map(),
+  taken_off: Set<Size> = Set(),
 }
 
 pub type Model {
@@ -216,6 +218,7 @@ pub fn Model.pass(edit self, ms: Int) {
     is_at_work = activity is :sewing | :repairing
     if is_at_work and edit person.holds is some(stack) {
       stack.work += ms * person.pace
+      if ms > 0 { stack.is_started = true }
       @machine_totals[person.machine].working_ms += ms
     }
 
@@ -248,7 +251,7 @@ fn Model.end_piece(edit self, who: Size) {
     // She goes on with any work that this makes for the very next operation.
     first_new = @ready.size
     @send_on(stack)
-    if @skill(who, stack.next + 1) is not none { @pick_up(who, stack.next + 1, first_new) }
+    if @is_trained(who, stack.next + 1) { @pick_up(who, stack.next + 1, first_new) }
   }
 }
 
@@ -278,6 +281,31 @@ fn Model.operate(edit self, edit stack: Stack, who: Size) -> Bool {
   repairs = found.sorted_by(flaw => (flaw.fault.made_at_ms, flaw.fault.operation))
   @ready.insert(0, Stack { label: stack.label, pieces: [missed], next: at, repairs })
   false
+}
+
+// Returns why it's refused, if it is.
+pub fn Model.take_off(edit self, who: Size, at: Size) -> BadTakeOff? {
+  if not @is_trained(who, at) { return :not_trained }
+  if @trained_for(at) == [who] { return :only_one_trained }
+
+  edit person = @people[who]
+  _ = person.taken_off.add(at)
+  if person.holds is some(stack) and stack.station() == at {
+    @ready.insert(0, Stack { ..stack, machine: none })
+    person.holds = none
+    if person.activity != :walking { person.activity = :waiting }
+  }
+
+  @settle()
+  none
+}
+
+fn Model.is_trained(self, who: Size, at: Size) -> Bool {
+  @skill(who, at) is not none and not @people[who].taken_off.has(at)
+}
+
+fn Model.trained_for(self, at: Size) -> List<Size> {
+  List<Size>.filled_by(@people.size, who => who).filter(who => @is_trained(who, at))
 }
 
 // The operators' choices.
@@ -319,14 +347,13 @@ fn Model.move(edit self, who: Size) -> Bool {
 // Returns an operation, and who holds the work there unless it's on the pile.
 fn Model.best_work(self, who: Size) -> (Size, Size?)? {
   var work = List<(Size, Size?)>(), last_resorts = List<(Size, Size?)>()
-  for at in @ready.map(stack => stack.station()).filter(at => @skill(who, at) is not none) {
-    is_for_others = at > @people[who].at
-      and @plan.operators[who + 1..].any(later => later.skills.any(skill => skill.operation == at))
+  for at in @ready.map(stack => stack.station()).filter(at => @is_trained(who, at)) {
+    is_for_others = at > @people[who].at and @trained_for(at).any(other => other > who)
     if is_for_others { last_resorts.push((at, none)) } else { work.push((at, none)) }
   }
 
   for holder, person in @people[..who] {
-    if person.holds is some(stack) and @skill(who, stack.station()) is not none {
+    if person.holds is some(stack) and @is_trained(who, stack.station()) {
       work.push((stack.station(), holder))
     }
   }
@@ -340,7 +367,7 @@ fn Model.best_work(self, who: Size) -> (Size, Size?)? {
 
 fn Model.pick_up(edit self, who: Size, at: Size, from: Size) {
   offset = @ready[from..].find_where(stack => stack.station() == at) else return
-  @people[who].holds = Stack { ..@ready.remove(from + offset), is_started: true }
+  @people[who].holds = @ready.remove(from + offset)
 }
 
 fn Model.sew(edit self, who: Size) -> Bool {
@@ -486,6 +513,7 @@ pub fn Model.operator(self, who: Size) -> OperatorReport {
       operation,
       pieces_credited: person.credits.get(operation) else 0,
       speed_percent: F64(@speed(who, operation)) / 100.0,
+      is_taken_off: person.taken_off.has(operation),
     }),
   }
 }

@@ -8,15 +8,12 @@ import /src/samples { per_garment }
 import /src/scenarios { Delivery, Scenario, play, scenario }
 import /src/worker { Activity }
 
-// Lets no more than `slice_ms` pass in one call, until the last delivery has been made.
+// Lets no more than `slice_ms` pass in one call, until the last cut or take-off has been made.
 fn played(story: Scenario, slice_ms: Int = 1_000_000) -> Line {
   var line = Line.new(story.plan)
-  for delivery in story.deliveries {
-    while line.now_ms() < delivery.at_ms {
-      line.run_for(min(slice_ms, delivery.at_ms - line.now_ms()))
-    }
-
-    line.cut(delivery.label.lot, delivery.label.part, delivery.count)
+  for call in story.calls() {
+    while line.now_ms() < call.at_ms() { line.run_for(min(slice_ms, call.at_ms() - line.now_ms())) }
+    call.make_on(edit line)
   }
 
   line.run_until_idle()

@@ -1,7 +1,7 @@
 // Watches invented lines with a stopwatch, for the half of "each operation once" that the ledger
 // can't see: that the sewing on a piece adds up to one operation's worth, whoever does it. The
-// stopwatch reads only the plan and what each operator is doing. It keeps its own count of
-// practice, and never looks at the progress that a Job carries.
+// stopwatch reads only the plan, what each operator is doing and who has been taken off. It keeps
+// its own count of practice, and never looks at the progress that a Job carries.
 
 import /src/brigade { Brigade }
 import /src/ledger { Bundle, BundleId, Fault }
@@ -30,8 +30,9 @@ data Sitting {
   faults: List<Fault>,
 }
 
-// The work so far on one piece, as milliseconds times hundredths of a percent.
-data Seam { machine: Size, work: Int = 0, hands: Set<Size> = Set() }
+// The work so far on one piece, as milliseconds times hundredths of a percent. It has no machine
+// if its holder has been taken off it, until someone else sits down to it.
+data Seam { machine: Size?, holder: Size?, work: Int = 0, hands: Set<Size> = Set() }
 
 type Stopwatch {
   plan: Plan,
@@ -57,6 +58,15 @@ fn Stopwatch.look(edit self, brigade: Brigade) {
   ledger = brigade.floor.ledger
   for sitting in replace(edit @sittings, []) {
     @time(sitting, stage_of(ledger.bundles[sitting.bundle]), brigade)
+  }
+
+  for id, edit seam in @seams {
+    bundle = ledger.bundles[id]
+    if seam.holder is some(holder) and not ledger.crew.is_trained(holder, bundle.station()) {
+      seam.machine = none
+    }
+
+    seam.holder = if bundle.place is :held(holder) { holder } else { none }
   }
 
   // So no credit is earned without sewing, either.
@@ -87,8 +97,9 @@ fn Stopwatch.time(edit self, sitting: Sitting, stage_now: Stage, brigade: Brigad
   percent = if stage.repairs > 0 { @plan.repair_percent } else { 100 }
   needed = @plan.operations[operation].standard_ms * percent * 100
 
-  edit seam = @seams.get_or_insert(bundle, Seam { machine })
-  expect machine == seam.machine
+  edit seam = @seams.get_or_insert(bundle, Seam { machine, holder: who })
+  expect machine == (seam.machine else machine)
+  seam.machine = machine
   seam.work += (brigade.now_ms - @now_ms) * speed
   if brigade.now_ms > @now_ms { _ = seam.hands.add(who) }
   if stage_now == stage {

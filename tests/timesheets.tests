@@ -20,9 +20,9 @@ fn Reading.run_to(edit self, end_ms: Int) {
 
 fn reading_at(story: Scenario, end_ms: Int) -> Reading {
   var reading = Reading { line: Line.new(story.plan) }
-  for delivery in story.deliveries.filter(delivery => delivery.at_ms <= end_ms) {
-    reading.run_to(delivery.at_ms)
-    reading.line.cut(delivery.label.lot, delivery.label.part, delivery.count)
+  for call in story.calls().filter(call => call.at_ms() <= end_ms) {
+    reading.run_to(call.at_ms())
+    call.make_on(edit reading.line)
   }
 
   reading.run_to(end_ms)
@@ -40,17 +40,18 @@ fn share_between(start: Reading, end: Reading) -> F64? {
   F64(end.waiting_ms() - start.waiting_ms() - people * idle_ms) / F64(people * left_ms)
 }
 
-// Reads the line at its start, at a cut, at a handover, at three other times and after its work is
-// done. They're in order of time.
+// Reads the line at its start, at a cut, at a take-off, at a handover, at three other times and
+// after its work is done. They're in order of time.
 fn readings_of(story: Scenario) -> List<Reading> {
   var rng = random.stream(story.plan.seed, 2)
-  var line = reading_at(story, story.deliveries.last()?.at_ms else 0).line
+  var line = reading_at(story, story.calls().last()?.at_ms() else 0).line
   line.run_until_idle()
 
   end_ms = line.now_ms() + 5000
   var moments = List.filled_by(3, _ => rng.below(end_ms)) + [0, end_ms]
   if rng.choice(story.deliveries) is some(delivery) { moments.push(delivery.at_ms) }
   if rng.choice(line.handovers()) is some(handover) { moments.push(handover.at_ms) }
+  if rng.choice(story.take_offs) is some(off) { moments.push(off.at_ms) }
   moments.sorted().map(moment => reading_at(story, min(moment, max_clock_ms)))
 }
 

@@ -5,12 +5,13 @@ import /src/brigade { Brigade }
 import /src/ledger { Bundle, Label }
 import /src/plan { Plan }
 import /src/samples { per_garment }
-import /src/scenarios { play, scenario }
+import /src/scenarios { Scenario, is_taken_off, play, scenario }
 
 type Reason = machine_in_use | neighbor_not_ready | no_work
 
 // Returns none if she has no reason to wait.
-fn reason_to_wait(plan: Plan, brigade: Brigade, who: Size) -> Reason? {
+fn reason_to_wait(story: Scenario, brigade: Brigade, who: Size) -> Reason? {
+  plan = story.plan
   bundles = brigade.floor.ledger.bundles[..]
   (at, machine) = (brigade.workers[who].at, brigade.workers[who].machine)
   operation = plan.operations[at]
@@ -27,6 +28,7 @@ fn reason_to_wait(plan: Plan, brigade: Brigade, who: Size) -> Reason? {
 
   work = bundles.filter(bundle => {
     plan.operators[who].skills.any(skill => skill.operation == station_of(bundle))
+      and not is_taken_off(story, brigade, who, station_of(bundle))
       and is_open_to(plan, bundles, bundle, who)
   })
 
@@ -74,7 +76,7 @@ test "nobody waits unless her machines are in use, her neighbor isn't ready, or 
   story = scenario(seed)
   _ = play(story, brigade => {
     for who, worker in brigade.workers {
-      if worker.activity == :waiting { expect reason_to_wait(story.plan, brigade, who) is not none }
+      if worker.activity == :waiting { expect reason_to_wait(story, brigade, who) is not none }
     }
   })
 }
@@ -105,8 +107,7 @@ test "the invented lines do reach each reason to wait" {
     story = scenario(seed)
     _ = play(story, brigade => {
       for who, worker in brigade.workers {
-        if worker.activity == :waiting
-            and reason_to_wait(story.plan, brigade, who) is some(reason) {
+        if worker.activity == :waiting and reason_to_wait(story, brigade, who) is some(reason) {
           _ = reasons.add(reason)
         }
       }
