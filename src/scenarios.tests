@@ -8,6 +8,7 @@ import ./brigade { Brigade }
 import ./ledger { Label, Lot }
 import ./plan { Machine, Operation, Operator, Part, Plan, Skill }
 import ./samples { inspect, join, sew }
+import ./worker { Activity }
 
 pub data Delivery { at_ms: Int, label: Label, count: Int }
 
@@ -78,13 +79,9 @@ pub fn scenario(seed: Int) -> Scenario {
   }
 
   if rng.chance(0.5) { add_spares(edit rng, edit plan) }
-  take_offs = List.filled_by(pick(edit rng, [0, 0, 4, 16]), _ => TakeOff {
-    at_ms: 250 * rng.below(pick(edit rng, [20, 80, 400])),
-    operator: rng.below(plan.operators.size),
-    operation: rng.below(plan.operations.size),
-  })
-
-  Scenario { plan, deliveries, take_offs }
+  var story = Scenario { plan, deliveries, take_offs: [] }
+  if rng.chance(0.5) { add_take_offs(edit rng, edit story) }
+  story
 }
 
 // Puts each number of a scenario's plan at one end of its range or the other.
@@ -168,6 +165,30 @@ fn add_spares(edit rng: Rng, edit plan: Plan) {
       spare = rng.below(machine_count)
       if spare != operation.machine { _ = operation.spares.push_unique(spare) }
     }
+  }
+}
+
+// Those that are drawn blindly seldom catch anyone with a bundle, so a few are aimed.
+fn add_take_offs(edit rng: Rng, edit story: Scenario) {
+  story.take_offs = List.filled_by(rng.below(8), _ => TakeOff {
+    at_ms: 250 * rng.below(pick(edit rng, [20, 80, 400])),
+    operator: rng.below(story.plan.operators.size),
+    operation: rng.below(story.plan.operations.size),
+  })
+
+  for _ in 0..3 {
+    activity = pick(edit rng, Activity.all)
+    var chances = List<TakeOff>()
+    _ = play(story, brigade => {
+      for operator, worker in brigade.workers {
+        if worker.activity == activity and worker.job is not none {
+          at_ms = brigade.now_ms + pick(edit rng, [0, 1, 250])
+          chances.push(TakeOff { at_ms, operator, operation: worker.at })
+        }
+      }
+    })
+
+    if rng.choice(chances) is some(off) { story.take_offs.push(off) }
   }
 }
 

@@ -1,11 +1,11 @@
 // Tries the rules in NOTES.md on invented lines, through the calls that a planner has.
 
-import /sewline { Line }
+import /sewline { Line, Practice }
 import /src/balance { Tolerance }
 import /src/ledger { Label, Lot }
 import /src/plan { Part }
 import /src/samples { per_garment }
-import /src/scenarios { Delivery, Scenario, play, scenario }
+import /src/scenarios { Delivery, Scenario, TakeOff, play, scenario }
 import /src/worker { Activity }
 
 // Lets no more than `slice_ms` pass in one call, until the last cut or take-off has been made.
@@ -179,4 +179,88 @@ test "the invented lines do reach each activity at a spare" {
   }
 
   for activity in Activity.all { expect (lines_with.get(activity) else 0) >= 3 }
+}
+
+// Plays a scenario to its end, and shows `look` the line from just before and after each take-off.
+fn watch_take_offs(story: Scenario, look: fn(TakeOff, Line, Line)) -> Line {
+  var line = Line.new(story.plan)
+  for call in story.calls() {
+    line.run_for(call.at_ms() - line.now_ms())
+    before = copy line
+    call.make_on(edit line)
+    if call is :take_off(off) { look(off, before, line) }
+  }
+
+  line.run_until_idle()
+  line
+}
+
+fn record_of(line: Line, off: TakeOff) -> Practice? {
+  line.operators()[off.operator].practice.first_where(record => record.operation == off.operation)
+}
+
+test "a take-off changes no credit, timesheet or earlier handover" (seed: Int) {
+  _ = watch_take_offs(scenario(seed), (_, before, after) => {
+    expect after.handovers()[..before.handovers().size] == before.handovers()
+    for who, report in after.operators() {
+      earlier = before.operators()[who]
+      expect report.time == earlier.time
+      expect report.practice.map(record => Practice { ..record, is_taken_off: false })
+        == earlier.practice.map(record => Practice { ..record, is_taken_off: false })
+    }
+  })
+}
+
+test "once she's off an operation, she does no more of it" (seed: Int) {
+  var records = List<(TakeOff, Practice, Size)>()
+  line = watch_take_offs(scenario(seed), (off, _, after) => {
+    if record_of(after, off) is some(record) and record.is_taken_off {
+      report = after.operators()[off.operator]
+      expect report.operation != off.operation or report.bundle is none
+      records.push((off, record, after.handovers().size))
+    }
+  })
+
+  for (off, record, handover_count) in records {
+    expect record_of(line, off) == record
+    for handover in line.handovers()[handover_count..] {
+      expect handover.operation != off.operation
+        or (handover.giver != off.operator and handover.taker != off.operator)
+    }
+  }
+}
+
+test "taking people off before any cut is like leaving those skills out of the plan" (seed: Int) {
+  story = scenario(seed)
+  var line = Line.new(story.plan), plan = copy story.plan
+  for off in story.take_offs {
+    line.take_off(off.operator, off.operation) catch _ { continue }
+    plan.operators[off.operator].skills.retain(skill => skill.operation != off.operation)
+  }
+
+  for delivery in story.deliveries {
+    line.run_for(delivery.at_ms - line.now_ms())
+    line.cut(delivery.label.lot, delivery.label.part, delivery.count)
+  }
+
+  line.run_until_idle()
+  untrained = played(Scenario { ..story, plan, take_offs: [] })
+  expect line.handovers() == untrained.handovers() and line.defects() == untrained.defects()
+  expect line.operators().map(report => report.time)
+    == untrained.operators().map(report => report.time)
+}
+
+test "the invented lines do take people off bundles that they hold, in each activity" {
+  var times_seen = Map<Activity, Int>()
+  for seed in 0..300 {
+    _ = watch_take_offs(scenario(seed), (off, before, after) => {
+      report = before.operators()[off.operator]
+      is_accepted = record_of(after, off) != record_of(before, off)
+      if is_accepted and report.operation == off.operation and report.bundle is not none {
+        times_seen.increment(report.activity)
+      }
+    })
+  }
+
+  for activity in Activity.all { expect (times_seen.get(activity) else 0) >= 3 }
 }
