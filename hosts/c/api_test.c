@@ -162,6 +162,35 @@ static void test_a_bad_spare_is_refused(void) {
   EXPECT(made.failed.kind == sewline_BadPlan_repeated_spare && made.failed.repeated_spare == 1);
 }
 
+static void expect_refusal(sewline_Line *line, int64_t who, int64_t operation, sewline_BadTakeOff reason) {
+  sewline_NothingOrBadTakeOff answer = sewline_Line_take_off(line, who, operation);
+  EXPECT(answer.kind == sewline_NothingOrBadTakeOff_failed && answer.failed == reason);
+}
+
+static void test_an_operator_is_taken_off(void) {
+  Sample sample;
+  fill(&sample);
+  sewline_Line line = new_line(&sample);
+  cut(&line, 40, sewline_Part_sleeve, 4);
+  cut(&line, 40, sewline_Part_body, 2);
+  EXPECT(sewline_Line_run_for(&line, 1500).kind == sewline_NothingOrBadTime_ok);
+  EXPECT(sewline_Line_take_off(&line, 1, 0).kind == sewline_NothingOrBadTakeOff_ok);
+
+  expect_refusal(&line, -1, 0, sewline_BadTakeOff_unknown_operator);
+  expect_refusal(&line, 0, 3, sewline_BadTakeOff_unknown_operation);
+  expect_refusal(&line, 1, 0, sewline_BadTakeOff_not_trained);
+  expect_refusal(&line, 0, 0, sewline_BadTakeOff_only_one_trained);
+
+  sewline_Line_run_until_idle(&line);
+  EXPECT(sewline_Line_finished_garments(&line) == 2);
+  sewline_OperatorReportList operators = sewline_Line_operators(&line);
+  const sewline_Practice *hers = operators.data[1].practice.data;
+  EXPECT(hers[0].is_taken_off && hers[0].pieces_credited == 1 && !hers[1].is_taken_off);
+  EXPECT(operators.data[0].practice.data[0].pieces_credited == 3);
+  sewline_drop_OperatorReportList(&operators);
+  sewline_drop_Line(&line);
+}
+
 static void test_defects_are_traced(void) {
   Sample sample;
   fill(&sample);
@@ -226,6 +255,7 @@ int main(void) {
   test_a_huge_bundle_holds_the_line_up();
   test_a_spare_is_used_and_reported();
   test_a_bad_spare_is_refused();
+  test_an_operator_is_taken_off();
   test_defects_are_traced();
   test_a_refused_call_leaves_the_line_usable();
   test_a_bad_plan_is_explained();

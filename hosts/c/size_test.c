@@ -14,6 +14,7 @@ typedef struct {
   double mistake_chance;
   // How many spare machines there are. Every operation lists them all.
   int spares;
+  bool has_take_offs;
 } Trial;
 
 static void *allocate(size_t count, size_t size) {
@@ -68,6 +69,16 @@ static sewline_Line set_up(const Trial *trial) {
   return made.ok;
 }
 
+// Takes everyone but the first operator off each operation in turn, while the line runs.
+static void take_people_off(sewline_Line *line, const Trial *trial) {
+  for (int who = trial->operators - 1; who > 0; who--) {
+    for (int at = 0; at < trial->operations; at++) {
+      if (sewline_Line_run_for(line, 7000).kind != sewline_NothingOrBadTime_ok) abort();
+      if (sewline_Line_take_off(line, who, at).kind != sewline_NothingOrBadTakeOff_ok) abort();
+    }
+  }
+}
+
 static void run(Trial trial) {
   clock_t start = clock();
   sewline_Line line = set_up(&trial);
@@ -78,6 +89,7 @@ static void run(Trial trial) {
       if (sewline_Line_cut(&line, &lot, parts[at], trial.garments_per_bundle).kind != sewline_NothingOrBadCut_ok) abort();
     }
   }
+  if (trial.has_take_offs) take_people_off(&line, &trial);
   sewline_Line_run_until_idle(&line);
 
   int64_t garments = (int64_t)trial.bundles * trial.garments_per_bundle, sewn_in = 0;
@@ -96,11 +108,13 @@ static void run(Trial trial) {
 }
 
 int main(void) {
-  run((Trial){"A year of 250,000 garments", 40, 12, false, 25000, 20, 10, 0.002, 0});
-  run((Trial){"500 operations and 100 operators", 500, 100, false, 200, 20, 10, 0.0002, 0});
-  run((Trial){"Huge piles of one lot", 8, 4, true, 200000, 200000, 1, 0.01, 0});
-  run((Trial){"A lot for each garment", 8, 4, true, 200000, 1, 1, 0.01, 0});
-  run((Trial){"The largest bundles", 4, 2, false, 1, 1, sewline_max_bundle_pieces, 0.1, 0});
-  run((Trial){"100 operators for 40 spares", 4, 100, false, 2000, 20, 10, 0.002, 40});
-  run((Trial){"200,000 spares", 4, 100, false, 2000, 20, 10, 0.002, 200000});
+  run((Trial){"A year of 250,000 garments", 40, 12, false, 25000, 20, 10, 0.002, 0, false});
+  run((Trial){"500 operations and 100 operators", 500, 100, false, 200, 20, 10, 0.0002, 0, false});
+  run((Trial){"Huge piles of one lot", 8, 4, true, 200000, 200000, 1, 0.01, 0, false});
+  run((Trial){"A lot for each garment", 8, 4, true, 200000, 1, 1, 0.01, 0, false});
+  run((Trial){"The largest bundles", 4, 2, false, 1, 1, sewline_max_bundle_pieces, 0.1, 0, false});
+  run((Trial){"100 operators for 40 spares", 4, 100, false, 2000, 20, 10, 0.002, 40, false});
+  run((Trial){"200,000 spares", 4, 100, false, 2000, 20, 10, 0.002, 200000, false});
+  run((Trial){"9,900 take-offs", 100, 100, false, 200, 20, 10, 0.0002, 0, true});
+  run((Trial){"Take-offs from the largest bundles", 4, 4, false, 1, 1, sewline_max_bundle_pieces, 0.1, 0, true});
 }
