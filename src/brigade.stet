@@ -33,6 +33,10 @@ pub type Brigade {
   claim every who, worker in @workers {
     if worker.job is some(job) { fits_ledger(job, who, worker.at, @floor.ledger.bundles) }
   }
+  // The ledger has no other bundle in anyone's hands.
+  claim every id, bundle in @floor.ledger.bundles {
+    if bundle.place is :held(who) { @workers.get(who)?.job?.bundle == id }
+  }
   claim every worker in @workers {
     if worker.activity is :sewing | :repairing { worker.job?.has_machine == true }
   }
@@ -183,6 +187,8 @@ pub fn Brigade.take_off(edit self, who: Int, operation: Int) fails BadTakeOff {
 // Returns her bundle to its pile just as it is, even in the middle of a seam, and frees any machine
 // that it has. She stops what she's doing, unless that's a walk.
 fn Brigade.put_back(edit self, who: Size, job: Job) {
+  proved require who < @workers.size and @workers[who].job == job
+
   progress = @progress_now(who, job)
   if progress > 0 { @left_seams[job.bundle] = progress }
   if @workers[who].activity != :walking { @stop(who) }

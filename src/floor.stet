@@ -1,7 +1,10 @@
 // The piles between the machines. This moves bundles from one to the next, brings matching parts
 // together at the joins, and decides when a cut bundle may be started.
 
-import ./ledger { Bundle, BundleId, Fault, Label, Ledger, Lot, is_own_fault, leaves_held_alone }
+import ./ledger {
+  Bundle, BundleId, Fault, Label, Ledger, Lot, holds_none_for, is_held, is_own_fault,
+  leaves_held_alone,
+}
 
 export const max_bundle_pieces = 1_000_000
 
@@ -75,9 +78,14 @@ pub fn Floor.pick_up(edit self, operation: Size, operator: Size) -> BundleId {
 }
 
 fn Floor.pick_up_at(edit self, operation: Size, position: Size, operator: Size) -> BundleId? {
-  claim leaves_held_alone(old @ledger.bundles, @ledger.bundles)
+  spec before = old @ledger.bundles
   claim if result is some(id) {
-    id < @ledger.bundles.size and @ledger.bundles[id].place == :held(operator)
+    id < before.size
+      and not is_held(before, id)
+      and @ledger.bundles
+        == before.with_item_at(id, Bundle { ..before[id], place: :held(operator) })
+  } else {
+    @ledger.bundles == before
   }
 
   id = try @queues[operation].get(position)
@@ -118,6 +126,8 @@ pub fn Floor.put_back(edit self, id: BundleId, is_mid_seam: Bool) {
 }
 
 pub fn Floor.take_off(edit self, operator: Size, operation: Size) {
+  proved require holds_none_for(operator, operation, @ledger.bundles)
+
   @ledger.take_off(operator, operation)
 }
 
@@ -136,6 +146,12 @@ pub fn Floor.pass_on(edit self, id: BundleId, operator: Size) -> BundleId? {
   claim (old @ledger.bundles).size <= @ledger.bundles.size
   claim every other, bundle in old @ledger.bundles {
     other == id or bundle.place is not :held(_) or @ledger.bundles[other] == bundle
+  }
+
+  claim every other, bundle in @ledger.bundles {
+    if bundle.place is :held(_) {
+      result == other or (other != id and is_held(old @ledger.bundles, other))
+    }
   }
 
   claim if result is some(next) {

@@ -110,10 +110,20 @@ pub spec fn pieces_with(bundle: Bundle, label: Label) -> Int {
   if bundle.label == label { bundle.pieces.size } else { 0 }
 }
 
-// Says that every bundle which was in someone's hands is just as it was.
+// Says that every bundle which was in someone's hands is just as it was, and that no other is in
+// any.
 pub spec fn leaves_held_alone(before: [Bundle], after: [Bundle]) -> Bool {
   before.size <= after.size
-    and every id, bundle in before { bundle.place is not :held(_) or after[id] == bundle }
+    and (every id, bundle in before { bundle.place is not :held(_) or after[id] == bundle })
+    and every id, bundle in after { bundle.place is not :held(_) or is_held(before, id) }
+}
+
+pub spec fn is_held(bundles: [Bundle], id: Int) -> Bool { bundles.get(id)?.place is some(:held(_)) }
+
+pub spec fn holds_none_for(operator: Int, operation: Int, bundles: [Bundle]) -> Bool {
+  every bundle in bundles {
+    if bundle.place is :held(holder) { holder != operator or bundle.station() != operation }
+  }
 }
 
 // Says that any fault names the bundle's holder, and the operation that she's doing to it.
@@ -247,9 +257,7 @@ pub fn Ledger.put_back(edit self, id: BundleId, is_mid_seam: Bool) {
 
 // Takes an operator off an operation, for which she mustn't be holding a bundle.
 pub fn Ledger.take_off(edit self, operator: Size, operation: Size) {
-  proved require every bundle in @bundles {
-    bundle.place != :held(operator) or bundle.station() != operation
-  }
+  proved require holds_none_for(operator, operation, @bundles)
 
   @crew.take_off(operator, operation)
 }
