@@ -113,6 +113,19 @@ export fn Line.cut(edit self, lot: Lot, part: Part, pieces: Int) fails BadCut {
 // its machine. Anyone who is waiting chooses again at once, and anyone who is walking does when she
 // arrives. A call that's refused changes nothing.
 export fn Line.take_off(edit self, operator: Int, operation: Int) fails BadTakeOff {
+  spec before = old @brigade
+  spec crew = before.floor.ledger.crew
+  claim succeeds == crew.can_spare(operator, operation)
+  claim if fails { identical(self, old self) }
+
+  // She loses just that training, and nobody else loses or gains any.
+  claim if succeeds {
+    @brigade.floor.ledger.crew.lacks_just(operator, operation, crew)
+  }
+
+  // **Taking someone off leaves the past alone.**
+  claim @brigade.has_records_of(before)
+
   @brigade.take_off(operator, operation)
 }
 

@@ -114,6 +114,23 @@ pub spec fn Brigade.extends(self, earlier: Brigade) -> Bool {
   }
 }
 
+// Says that the clock, the credits and the timesheets are as in some earlier state, and that its
+// handovers are all still there, with any others made at this very moment.
+pub spec fn Brigade.has_records_of(self, earlier: Brigade) -> Bool {
+  @now_ms == earlier.now_ms
+    and @floor.ledger.credits == earlier.floor.ledger.credits
+    and @workers.size == earlier.workers.size
+    and (every who, worker in @workers { worker.has_times_of(earlier.workers[who], @now_ms) })
+    and @handovers.size >= earlier.handovers.size
+    and every at, handover in @handovers {
+      if at < earlier.handovers.size {
+        identical(handover, earlier.handovers[at])
+      } else {
+        handover.at_ms == @now_ms
+      }
+    }
+}
+
 spec fn fits_ledger(job: Job, who: Size, at: Size, bundles: [Bundle]) -> Bool {
   job.bundle < bundles.size
     and bundles[job.bundle].place == :held(who)
@@ -175,6 +192,8 @@ pub fn Brigade.cut(edit self, label: Label, count: Int) fails BadCut {
 }
 
 pub fn Brigade.take_off(edit self, who: Int, operation: Int) fails BadTakeOff {
+  claim @has_records_of(old self)
+
   @floor.ledger.crew.check_take_off(who, operation)
   if @workers[who].job is some(job) and @bundle_of(job).station() == operation {
     @put_back(who, job)
@@ -188,6 +207,14 @@ pub fn Brigade.take_off(edit self, who: Int, operation: Int) fails BadTakeOff {
 // that it has. She stops what she's doing, unless that's a walk.
 fn Brigade.put_back(edit self, who: Size, job: Job) {
   proved require who < @workers.size and @workers[who].job == job
+  claim @has_records_of(old self)
+
+  // **Each operation once.** The seam keeps the work that it had when she sat down, and gains what
+  // she has done since, at her own speed.
+  spec was = old @workers[who]
+  spec sewn_ms = if was.activity is :sewing | :repairing { old @now_ms - was.since_ms } else { 0 }
+  spec work = job.progress + sewn_ms * own_speed(old @floor.ledger, who, was.at)
+  claim if work > 0 { @left_seams.get(job.bundle) == work }
 
   progress = @progress_now(who, job)
   if progress > 0 { @left_seams[job.bundle] = progress }
@@ -268,7 +295,7 @@ fn Brigade.step_to(edit self, moment: Int) {
 fn Brigade.make_moves(edit self) {
   claim @extends(old self) and @workload.busy_at(@now_ms) == @busy_count()
   claim @workload.busy_ms(0, @now_ms) == (old @workload).busy_ms(0, @now_ms)
-  claim @wastes_no_machine()
+  claim @wastes_no_machine() and @has_records_of(old self)
 
   var has_anyone_moved = true
   while has_anyone_moved {
@@ -291,6 +318,7 @@ fn Brigade.make_moves(edit self) {
 fn Brigade.make_move(edit self, who: Size) -> Bool {
   proved require who < @workers.size and @workers[who].activity == :waiting
   claim result or (identical(self, old self) and not @waits_needlessly(who))
+  claim @has_records_of(old self)
 
   if @workers[who].job is some(job) {
     if not job.has_machine { return @seek_machine(who, job) }

@@ -98,7 +98,27 @@ pub fn Crew.planned_skill(self, operator: Size, operation: Size) -> Skill? {
   @skill(operator, operation) else @former_skills.get((operator, operation))
 }
 
+// Says that an operator is trained for an operation, and that someone else is too.
+pub spec fn Crew.can_spare(self, operator: Int, operation: Int) -> Bool {
+  @skills.get(operator)?.get(operation) is some(some(_))
+    and any other in 0..@size() { other != operator and @is_trained(other, Size(operation)) }
+}
+
+// Says that the only change since earlier is that an operator is no longer trained for an
+// operation.
+pub spec fn Crew.lacks_just(self, operator: Int, operation: Int, earlier: Crew) -> Bool {
+  @size() == earlier.size() and every who: Size {
+    every at: Size {
+      @skill(who, at)
+          == (if who == operator and at == operation { none } else { earlier.skill(who, at) })
+        and @planned_skill(who, at) == earlier.planned_skill(who, at)
+    }
+  }
+}
+
 pub fn Crew.check_take_off(self, operator: Int, operation: Int) fails BadTakeOff {
+  claim succeeds == @can_spare(operator, operation)
+
   row = @skills.get(operator) else fail :unknown_operator
   if not 0 <= operation < row.size { fail :unknown_operation }
   if row[operation] is none { fail :not_trained }
@@ -111,6 +131,8 @@ pub fn Crew.check_take_off(self, operator: Int, operation: Int) fails BadTakeOff
 
 // Has an operator count as not trained for an operation from now on.
 pub fn Crew.take_off(edit self, operator: Size, operation: Size) {
+  claim @lacks_just(operator, operation, old self)
+
   skill = @skills[operator][operation].take() else panic("she's only taken off what she can do")
   @former_skills[(operator, operation)] = skill
 }

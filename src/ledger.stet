@@ -81,6 +81,14 @@ pub type Ledger {
   claim every at, row in @credits {
     every operator, pieces in row { pieces == 0 or @crew.planned_skill(operator, at) is not none }
   }
+  // What she earned before she was taken off an operation stays as it is.
+  claim every method {
+    every at, row in old @credits {
+      every operator, pieces in row {
+        @credits.get(at)?.get(operator) == pieces or (old @crew).is_trained(operator, at)
+      }
+    }
+  }
   claim @credits.size == @route.operations.size
   // **Each operation once.** An operation has one credit for each piece that's beyond it.
   claim every at, operation in @route.operations {

@@ -48,6 +48,27 @@ pub spec fn Worker.working_for(self, now_ms: Int) -> Int {
   if @activity is :sewing | :repairing { now_ms - @since_ms } else { 0 }
 }
 
+spec fn time_in(sheet: Timesheet, activity: Activity) -> Int {
+  match activity {
+    :waiting => sheet.waiting_ms
+    :walking => sheet.walking_ms
+    :taking_over => sheet.taking_over_ms
+    :sewing => sheet.sewing_ms
+    :repairing => sheet.repairing_ms
+  }
+}
+
+spec fn Worker.time_on(self, activity: Activity, now_ms: Int) -> Int {
+  time_in(@earlier, activity) + if @activity == activity { now_ms - @since_ms } else { 0 }
+}
+
+// Says that two timesheets would read the same at this time.
+pub spec fn Worker.has_times_of(self, other: Worker, now_ms: Int) -> Bool {
+  every activity: Activity {
+    @time_on(activity, now_ms) == other.time_on(activity, now_ms)
+  }
+}
+
 pub fn Worker.new(machine: Size) -> Worker { Worker { machine } }
 
 pub fn Worker.is_at(self, operation: Size, machine: Size) -> Bool {
@@ -70,6 +91,8 @@ pub fn Worker.stop(edit self, now_ms: Int) {
 }
 
 pub fn Worker.timesheet(self, now_ms: Int) -> Timesheet {
+  claim every activity: Activity { time_in(result, activity) == @time_on(activity, now_ms) }
+
   var sheet = @earlier
   elapsed = now_ms - @since_ms
   match @activity {
