@@ -73,11 +73,12 @@ int main(void) {
 | `sewline_Line_…` | What it gives |
 |-|-|
 | `cut`, `run_for`, `run_until_idle` | More bundles, and more time, in any order |
+| `take_off` | Takes an operator off an operation, from now on |
 | `finished_garments`, `now_ms`, `is_idle` | Output so far |
 | `handovers`, `balance` | Each takeover and its point on the line, and a verdict on any period |
 | `piles` | The pieces that wait at each operation, now and at most |
 | `defects`, `fault_counts` | Where each fault was made and found, and how far it went |
-| `operators` | What each is doing and at which machine, how she spent her time, her credits and her speeds |
+| `operators` | What each is doing and at which machine, how she spent her time, her credits and speeds, and what she has been taken off |
 | `machines` | Who has each one now, the time spent working on it, and the pieces credited on it |
 | `operations` | The time that operators have waited at each for a machine, with a bundle in hand |
 | `accounts` | Where the cut pieces of each batch, size and part are |
@@ -123,21 +124,51 @@ plan.machines = (sewline_MachineList){with_spare, 3, 0};
   list the nearest first. If none is free she waits, and the last in the chain chooses first. A repair
   gets its machine in the same way.
 - A bundle has its machine from when she sets out for it until all its pieces are done, and is taken
-  over there. Bundles may overtake one another, and go on in the order in which they finish.
+  over there. It only gives it up sooner if its holder is taken off that operation. Bundles may
+  overtake one another, and go on in the order in which they finish.
 - Training, practice, mistakes and handover points belong to the operation, whichever machine is
   used. A defect's distance is measured between the operations' own machines.
 
+## Taking an operator off an operation
+
+`take_off` names an operator and an operation by their positions in the plan, and takes her off it
+now. The line keeps its piles, its practice and its history. There's no call to put her back.
+
+```c
+sewline_NothingOrBadTakeOff answer = sewline_Line_take_off(line, 1, 0);  // Operator 1, operation 0.
+if (answer.kind == sewline_NothingOrBadTakeOff_failed) printf("Refused, for reason %d\n", answer.failed);
+```
+
+- From that millisecond she counts as not trained for it or its repairs, in her own choices and in
+  everyone else's. Her other skills and her place in the chain stay as they are.
+- Anyone who is waiting chooses again at once. Anyone who is walking finishes her walk first.
+- If she holds a bundle for that operation, it goes at once to the front of the operation's pile, and
+  its machine comes free. It keeps its finished pieces and any half-sewn seam. Whoever picks it up
+  carries on from there, at any machine that the operation may use, and that isn't a handover.
+- Her report keeps its `practice` entry for that operation, with `is_taken_off` set, her credits and
+  the speed that she had reached. Faults that she made there are still put down to her.
+
+A call that's refused changes nothing, and gives the first of these reasons that applies:
+
+| `sewline_BadTakeOff_…` | Why |
+|-|-|
+| `unknown_operator` | The operator isn't in the plan |
+| `unknown_operation` | The operation isn't in the plan |
+| `not_trained` | She isn't trained for it, or is already off it |
+| `only_one_trained` | She's the only one left who is trained for it |
+
 ## What's proved
 
-These hold for any plan and any cuts. All bundles and credits are kept in one ledger
-(src/ledger.stet), which is proved to have the planner's own operations, training and cuts.
+These hold for any plan, cuts and take-offs. All bundles and credits are kept in one ledger
+(src/ledger.stet), which is proved to have the planner's own operations and cuts, and the plan's
+training less what people have been taken off.
 
 - **No mixed garments.** A join only pairs bodies with parts of the same batch and size, and in each
   batch and size it has used exactly the parts that its bodies needed. It never refuses two waiting
   bundles that would make a garment. That they're brought to it is only tested.
-- **Trained hands only.** Nobody holds a bundle at an operation that she has no skill for, or is
-  credited with one. She only sews the bundle that the ledger gives her, at the operation that it has
-  reached, and only takes one over from someone earlier in the chain.
+- **Trained hands only.** Nobody holds a bundle at an operation that she has no skill for or has been
+  taken off, or earns a credit at one. She only sews the bundle that the ledger gives her, at the
+  operation that it has reached, and only takes one over from someone earlier in the chain.
 - **Each operation once.** An operation's credits always equal the pieces that are beyond it, and a
   handover changes neither those nor the count of finished pieces. Nothing is joined or finished
   with an operation still to do.
@@ -166,6 +197,12 @@ These hold for any plan and any cuts. All bundles and credits are kept in one le
 - **No false approval.** A line is never called `balanced` with a share above the planner's
   tolerance. If the boundaries that are reported have settled, it's `held_up` just when the share is
   above it. Working out the boundaries is only tested.
+- **Taking someone off leaves the past alone.** `take_off` changes no credit or timesheet, and no
+  handover that's on record. Any handover that it leads to at once is dated at that moment. It's
+  accepted just when she and someone else are trained for the operation, and then takes away just that
+  training. If it's refused, it changes nothing. A bundle that she gives up keeps its pieces and its
+  count of those done, and her seam's work is set aside. That the next holder gets that work, which
+  reason a refusal gives, and her `practice` entry, are only tested.
 - Practice never slows anyone, or takes her beyond her best speed.
 - `cut` and `run_for` accept all that's within their limits, and change nothing when they refuse. The
   checks on a plan's operations, spares and skills refuse just those that break a rule in `BadPlan`.
@@ -191,15 +228,16 @@ itself.
 
 | Where | What it does |
 |-|-|
-| tests/agreement.tests | Compares every report but the verdict with a plain model's (tests/model.tests), on invented lines with and without spares |
+| tests/agreement.tests | Compares every report but the verdict with a plain model's (tests/model.tests), on invented lines with and without spares and take-offs |
 | tests/seams.tests | Adds up the sewing on each piece with a stopwatch of its own, and sees who made each fault |
 | tests/timesheets.tests | Compares the waiting share and the verdict with the timesheets, and asks again later |
 | tests/verdicts.tests | Judges periods of a small line whose waiting was worked out by hand |
 | tests/spares.tests | Runs small lines with spare machines, whose results were worked out by hand |
+| tests/take_offs.tests | Takes people off on small lines, in each activity, with results that were worked out by hand |
 | tests/waiting.tests | Finds a reason for each wait, without asking the code that moves the operators |
 | tests/starting.tests | Checks that no part is started far ahead of the one before it |
 | tests/joining.tests | Marks pieces with faults, to see that a join uses the oldest bundles first |
-| tests/rules.tests | Checks what each invented line has made and credited, and that cutting piles nothing up |
+| tests/rules.tests | Checks what each invented line has made and credited, that cutting piles nothing up, and that nobody goes on with what she was taken off |
 | tests/theory.tests | Compares simple lines with the published theory of bucket brigades |
 | test/hosts.sh | Calls the built library from C, on the planner's line and on very large ones |
 
