@@ -159,55 +159,61 @@ A call that's refused changes nothing, and gives the first of these reasons that
 
 ## What's proved
 
-These hold for any plan, cuts and take-offs. All bundles and credits are kept in one ledger
-(src/ledger.stet), which is proved to have the planner's own operations and cuts, and the plan's
+These hold for any plan, cuts and take-offs. The line keeps its bundles, credits and faults in one
+ledger (src/ledger.stet), which is proved to have the planner's own operations and cuts, and the plan's
 training less what people have been taken off.
 
-- **No mixed garments.** A join only pairs bodies with parts of the same batch and size, and in each
-  batch and size it has used exactly the parts that its bodies needed. It never refuses two waiting
-  bundles that would make a garment. That they're brought to it is only tested.
-- **Trained hands only.** Nobody holds a bundle at an operation that she has no skill for or has been
-  taken off, or earns a credit at one. She only sews the bundle that the ledger gives her, at the
-  operation that it has reached, and only takes one over from someone earlier in the chain.
-- **Each operation once.** An operation's credits always equal the pieces that are beyond it, and a
-  handover changes neither those nor the count of finished pieces. Nothing is joined or finished
-  with an operation still to do.
-- **A handover keeps the seam's work.** It passes on what the seam had before, plus what the giver
-  has sewn at her own speed. Whoever sits down to an unfinished seam is due to finish in the first
-  millisecond that makes up one operation's worth, at the speed that her own practice gives her. That
-  each new piece starts from nothing, and ends when it's due, is only tested.
+The rules are about the line's own records, and only cover a report where they name it. So the credits
+and speeds in `operators`, and the figures in `finished_garments`, `handovers`, `piles`, `defects` and
+`fault_counts`, are only tested to match those records. The proofs also don't show that a call ends, or
+that it can't abort.
+
+- **No mixed garments.** A join only pairs bodies with parts of the same batch and size, and uses
+  exactly as many as the bodies need. It never refuses two waiting bundles that would make a garment.
+  That they're brought to it is only tested.
+- **Trained hands only.** Nobody holds a bundle or earns a credit at an operation that she has no skill
+  for or has been taken off. She only sews the bundle that she holds, at the operation that it has
+  reached, and only takes one over from someone earlier in the chain.
+- **Each operation once.** An operation has exactly one credit for each piece that has passed it. A
+  handover changes no credit, nor how many of the bundle's pieces are done. Nothing is joined or
+  finished with an operation still to do.
+- **A handover keeps the work on a half-sewn piece.** The taker gets all that the piece has had so far.
+  Whoever sits down to a piece is given just the time that the rest takes at her own speed, rounded up
+  to a millisecond. That the work is kept between those two moments, that each new piece starts from
+  nothing, and that it ends when it's due, are only tested.
 - **No piece lost.** For each batch, size and part, `accounts` reports each piece in the place where
   the ledger has it, and those add up to the pieces that `cut` accepted.
-- **No fault forgotten.** The faults made equal those repaired plus those still on some piece. A
-  fault is recorded under the operation that made it and the operator who finished it. A piece that's
-  sent back keeps every fault, and the first to be mended is the latest of those that were found.
-  Which garment gets a joined part's fault, and what `defects` reports, are only tested.
+- **No fault forgotten.** Every fault that's made has been repaired or is still on a piece, which may be
+  a finished garment. It's recorded under the operation that made it and the operator who finished that
+  seam. A piece that's sent back keeps all its faults, and the latest of those found is mended first.
+  When faults are made and found, that a piece which fails is sent back, and which garment gets a joined
+  part's fault, are only tested.
 - **One bundle at a machine.** No two bundles ever have the same machine, so two people never sew or
   repair on one at once. A bundle's machine is its operation's own or one of its spares, a handover
   doesn't change it, and `machines` names just the operator who has it.
 - **No machine wasted.** Nobody waits with a bundle while a machine that its operation may use is
   free. Which of the free ones she takes, and who chooses first, are only tested.
-- **The machines agree with the operators.** The working times that `machines` reports add up to the
-  sewing and repairing that `operators` does, and its pieces add up to the ledger's credits. Each
-  machine's part of those totals, and the waiting that `operations` reports, are only tested.
-- **The waiting share agrees with the timesheets.** The line's record of how many operators were busy
-  accounts for all the waiting that `operators` reports, and has nobody busy just when `is_idle` says
-  so. For any two times, the share is what that record gives for the period up to the present, less
-  its idle time. The record of the past never changes, so nor does the share of a period that's over.
-- **No false approval.** A line is never called `balanced` with a share above the planner's
-  tolerance. If the boundaries that are reported have settled, it's `held_up` just when the share is
-  above it. Working out the boundaries is only tested.
+- **The machines agree with the operators.** The working times in `machines` add up to the sewing and
+  repairing times in `operators`, and its pieces add up to the ledger's credits. Each machine's part of
+  those totals, and the waiting in `operations`, are only tested.
+- **The waiting share agrees with the timesheets.** The line records how many operators are busy at
+  each moment. That record accounts for all the waiting in `operators`, and has nobody busy just when
+  `is_idle` says so. `balance` gives the exact share from it for any period, leaving out idle time and
+  the future. The share of a period that's over never changes.
+- **No false approval.** A line is never called `balanced` if its waiting share is above the planner's
+  tolerance. If the handover points that `balance` reports have settled, the verdict is `held_up` above
+  that tolerance, and otherwise `balanced`. Working out those points is only tested. Piles are no part
+  of the verdict, so they may be growing on a `balanced` line.
 - **Taking someone off leaves the past alone.** `take_off` changes no credit or timesheet, and no
   handover that's on record. Any handover that it leads to at once is dated at that moment. It's
-  accepted just when she and someone else are trained for the operation, and then takes away just that
-  training. If it's refused, it changes nothing. A bundle that she gives up keeps its pieces and its
-  count of those done, and her seam's work is set aside. That the next holder gets that work, which
-  reason a refusal gives, and her `practice` entry, are only tested.
-- Practice never slows anyone, or takes her beyond her best speed.
-- `cut` and `run_for` accept all that's within their limits, and change nothing when they refuse. The
-  checks on a plan's operations, spares and skills refuse just those that break a rule in `BadPlan`.
-
-The proofs are about calls that return. They don't show that a call ends, or that it can't abort.
+  accepted just when she and someone else are trained for the operation, and takes away only that
+  training. A bundle that she gives up keeps its pieces, and those that are done stay done. That the
+  next holder gets her work on a half-sewn piece is only tested.
+- **Practice only helps.** It never slows anyone, or takes her beyond her best speed.
+- **A refused call changes nothing.** That goes for `cut`, `run_for` and `take_off`, and the first two
+  accept all that's within their limits. The checks on a plan's operations, spares and skills refuse
+  just those that break a rule in `BadPlan`. That `new` accepts every plan which passes them, and which
+  reason any refusal gives, are only tested.
 
 ## What's checked on every call
 
