@@ -2,9 +2,10 @@
 
 import /sewline { Line, OperatorReport }
 import /src/balance { Tolerance }
-import /src/ledger { Lot }
-import /src/plan { Operator, Part }
-import /src/samples { all_rounder, join, plan_of, sew, trained_for }
+import /src/ledger { Label, Lot }
+import /src/plan { Operation, Operator, Part, Percent, Plan }
+import /src/samples { all_rounder, inspect, join, per_garment, plan_of, sew, trained_for }
+import /src/scenarios { Delivery, Scenario, play, scenario }
 import ./planner { hour_ms, shirt_line, six_people, taking }
 
 // Each operation takes a second, and so does the walk to the next.
@@ -53,6 +54,38 @@ test "she passes the bodies of other batches" {
   expect line.accounts().map(account => account.now.piled) == [0, 1, 0, 0]
 }
 
+test "she carries on with a seam that was put back halfway" {
+  operations = [sew(:body), taking(5000, sew(:collar)), sew(:body), join(:collar, 1)]
+  var line = Line.new(plan_of(operations, [all_rounder(4), trained_for([2], 10)], gap_cm: 100))
+  for part in [Part.body, :collar] { line.cut(Lot { batch: 0, size: 1 }, part, 1) }
+
+  // Operator 1 has done three tenths of the body's second seam, which saves operator 0 300 ms.
+  line.run_for(6000)
+  line.take_off(1, 2)
+  line.run_for(1000)
+  expect line.operators()[0].bundle == 0
+
+  line.run_until_idle()
+  expect line.now_ms() == 10_700
+}
+
+test "she takes a repair of her batch that's ahead of the next body" {
+  careless = Operation { ..sew(:body), mistake_chance: 1.0 }
+  operations = [sew(:body), sew(:collar), careless, inspect(:body), join(:collar, 1)]
+  operators = [trained_for([0, 1, 2, 4]), trained_for([3])]
+  var line = Line.new(plan_of(operations, operators, gap_cm: 100))
+  for _ in 0..2 {
+    for part in [Part.body, :collar] { line.cut(Lot { batch: 0, size: 1 }, part, 1) }
+  }
+
+  // The first body is sent back at 9 s, as bundle 4, and she finishes the second collar at 10 s.
+  line.run_for(10_000)
+  expect line.operators()[0].bundle == 4
+
+  line.run_for(1000)
+  expect line.operators()[0].activity == :repairing
+}
+
 test "a long line with collars at its second operation works as a bucket brigade" {
   seams = [sew(:body), sew(:collar)] + List.filled(17, sew(:body)) + [join(:collar, 1)]
   operators = [all_rounder(20, 50), all_rounder(20), all_rounder(20, 150)]
@@ -78,4 +111,38 @@ test shirts_in_a_week {
   [:collar, :sleeve, :body] => 2280
   [:body, :collar, :sleeve] => 2056
   [:collar, :body, :sleeve] => 2148
+}
+
+// Returns the most garments that ever have pieces in hands or on piles at once. Each is a batch of
+// its own, everyone is trained for everything, and nobody makes mistakes.
+fn most_garments_under_way(plan: Plan, speeds: [Percent]) -> Size {
+  operations = plan.operations.map(operation => Operation { ..operation, mistake_chance: 0.0 })
+  operators = speeds.map(speed => all_rounder(operations.size, speed))
+  var deliveries = List<Delivery>()
+  for batch in 0..20 {
+    for part in Part.all {
+      if part != :body and not operations.any(operation => operation.joins(part)) { continue }
+      label = Label { lot: Lot { batch, size: 1 }, part }
+      deliveries.push(Delivery { at_ms: 0, label, count: per_garment(plan, part) })
+    }
+  }
+
+  var most = 0
+  story = Scenario { plan: Plan { ..plan, operations, operators }, deliveries, take_offs: [] }
+  _ = play(story, brigade => {
+    under_way = brigade.floor.ledger.bundles.filter(bundle => {
+      bundle.place is :held(_) | :piled | :unmatched and not bundle.pieces.is_empty()
+    })
+
+    most = max(most, Set.of(under_way.map(bundle => bundle.label.lot)).size)
+  })
+
+  most
+}
+
+// A few more than one each can be under way, since someone may take a body while its collar is
+// still being sewn. A line that leaves work behind has ever more.
+test "whatever order the parts are sewn in, two people keep only a few garments under way" {
+  plan = scenario(each(0..300)).plan
+  expect most_garments_under_way(plan, each([50, 100], [200, 50])) <= 4
 }

@@ -248,11 +248,26 @@ fn Model.end_piece(edit self, who: Size) {
   if stack.done < stack.pieces.size {
     @people[who].holds = stack
   } else if stack.done > 0 {
-    // She goes on with any work that this makes for the very next operation.
     first_new = @ready.size
     @send_on(stack)
-    if @is_trained(who, stack.next + 1) { @pick_up(who, stack.next + 1, first_new) }
+    if @is_trained(who, stack.next + 1) { @go_on(who, stack, first_new) }
   }
+}
+
+// Gives her work at the very next operation. If that takes her stack or begins a part, it's only
+// what her stack has just made for it. Otherwise it's the first that waits there of her lot.
+fn Model.go_on(edit self, who: Size, finished: Stack, first_new: Size) {
+  at = finished.next + 1
+  part = @plan.operations[at].part
+  is_first_on_part = @plan.operations[..at].all(earlier => earlier.part != part)
+  if @stop_from(at, finished.label) == at or is_first_on_part {
+    return @pick_up(who, at, first_new)
+  }
+
+  position = @ready.find_where(
+    stack => stack.station() == at and stack.label.lot == finished.label.lot
+  ) else return
+  @pick_up(who, at, position)
 }
 
 // Gives a stack's next piece its operation. Returns false if that's an inspection which it fails.

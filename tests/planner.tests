@@ -9,8 +9,15 @@ pub const hour_ms = 3_600_000
 
 // Each person's speed at first, and her best.
 pub const slowest_to_fastest: List<(Percent, Percent)> = [(45, 90), (95, 105), (145, 150)]
-pub const six_people: List<(Percent, Percent)> =
-  [(60, 70), (75, 85), (90, 100), (105, 115), (120, 130), (140, 150)]
+
+pub const six_people: List<(Percent, Percent)> = [
+  (60, 70),
+  (75, 85),
+  (90, 100),
+  (105, 115),
+  (120, 130),
+  (140, 150),
+]
 
 pub fn taking(standard_ms: StandardMs, operation: Operation) -> Operation {
   Operation { ..operation, standard_ms }
