@@ -56,6 +56,10 @@
 - When a finished bundle makes work for the very next operation, its operator goes on with that if
   she's trained for it, and passes the pile. Otherwise the bundle reaches its own next pile or join
   at once. Piles and joins serve bundles in the order in which they came.
+- If the very next operation neither takes her finished bundle nor is the first on its own part, and
+  she's trained for it, she at once takes the first bundle on its pile of the same batch and size, and
+  carries it there. That may be a repair, or one that was put back. If there's none, she's
+  empty-handed, as she is after a repair or a bundle whose pieces were all sent back.
 - Any operation may list spares from the plan's machines, even ones that other operations use. A plan
   is refused if a spare isn't in it, is listed twice for one operation, or is that operation's own.
 - An operation has one pile, at its own machine. An operator picks up a bundle there, and carries

@@ -240,6 +240,7 @@ itself.
 | tests/verdicts.tests | Judges periods of a small line whose waiting was worked out by hand |
 | tests/spares.tests | Runs small lines with spare machines, whose results were worked out by hand |
 | tests/take_offs.tests | Takes people off on small lines, in each activity, with results that were worked out by hand |
+| tests/going_on.tests | Sews collars and sleeves partway through the work on bodies, and checks that half-made garments don't mount up |
 | tests/waiting.tests | Finds a reason for each wait, without asking the code that moves the operators |
 | tests/starting.tests | Checks that no part is started far ahead of the one before it |
 | tests/joining.tests | Marks pieces with faults, to see that a join uses the oldest bundles first |

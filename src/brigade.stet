@@ -336,9 +336,13 @@ fn Brigade.make_move(edit self, who: Size) -> Bool {
 
   // The wait that she has had so far was empty-handed, so it mustn't count against the operation.
   @stop(who)
-  bundle = @floor.pick_up(opening.operation, who)
-  @workers[who].job = Job { bundle, progress: @left_seams.swap_remove(bundle) else 0 }
+  @workers[who].job = job_for(@floor.pick_up(opening.operation, who), edit @left_seams)
   true
+}
+
+// A bundle that comes off a pile brings along any seam that was left halfway in it.
+fn job_for(bundle: BundleId, edit left_seams: Map<BundleId, Int>) -> Job {
+  Job { bundle, progress: left_seams.swap_remove(bundle) else 0 }
 }
 
 // Carries a bundle to its operation's own machine, and from there to the first one that's free,
@@ -527,7 +531,7 @@ fn Brigade.end_activity(edit self, who: Size) {
   @usage.machines[@workers[who].machine].operator = none
   if activity == :repairing { return @floor.finish_repair(job.bundle) }
 
-  @workers[who].job = @floor.pass_on(job.bundle, who).map(bundle => Job { bundle })
+  @workers[who].job = @floor.pass_on(job.bundle, who).map(next => job_for(next, edit @left_seams))
   if @bundle_of(job).place == :finished {
     @quality.record_escapes(@floor.ledger.route, @floor.ledger.bundles[job.bundle], @now_ms)
   }
@@ -542,6 +546,9 @@ fn Brigade.stop(edit self, who: Size) {
 fn Brigade.finish_piece(edit self, who: Size, id: BundleId) {
   proved require is_at_her_bundle(self, who, id)
   claim is_at_her_bundle(self, who, id)
+  claim every other in 0..@workers.size {
+    @waits_needlessly(other) == (old self).waits_needlessly(other)
+  }
 
   at = @workers[who].at
   operation = @floor.ledger.route.operations[at]

@@ -5,6 +5,7 @@ import ./ledger {
   Bundle, BundleId, Fault, Label, Ledger, Lot, holds_none_for, is_held, is_own_fault,
   leaves_held_alone,
 }
+import ./queue { Queue, Ticket }
 
 export const max_bundle_pieces = 1_000_000
 
@@ -37,18 +38,15 @@ pub type Floor {
   pub readonly ledger: Ledger,
   pub readonly piles: List<Pile>,
   // For each operation, the bundles that an operator could pick up, in the order that she would.
-  queues: List<Deque<BundleId>>,
+  queues: List<Queue>,
   supplies: Map<Label, Supply> = Map(),
   meetings: Map<(Lot, Size), Meeting> = Map(),
 }
 
 pub fn Floor.new(take ledger: Ledger) -> Floor {
   count = ledger.route.end()
-  Floor {
-    ledger,
-    piles: List.filled(count, Pile {}),
-    queues: List.filled(count, Deque<BundleId>()),
-  }
+  queues = List.filled_by(count, at => Queue.new(finds_lots: ledger.route.resumes_part(at)))
+  Floor { ledger, piles: List.filled(count, Pile {}), queues }
 }
 
 // Adds a newly cut bundle.
@@ -74,10 +72,11 @@ pub fn Floor.has_work(self, operation: Size) -> Bool { not @queues[operation].is
 
 // Gives the first bundle that waits for an operation to an operator who is trained for it.
 pub fn Floor.pick_up(edit self, operation: Size, operator: Size) -> BundleId {
-  @pick_up_at(operation, 0, operator) else panic("she chose a pile of work that she's trained for")
+  @pick_up_at(operation, @queues[operation].front, operator)
+    else panic("she chose a pile of work that she's trained for")
 }
 
-fn Floor.pick_up_at(edit self, operation: Size, position: Size, operator: Size) -> BundleId? {
+fn Floor.pick_up_at(edit self, operation: Size, ticket: Ticket, operator: Size) -> BundleId? {
   spec before = old @ledger.bundles
   claim if result is some(id) {
     id < before.size
@@ -88,12 +87,12 @@ fn Floor.pick_up_at(edit self, operation: Size, position: Size, operator: Size) 
     @ledger.bundles == before
   }
 
-  id = try @queues[operation].get(position)
+  id = try @queues[operation].get(ticket)
   if @ledger.bundles[id].place is :held(_) { panic("a bundle leaves its pile when it's picked up") }
   was_piled = @ledger.bundles[id].place == :piled
   if not @ledger.hand_to(id, operator) { return none }
 
-  @queues[operation].remove(position)
+  @queues[operation].remove(ticket, @ledger.bundles[id].label.lot)
   if was_piled { @piles[operation].ready -= @ledger.bundles[id].pieces.size }
   id
 }
@@ -135,13 +134,14 @@ pub fn Floor.take_off(edit self, operator: Size, operation: Size) {
 fn Floor.expedite(edit self, id: BundleId) {
   bundle = @ledger.bundles[id]
   station = bundle.station()
-  @queues[station].push_front(id)
+  @queues[station].push_front(id, bundle.label.lot)
   if bundle.place == :piled { @piles[station].ready += bundle.pieces.size }
 }
 
-// Sends on a bundle that has had its operation. If that makes work for the very next operation, and
-// the operator is trained for it, she goes on with that work, and this returns it. It's the same
-// bundle unless the next operation is on another part.
+// Sends on a bundle that has had its operation, and returns the one that the operator goes on with
+// at the very next operation, if she's trained for it. That's the work which her bundle has just
+// made there. Where the line comes back to another part, it's the first bundle of her lot that
+// waits.
 pub fn Floor.pass_on(edit self, id: BundleId, operator: Size) -> BundleId? {
   claim (old @ledger.bundles).size <= @ledger.bundles.size
   claim every other, bundle in old @ledger.bundles {
@@ -166,11 +166,17 @@ pub fn Floor.pass_on(edit self, id: BundleId, operator: Size) -> BundleId? {
   // An inspection may have sent back every piece.
   if count == 0 or following == @ledger.route.end() { return none }
 
-  already_waiting = @queues[following].size
+  first_new = @queues[following].back()
   @deliver(id)
   if @ledger.route.begins_part(following) { @call_for(lot, following, count) }
 
-  @pick_up_at(following, already_waiting, operator)
+  ticket = if @ledger.route.resumes_part(following) {
+    try @queues[following].first_of(lot)
+  } else {
+    first_new
+  }
+
+  @pick_up_at(following, ticket, operator)
 }
 
 // Call this once the operators have made their moves, so that a bundle which is carried straight
@@ -185,9 +191,9 @@ fn Floor.deliver(edit self, id: BundleId) {
 
   bundle = @ledger.bundles[id]
   match bundle.place {
-    :cut => @queues[bundle.next].push_back(id)
+    :cut => @queues[bundle.next].push_back(id, bundle.label.lot)
     :piled => {
-      @queues[bundle.next].push_back(id)
+      @queues[bundle.next].push_back(id, bundle.label.lot)
       @piles[bundle.next].ready += bundle.pieces.size
     }
     :cut_unmatched | :unmatched => @meet(id)
@@ -226,7 +232,7 @@ fn Floor.meet(edit self, id: BundleId) {
     @piles[at].unmatched -= work_before - work_left
     garments = @ledger.bundles[matched]
     if garments.place == :piled { @piles[at].ready += garments.pieces.size }
-    @queues[at].push_back(matched)
+    @queues[at].push_back(matched, garments.label.lot)
   }
 }
 

@@ -58,7 +58,7 @@ test "as many sleeves are released as the collars call for" {
   for _ in 0..5 { floor.cut(label(1, :sleeve), 3) }
   floor.cut(label(1, :collar), 4)
   _ = floor.work_through(floor.pick_up(0, 1), 1)
-  expect floor.queues[1].size == 3
+  expect floor.queues[1].back() == 3
 }
 
 test "a bundle is left on the pile of an operation that its holder isn't trained for" {
@@ -135,7 +135,7 @@ test "one delivery of parts can release several bundles of bodies" {
   expect floor.piles[1] == Pile { unmatched: 6 }
 
   floor.cut(label(1, :sleeve), 11)
-  expect floor.piles[1] == Pile { ready: 5, unmatched: 1 } and floor.queues[1].size == 3
+  expect floor.piles[1] == Pile { ready: 5, unmatched: 1 } and floor.queues[1].back() == 3
 }
 
 test "a bundle that's empty, huge or not of this style is refused" {

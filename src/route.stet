@@ -108,6 +108,14 @@ pub fn Route.has(self, part: Part) -> Bool { @next_stop(part, 0) < @end() }
 // Returns whether an operation is the first on its part.
 pub fn Route.begins_part(self, at: Size) -> Bool { @next_stop(@operations[at].part, 0) == at }
 
+// Returns whether an operation comes back to a part that an earlier one began, and doesn't take the
+// bundles of the operation just before it.
+pub fn Route.resumes_part(self, at: Size) -> Bool {
+  if at == 0 { return false }
+  (operation, previous_part) = (@operations[at], @operations[at - 1].part)
+  operation.part != previous_part and not operation.joins(previous_part) and not @begins_part(at)
+}
+
 // Returns whether the pieces that come to an operation have had no work, nor any that it joins on.
 pub fn Route.gets_only_cut_pieces(self, at: Size) -> Bool {
   if @operations[at].task is :join(join) and @next_stop(join.part, 0) < at { return false }
