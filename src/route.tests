@@ -45,6 +45,12 @@ test "operations that can't make a garment are refused" {
   expect route_of([collar_on_sleeve, join(:sleeve, 2)]) fails :not_joined_to_body(0)
 }
 
+test "a plan that sews and joins each sleeve separately is refused for its second join" {
+  operations = [sew(:sleeve), join(:sleeve, 1), sew(:sleeve), join(:sleeve, 1)]
+  expect route_of(operations) fails :joined_twice(3)
+  expect route_of(operations[..3]) fails :never_joined(2)
+}
+
 test "an operation needs a machine that exists" {
   operation = Operation { ..sew(:body), machine: each(-1, 2) }
   expect Route.new([operation], machines(2, 100)) fails :unknown_machine(0)
