@@ -84,6 +84,9 @@ export fn Line.new(plan: Plan) -> Line fails BadPlan {
       }
   }
 
+  // **No untrue reason.**
+  claim if fails BadPlan(reason) { reason.is_true_of(plan) }
+
   Line { brigade: Brigade.new(plan) }
 }
 

@@ -39,6 +39,8 @@ pub fn Crew.new(operators: [Operator], operation_count: Size) -> Crew fails BadP
         any operator in operators { operator.skills.any(skill => skill.operation == at) }
       })
 
+  claim if fails BadPlan(reason) { reason.is_true_of_crew(operators, operation_count) }
+
   var skills = List<List<Skill?>>()
   for who, operator in operators { skills.push(skill_row(operator, who, operation_count)) }
 

@@ -89,6 +89,55 @@ pub type BadPlan =
   | repeated_spare(Int)
   | own_machine_as_spare(Int)
 
+// Says that the words of a reason, as they're given below, are true of a plan.
+pub spec fn BadPlan.is_true_of(self, plan: Plan) -> Bool {
+  @is_true_of_route(plan.operations, plan.machines.size)
+    or @is_true_of_crew(plan.operators, plan.operations.size)
+}
+
+pub spec fn BadPlan.is_true_of_route(self, operations: [Operation], machine_count: Int) -> Bool {
+  match self {
+    :no_body_operation => every operation in operations { operation.part != :body }
+    :unknown_machine(at) =>
+      operations.get(at) is some(operation) and not 0 <= operation.machine < machine_count
+    :not_joined_to_body(at) => operations.get(at) is some(operation)
+      and operation.task is :join(join)
+      and (operation.part != :body or join.part == :body)
+    :joined_twice(at) => operations.get(at)?.task is some(:join(join))
+      and any earlier in 0..at { operations[earlier].joins(join.part) }
+    :never_joined(at) => operations.get(at) is some(operation)
+      and operation.part != :body
+      and every later in at + 1..operations.size { not operations[later].joins(operation.part) }
+    :unknown_spare(at) => operations.get(at) is some(operation)
+      and any spare in operation.spares { not 0 <= spare < machine_count }
+    :repeated_spare(at) => operations.get(at) is some(operation) and has_repeat(operation.spares)
+    :own_machine_as_spare(at) =>
+      operations.get(at) is some(operation) and operation.spares.has(operation.machine)
+    else => false
+  }
+}
+
+pub spec fn BadPlan.is_true_of_crew(self, operators: [Operator], operation_count: Int) -> Bool {
+  match self {
+    :skill_for_unknown_operation(who) => operators.get(who) is some(operator)
+      and any skill in operator.skills { not 0 <= skill.operation < operation_count }
+    :repeated_skill(who) => operators.get(who) is some(operator)
+      and has_repeat(operator.skills.map(skill => skill.operation))
+    :slower_with_practice(who) => operators.get(who) is some(operator)
+      and any skill in operator.skills { skill.best_speed_percent < skill.speed_percent }
+    :nobody_trained(at) => 0 <= at < operation_count and every operator in operators {
+      every skill in operator.skills { skill.operation != at }
+    }
+    else => false
+  }
+}
+
+spec fn has_repeat(numbers: [Int]) -> Bool {
+  any at in 0..numbers.size {
+    any earlier in 0..at { numbers[earlier] == numbers[at] }
+  }
+}
+
 BadPlan is Shown {
   fn text(self) -> Text {
     match self {

@@ -23,6 +23,7 @@ pub fn Route.new(operations: [Operation], machines: [Machine]) -> Route fails Ba
   claim if succeeds { identical(result.operations[..], operations) }
   claim if succeeds { result.machines[..] == machines }
   claim succeeds == can_make_garments(operations, machines)
+  claim if fails BadPlan(reason) { reason.is_true_of_route(operations, machines.size) }
 
   if not operations.any(operation => operation.part == :body) { fail :no_body_operation }
   for at, operation in operations {
