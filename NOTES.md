@@ -32,6 +32,7 @@
     and repairing, and their pieces add up to the operators' credits.
 13. **Taking someone off leaves the past alone.** It changes no credit, timesheet or handover from
     before that moment, and a call that's refused changes nothing.
+14. **No untrue reason.** The reason for refusing a plan is true of that plan.
 
 ## Other rules
 - The three kinds of part share one chain, since the planner lists all operations in one order. An

@@ -213,7 +213,9 @@ that it can't abort.
 - **A refused call changes nothing.** That goes for `cut`, `run_for` and `take_off`, and the first two
   accept all that's within their limits. The checks on a plan's operations, spares and skills refuse
   just those that break a rule in `BadPlan`. That `new` accepts every plan which passes them, and which
-  reason any refusal gives, are only tested.
+  reason a refused `cut`, `run_for` or `take_off` gives, are only tested.
+- **No untrue reason.** The `BadPlan` that `new` gives is true of the plan, and of the operation or
+  operator that it names. Which of several true ones it gives, and `explain`'s words, are only tested.
 
 ## What's checked on every call
 

@@ -72,6 +72,9 @@ fn skill_row(operator: Operator, who: Size, operation_count: Size) -> List<Skill
   }
 
   claim succeeds == has_sound_skills(operator, operation_count)
+  claim if fails BadPlan(reason) {
+    reason.is_true_of_skills(operator.skills, who, operation_count)
+  }
 
   var row = List<Skill?>.filled(operation_count, none)
   for skill in operator.skills {

@@ -108,26 +108,47 @@ pub spec fn BadPlan.is_true_of_route(self, operations: [Operation], machine_coun
     :never_joined(at) => operations.get(at) is some(operation)
       and operation.part != :body
       and every later in at + 1..operations.size { not operations[later].joins(operation.part) }
-    :unknown_spare(at) => operations.get(at) is some(operation)
+    else => any at, operation in operations { @is_true_of_spares(operation, at, machine_count) }
+  }
+}
+
+pub spec fn BadPlan.is_true_of_spares(
+  self,
+  operation: Operation,
+  at: Int,
+  machine_count: Int,
+) -> Bool {
+  match self {
+    :unknown_spare(named) => named == at
       and any spare in operation.spares { not 0 <= spare < machine_count }
-    :repeated_spare(at) => operations.get(at) is some(operation) and has_repeat(operation.spares)
-    :own_machine_as_spare(at) =>
-      operations.get(at) is some(operation) and operation.spares.has(operation.machine)
+    :repeated_spare(named) => named == at and has_repeat(operation.spares)
+    :own_machine_as_spare(named) => named == at and operation.spares.has(operation.machine)
     else => false
   }
 }
 
 pub spec fn BadPlan.is_true_of_crew(self, operators: [Operator], operation_count: Int) -> Bool {
-  match self {
-    :skill_for_unknown_operation(who) => operators.get(who) is some(operator)
-      and any skill in operator.skills { not 0 <= skill.operation < operation_count }
-    :repeated_skill(who) => operators.get(who) is some(operator)
-      and has_repeat(operator.skills.map(skill => skill.operation))
-    :slower_with_practice(who) => operators.get(who) is some(operator)
-      and any skill in operator.skills { skill.best_speed_percent < skill.speed_percent }
-    :nobody_trained(at) => 0 <= at < operation_count and every operator in operators {
+  if self is :nobody_trained(at) {
+    0 <= at < operation_count and every operator in operators {
       every skill in operator.skills { skill.operation != at }
     }
+  } else {
+    any who, operator in operators { @is_true_of_skills(operator.skills, who, operation_count) }
+  }
+}
+
+pub spec fn BadPlan.is_true_of_skills(
+  self,
+  skills: [Skill],
+  who: Int,
+  operation_count: Int,
+) -> Bool {
+  match self {
+    :skill_for_unknown_operation(named) => named == who
+      and any skill in skills { not 0 <= skill.operation < operation_count }
+    :repeated_skill(named) => named == who and has_repeat(skills.map(skill => skill.operation))
+    :slower_with_practice(named) => named == who
+      and any skill in skills { skill.best_speed_percent < skill.speed_percent }
     else => false
   }
 }

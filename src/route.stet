@@ -32,7 +32,10 @@ pub fn Route.new(operations: [Operation], machines: [Machine]) -> Route fails Ba
     if operation.task is :join(join) {
       if operation.part != :body or join.part == :body { fail :not_joined_to_body(at) }
       if operations[..at].any(earlier => earlier.joins(join.part)) { fail :joined_twice(at) }
-      if operations[at..].find_where(later => later.part == join.part) is some(offset) {
+
+      // If work on the part follows and is joined again, it's that join which gets refused.
+      if operations[at..].find_where(later => later.part == join.part) is some(offset)
+          and not operations[at + offset + 1..].any(later => later.joins(join.part)) {
         fail :never_joined(at + offset)
       }
     }
@@ -49,6 +52,7 @@ pub fn Route.new(operations: [Operation], machines: [Machine]) -> Route fails Ba
 
 fn check_spares(operation: Operation, at: Size, machine_count: Size) fails BadPlan {
   claim succeeds == has_sound_spares(operation, machine_count)
+  claim if fails BadPlan(reason) { reason.is_true_of_spares(operation, at, machine_count) }
 
   var seen = Set<Int>()
   for spare in operation.spares {
