@@ -1,26 +1,14 @@
 // How many operators were busy at each moment, so that any period's waiting can be worked out
 // later. An operator is busy whenever she isn't waiting, and the line is idle when nobody is busy.
 
-// From this time until the next change, this many operators are busy.
-data Change { at_ms: Int, busy: Size }
+import ./history { History, between_changes }
 
-// Nobody is busy before the first change.
-pub type Workload { changes: List<Change> = [] }
-  claim every later, change in @changes {
-    every earlier in 0..later { @changes[earlier].at_ms <= change.at_ms }
-  }
-
-spec fn busy_in(changes: [Change], ms: Int) -> Int {
-  last = changes.last() else return 0
-  if last.at_ms <= ms { last.busy } else { busy_in(changes[..changes.size - 1], ms) }
-}
+pub type Workload { busy: History = History.new() }
 
 // How many were busy in the millisecond that begins at this time.
-pub spec fn Workload.busy_at(self, ms: Int) -> Int { busy_in(@changes, ms) }
+pub spec fn Workload.busy_at(self, ms: Int) -> Int { @busy.count_at(ms) }
 
-pub spec fn Workload.ends_by(self, ms: Int) -> Bool {
-  every change in @changes { change.at_ms <= ms }
-}
+pub spec fn Workload.ends_by(self, ms: Int) -> Bool { @busy.ends_by(ms) }
 
 // The time in a period for which the line wasn't idle.
 pub spec fn Workload.running_ms(self, from_ms: Int, to_ms: Int) -> Int {
@@ -41,12 +29,8 @@ pub fn Workload.new() -> Workload { Workload {} }
 // Notes how many are busy from now on.
 pub fn Workload.record(edit self, now_ms: Int, busy: Size) {
   proved require @ends_by(now_ms)
-  claim @ends_by(now_ms)
-  claim every ms: Int {
-    @busy_at(ms) == if ms < now_ms { (old self).busy_at(ms) } else { busy }
-  }
 
-  if busy != @busy_after(@changes.size) { @changes.push(Change { at_ms: now_ms, busy }) }
+  @busy.record(now_ms, busy)
 }
 
 // Adds up the time from one moment to just before another.
@@ -55,7 +39,7 @@ pub fn Workload.tally(self, from_ms: Int, to_ms: Int, operator_count: Size) -> T
   claim result.waiting_ms == result.total_ms - @busy_ms(from_ms, to_ms)
 
   var tally = Tally {}, start_ms = from_ms
-  var seen = @changes.partition_point(change => change.at_ms <= from_ms)
+  var seen = @busy.changes.partition_point(change => change.at_ms <= from_ms)
   while start_ms < to_ms {
     invariant start_ms >= to_ms or @has_seen(seen, start_ms)
 
@@ -63,10 +47,10 @@ pub fn Workload.tally(self, from_ms: Int, to_ms: Int, operator_count: Size) -> T
     invariant tally.total_ms == operator_count * @running_ms(from_ms, start_ms)
     invariant tally.waiting_ms == tally.total_ms - @busy_ms(from_ms, start_ms)
 
-    end_ms = min(to_ms, @changes.get(seen)?.at_ms else to_ms)
-    busy = @busy_after(seen)
+    end_ms = min(to_ms, @busy.changes.get(seen)?.at_ms else to_ms)
+    busy = @busy.count_after(seen)
     prove every ms in start_ms..end_ms { @busy_at(ms) == busy } by {
-      between_changes(@changes, seen, ms)
+      between_changes(@busy.changes, seen, ms)
     }
 
     proof steady_stretch(self, from_ms, start_ms, end_ms, busy)
@@ -82,27 +66,15 @@ pub fn Workload.tally(self, from_ms: Int, to_ms: Int, operator_count: Size) -> T
   tally
 }
 
-fn Workload.busy_after(self, change_count: Int) -> Size {
-  if change_count == 0 { 0 } else { @changes[change_count - 1].busy }
-}
-
 pub fn Tally.waiting_share(self) -> F64? {
   if @total_ms == 0 { none } else { F64(@waiting_ms) / F64(@total_ms) }
 }
 
 // Says that a time is no earlier than the first `count` changes, and no later than the rest.
 spec fn Workload.has_seen(self, count: Int, ms: Int) -> Bool {
-  0 <= count <= @changes.size and every at, change in @changes {
+  0 <= count <= @busy.changes.size and every at, change in @busy.changes {
     if at < count { change.at_ms <= ms } else { ms <= change.at_ms }
   }
-}
-
-proof fn between_changes(changes: [Change], count: Int, ms: Int) {
-  require 0 <= count <= changes.size
-  require every at, change in changes { (change.at_ms <= ms) == (at < count) }
-  claim busy_in(changes, ms) == if count == 0 { 0 } else { changes[count - 1].busy }
-
-  if count < changes.size { between_changes(changes[..changes.size - 1], count, ms) }
 }
 
 // What a stretch of time adds to a period, if the same number are busy all through it.

@@ -10,7 +10,7 @@ test "only the last count that's recorded at one moment lasts for any time" {
 test "a count that hasn't changed takes no memory" {
   var workload = Workload.new()
   for now_ms, busy in [0, 2, 2, 2, 1] { workload.record(now_ms, busy) }
-  expect workload.changes.size == 2
+  expect workload.busy.changes.size == 2
 }
 
 test "a large crew can be judged over the whole of the clock" {
