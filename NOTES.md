@@ -24,8 +24,8 @@
    at both ends of the period, and leaving out the time when the line was idle.
 9. **No false approval.** A line is never called balanced for a period in which it waited more than
    the planner tolerates.
-10. **A judgment stands.** That of a period that's over is the same whenever the planner asks, and
-    however she sliced the time.
+10. **A judgment stands.** That of a period that's over, with its pile growth, is the same whenever
+    the planner asks, and however she sliced the time.
 11. **No machine wasted or shared.** Nobody waits for a machine while one that her bundle's operation
     may use is free, and no two bundles ever have the same machine.
 12. **The machines agree with the operators.** Their working times add up to the timesheets' sewing

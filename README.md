@@ -94,6 +94,11 @@ or not anyone took over, and including while the line fills and empties. It leav
 before 0, after the present, or when the line was idle, so running out of cuts isn't held against
 the line. If no time is left there's no share. Otherwise there is one, whatever the verdict.
 
+Every judgment also has a `pile_growth`. That's the pieces in all piles, ready and unmatched, just
+before the second time, less those just before the first, and it may be negative. Piles are empty
+before time 0, and count as they stand now for any time after the present. The growth is 0 unless the
+second time is later than the first.
+
 ## Spare machines
 
 An operation with one machine caps the line at that machine's pace. If the verdict is `held_up`, look

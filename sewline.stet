@@ -211,7 +211,8 @@ export fn Line.balance(self, from_ms: Int, to_ms: Int, tolerance: Tolerance) -> 
   period = since[..since.partition_point(handover => handover.at_ms < to_ms)]
   operator_count = @brigade.workers.size
   tally = @brigade.workload.tally(from_ms, min(to_ms, @brigade.now_ms), operator_count)
-  balance_of(period, tally.waiting_share(), operator_count, tolerance)
+  pile_growth = @brigade.pile_history.growth(from_ms, to_ms)
+  balance_of(period, tally.waiting_share(), pile_growth, operator_count, tolerance)
 }
 
 // Returns every fault that has been found or has escaped, in the order in which they came to light.

@@ -48,6 +48,11 @@ pub data Balance {
   // or when the line was idle. There's none if that leaves no time, and otherwise there's one
   // whatever the verdict.
   waiting_share: F64?,
+  // The pieces in all piles, ready and unmatched, just before the period's second time, less those
+  // just before its first. It may be negative, and is given whatever the verdict. Piles are empty
+  // before time 0, and count as they stand now for any time after the present. It's 0 unless the
+  // second time is later than the first.
+  pile_growth: Int,
 }
 
 // Says that all but one of the operators took over at least twice, and that no point moved too far.
@@ -77,10 +82,11 @@ pub fn WorkScale.point(self, operation: Size, share_done: F64) -> F64 {
   (start + share_done * (end - start)) / F64(@work_before[@work_before.size - 1])
 }
 
-// Judges a period by its waiting and its handovers, which are in order of time.
+// Judges a period by its waiting, its piles and its handovers, which are in order of time.
 pub fn balance_of(
   handovers: [Handover],
   waiting_share: F64?,
+  pile_growth: Int,
   operator_count: Size,
   tolerance: Tolerance,
 ) -> Balance {
@@ -93,7 +99,7 @@ pub fn balance_of(
   }
 
   verdict = verdict_of(boundaries, operator_count, waiting_share, tolerance)
-  Balance { verdict, boundaries, waiting_share }
+  Balance { verdict, boundaries, waiting_share, pile_growth }
 }
 
 fn boundary_of(taker: Size, points: [F64]) -> Boundary? {

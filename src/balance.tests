@@ -25,7 +25,7 @@ test "a point counts the work on both sleeves" {
 }
 
 test "points that swing back and forth are shifting" {
-  balance = balance_of(handovers_at([0.25, 0.75, 0.25, 0.75]), 0.0, 2, strict)
+  balance = balance_of(handovers_at([0.25, 0.75, 0.25, 0.75]), 0.0, 0, 2, strict)
   expect balance.verdict == :shifting
   expect balance.boundaries == [
     Boundary { taker: 1, handovers: 4, mean: 0.5, lowest: 0.25, highest: 0.75, mean_shift: 0.5 },
@@ -34,7 +34,7 @@ test "points that swing back and forth are shifting" {
 
 test "a boundary's lowest and highest points may come at any handover" {
   points = each([0.25, 0.5, 0.75], [0.75, 0.5, 0.25], [0.5, 0.25, 0.75], [0.5, 0.75, 0.25])
-  boundary = balance_of(handovers_at(points), 0.0, 2, strict).boundaries[0]
+  boundary = balance_of(handovers_at(points), 0.0, 0, 2, strict).boundaries[0]
   expect (boundary.lowest, boundary.mean, boundary.highest) == (0.25, 0.5, 0.75)
 }
 
@@ -46,29 +46,30 @@ fn handovers_of_two(second: [F64], third: [F64]) -> List<Handover> {
 
 test "one point that shifts is enough, whoever's it is" {
   (steady, moving) = ([0.5, 0.5, 0.5], [0.25, 0.5, 0.25])
-  expect balance_of(handovers_of_two(steady, steady), 0.0, 3, strict).verdict == :balanced
-  expect balance_of(handovers_of_two(steady, moving), 0.0, 3, strict).verdict == :shifting
-  expect balance_of(handovers_of_two(moving, steady), 0.0, 3, strict).verdict == :shifting
+  expect balance_of(handovers_of_two(steady, steady), 0.0, 0, 3, strict).verdict == :balanced
+  expect balance_of(handovers_of_two(steady, moving), 0.0, 0, 3, strict).verdict == :shifting
+  expect balance_of(handovers_of_two(moving, steady), 0.0, 0, 3, strict).verdict == :shifting
 }
 
 test "a line that both shifts and waits is called shifting" {
-  expect balance_of(handovers_at([0.25, 0.75]), 0.5, 2, strict).verdict == :shifting
+  expect balance_of(handovers_at([0.25, 0.75]), 0.5, 0, 2, strict).verdict == :shifting
 }
 
 test "a line that's just at both tolerances is balanced" {
-  expect balance_of(handovers_at([0.25, 0.375, 0.5]), 0.25, 2, strict).verdict == :balanced
+  expect balance_of(handovers_at([0.25, 0.375, 0.5]), 0.25, 0, 2, strict).verdict == :balanced
 }
 
 test "steady points don't make up for waiting" {
-  balance = balance_of(handovers_at([0.5, 0.5, 0.5]), 0.5, 2, strict)
+  balance = balance_of(handovers_at([0.5, 0.5, 0.5]), 0.5, 0, 2, strict)
   expect balance.verdict == :held_up and balance.waiting_share == 0.5
 }
 
 test "there's no verdict until everyone after the first has taken over twice" {
-  expect balance_of([], each(none, some(0.0)), each(1, 2), strict).verdict == :too_few_handovers
-  expect balance_of(handovers_at([0.5]), 0.0, 2, strict).verdict == :too_few_handovers
-  expect balance_of(handovers_at([0.5, 0.5]), 0.0, 3, strict).verdict == :too_few_handovers
-  expect balance_of(handovers_of_two([0.5, 0.5], [0.5]), 0.0, 3, strict).verdict
+  expect balance_of([], each(none, some(0.0)), 0, each(1, 2), strict).verdict == :too_few_handovers
+  expect balance_of(handovers_at([0.5]), 0.0, 0, 2, strict).verdict == :too_few_handovers
+  expect balance_of(handovers_at([0.5, 0.5]), 0.0, 0, 3, strict).verdict == :too_few_handovers
+  expect balance_of(handovers_of_two([0.5, 0.5], [0.5]), 0.0, 0, 3, strict).verdict
     == :too_few_handovers
-  expect balance_of(handovers_of_two([0.5, 0.5], [0.5, 0.5]), 0.0, 3, strict).verdict == :balanced
+  expect balance_of(handovers_of_two([0.5, 0.5], [0.5, 0.5]), 0.0, 0, 3, strict).verdict
+    == :balanced
 }

@@ -5,6 +5,7 @@
 import ./balance { Handover, WorkScale }
 import ./crew { BadTakeOff, Crew, speed_after, speed_per_percent }
 import ./floor { BadCut, Floor }
+import ./history { History }
 import ./ledger { Bundle, BundleId, Fault, Label, Ledger }
 import ./plan { BadPlan, Plan, WalkingSpeed }
 import ./quality { Quality }
@@ -20,6 +21,8 @@ pub type Brigade {
   pub readonly now_ms: Int = 0,
   pub readonly handovers: List<Handover> = [],
   pub readonly workload: Workload = Workload.new(),
+  // The pieces in all the piles, once each moment's moves have been made.
+  pub readonly pile_history: History = History.new(),
   pub readonly usage: Usage,
   // The progress of each seam that was left halfway, while its bundle is back on a pile.
   left_seams: Map<BundleId, Int> = Map(),
@@ -64,7 +67,7 @@ pub type Brigade {
   claim @usage.pieces_credited() == @floor.ledger.total_credits()
   // Nothing is overdue, and nothing is recorded ahead of the clock.
   claim every worker in @workers { (worker.until_ms else @now_ms) >= @now_ms }
-  claim @now_ms >= 0 and @workload.ends_by(@now_ms)
+  claim @now_ms >= 0 and @workload.ends_by(@now_ms) and @pile_history.ends_by(@now_ms)
   // Only the clock's running adds to the waiting on the timesheets.
   claim every method except [run_until, run_until_idle, step_to, advance_clock] {
     @now_ms == old @now_ms
@@ -311,6 +314,7 @@ fn Brigade.make_moves(edit self) {
   }
 
   @floor.record_peaks()
+  @pile_history.record(@now_ms, @floor.piled_pieces())
   @workload.record(@now_ms, @workers.count(worker => worker.activity != :waiting))
 }
 

@@ -185,6 +185,9 @@ pub fn Floor.record_peaks(edit self) {
   for edit pile in @piles { pile.peak = max(pile.peak, pile.ready + pile.unmatched) }
 }
 
+// Returns the pieces in all the piles, ready and unmatched.
+pub fn Floor.piled_pieces(self) -> Size { @piles.sum(pile => pile.ready + pile.unmatched) }
+
 // Puts a bundle that nobody holds where the ledger says that it belongs.
 fn Floor.deliver(edit self, id: BundleId) {
   claim leaves_held_alone(old @ledger.bundles, @ledger.bundles)

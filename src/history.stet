@@ -34,6 +34,21 @@ pub fn History.record(edit self, now_ms: Int, count: Size) {
   if count != @count_after(@changes.size) { @changes.push(Change { at_ms: now_ms, count }) }
 }
 
+// Returns how much the count grew from just before one time to just before a later one.
+pub fn History.growth(self, from_ms: Int, to_ms: Int) -> Int {
+  claim result == if from_ms < to_ms { @count_at(to_ms - 1) - @count_at(from_ms - 1) } else { 0 }
+
+  if from_ms < to_ms { @count_before(to_ms) - @count_before(from_ms) } else { 0 }
+}
+
+fn History.count_before(self, ms: Int) -> Size {
+  claim result == @count_at(ms - 1)
+
+  seen = @changes.partition_point(change => change.at_ms < ms)
+  proof between_changes(@changes, seen, ms - 1)
+  @count_after(seen)
+}
+
 pub fn History.count_after(self, change_count: Int) -> Size {
   if change_count == 0 { 0 } else { @changes[change_count - 1].count }
 }

@@ -98,7 +98,8 @@ test "a long line with collars at its second operation works as a bucket brigade
   expect line.finished_garments() == 2036
 
   tolerance = Tolerance { mean_shift: 0.1, waiting_share: 0.05 }
-  expect line.balance(32 * hour_ms, 40 * hour_ms, tolerance).verdict == :balanced
+  last_day = line.balance(32 * hour_ms, 40 * hour_ms, tolerance)
+  expect last_day.verdict == :balanced and last_day.pile_growth == 4
 }
 
 fn shirts_in_a_week(order: [Part]) -> Int {

@@ -1,5 +1,5 @@
-// Compares the judgment of drawn periods with what a planner would get from the timesheets. It only
-// uses the calls that she has.
+// Compares the judgment of drawn periods with what a planner would get from the timesheets and the
+// piles. It only uses the calls that she has.
 
 import random
 import /sewline { Line, max_clock_ms }
@@ -82,6 +82,29 @@ test "a period that reaches before 0 or past the present has the share of the pa
     for (from_ms, to_ms) in [(-1, present.line.now_ms() + 1), (Int.min_value(), Int.max_value())] {
       expect present.line.balance(from_ms, to_ms, tolerance).waiting_share
         == share_between(readings[0], present)
+    }
+  }
+}
+
+fn piled_pieces(line: Line) -> Int { line.piles().sum(pile => pile.ready + pile.unmatched) }
+
+// What's done at a moment counts from the next millisecond, so each reading is of the piles just
+// before that one.
+test "the pile growth is what the piles had just before each end of the period" (seed: Int) {
+  readings = readings_of(each(scenario(seed), extreme_scenario(seed)))
+  line = readings[readings.size - 1].line
+  for at, end in readings {
+    (to_ms, pieces) = (end.line.now_ms() + 1, piled_pieces(end.line))
+    for from_ms in [0, -1, Int.min_value()] {
+      expect line.balance(from_ms, to_ms, tolerance).pile_growth == pieces
+      expect end.line.balance(from_ms, Int.max_value(), tolerance).pile_growth == pieces
+    }
+
+    for start in readings[..at] {
+      from_ms = start.line.now_ms() + 1
+      expect line.balance(from_ms, to_ms, tolerance).pile_growth
+        == pieces - piled_pieces(start.line)
+      expect line.balance(to_ms, from_ms, tolerance).pile_growth == 0
     }
   }
 }
