@@ -56,6 +56,8 @@ pub type Line { brigade: Brigade }
   // **The waiting share agrees with the timesheets.** The workload that it comes from does so at
   // every moment, and what it says of the past never changes.
   claim @brigade.fits_timesheets()
+  // **A judgment stands.** The same goes for the piles' history.
+  claim @brigade.fits_piles()
   claim every method { @brigade.extends(old @brigade) }
   // **Nobody waits for a machine while one that her bundle's operation may use is free.**
   claim @brigade.wastes_no_machine()
@@ -192,6 +194,11 @@ export fn Line.balance(self, from_ms: Int, to_ms: Int, tolerance: Tolerance) -> 
     result.waiting_share,
     if total_ms == 0 { none } else { some(F64(waiting_ms) / F64(total_ms)) },
   )
+
+  // The growth is between the last millisecond before the period and the last one in it.
+  spec piles = @brigade.pile_history
+  claim result.pile_growth
+    == if from_ms < to_ms { piles.count_at(to_ms - 1) - piles.count_at(from_ms - 1) } else { 0 }
 
   // **No false approval.**
   claim if result.verdict == :balanced {

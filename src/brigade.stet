@@ -4,7 +4,7 @@
 
 import ./balance { Handover, WorkScale }
 import ./crew { BadTakeOff, Crew, speed_after, speed_per_percent }
-import ./floor { BadCut, Floor }
+import ./floor { BadCut, Floor, pieces_in }
 import ./history { History }
 import ./ledger { Bundle, BundleId, Fault, Label, Ledger }
 import ./plan { BadPlan, Plan, WalkingSpeed }
@@ -74,9 +74,12 @@ pub type Brigade {
       and @workers.size == old @workers.size
       and @waited_ms() == (old self).waited_ms()
   }
-  // The workload keeps in step with the timesheets, and its past stays as it was.
+  // The histories keep in step with the timesheets and the piles, and their past stays as it was.
   claim every pub method {
     if (old self).fits_timesheets() { @fits_timesheets() }
+  }
+  claim every pub method {
+    if (old self).fits_piles() { @fits_piles() }
   }
   claim every pub method { @extends(old self) }
   claim every pub method {
@@ -106,6 +109,14 @@ pub spec fn Brigade.fits_timesheets(self) -> Bool {
     and @waited_ms() == @workers.size * @now_ms - @workload.busy_ms(0, @now_ms)
 }
 
+// Says that the piles' history has them empty before time 0, and as they stand from now on.
+pub spec fn Brigade.fits_piles(self) -> Bool {
+  every ms: Int {
+    (ms >= 0 or @pile_history.count_at(ms) == 0)
+      and (ms < @now_ms or @pile_history.count_at(ms) == pieces_in(@floor.piles))
+  }
+}
+
 spec fn Brigade.busy_count(self) -> Int { @workers.count(worker => worker.activity != :waiting) }
 
 spec fn Brigade.waited_ms(self) -> Int { @workers.sum(worker => worker.waited_by(@now_ms)) }
@@ -113,7 +124,10 @@ spec fn Brigade.waited_ms(self) -> Int { @workers.sum(worker => worker.waited_by
 // Says that the record of the time before some earlier state is as it was then.
 pub spec fn Brigade.extends(self, earlier: Brigade) -> Bool {
   @now_ms >= earlier.now_ms and @workers.size == earlier.workers.size and every ms: Int {
-    ms >= earlier.now_ms or @workload.busy_at(ms) == earlier.workload.busy_at(ms)
+    if ms < earlier.now_ms {
+      @workload.busy_at(ms) == earlier.workload.busy_at(ms)
+        and @pile_history.count_at(ms) == earlier.pile_history.count_at(ms)
+    }
   }
 }
 
@@ -171,7 +185,9 @@ spec fn own_speed(ledger: Ledger, who: Size, at: Size) -> Int {
 type Opening { operation: Size, holder: Size? }
 
 pub fn Brigade.new(plan: Plan) -> Brigade fails BadPlan {
-  claim if succeeds { result.fits_timesheets() and result.wastes_no_machine() }
+  claim if succeeds {
+    result.fits_timesheets() and result.fits_piles() and result.wastes_no_machine()
+  }
 
   route = Route.new(plan.operations, plan.machines)
   crew = Crew.new(plan.operators, route.end())
@@ -270,6 +286,7 @@ fn Brigade.step_to(edit self, moment: Int) {
   proved require @now_ms <= moment and @has_nothing_due_before(moment)
   claim @now_ms == moment and @extends(old self)
   claim if (old self).fits_timesheets() { @fits_timesheets() }
+  claim if (old self).fits_piles() { @fits_piles() }
   claim if (old self).wastes_no_machine() { @wastes_no_machine() }
 
   @advance_clock(moment)
@@ -281,6 +298,11 @@ fn Brigade.step_to(edit self, moment: Int) {
     invariant @now_ms == moment and identical(@workload, before.workload)
     invariant @workers.size == before.workers.size and @waited_ms() == before.waited_ms()
     invariant is_anyone_free or @busy_count() == before.busy_count()
+    invariant identical(@pile_history, before.pile_history)
+      and @floor.ledger.bundles.size >= bundle_count
+    invariant is_anyone_free
+      or @floor.ledger.bundles.size > bundle_count
+      or @floor.piles == before.floor.piles
     invariant if before.wastes_no_machine() { is_anyone_free or @wastes_no_machine() }
 
     if @workers[who].until_ms != moment { continue }
@@ -299,6 +321,9 @@ fn Brigade.make_moves(edit self) {
   claim @extends(old self) and @workload.busy_at(@now_ms) == @busy_count()
   claim @workload.busy_ms(0, @now_ms) == (old @workload).busy_ms(0, @now_ms)
   claim @wastes_no_machine() and @has_records_of(old self)
+  claim every ms: Int {
+    ms < @now_ms or @pile_history.count_at(ms) == pieces_in(@floor.piles)
+  }
 
   var has_anyone_moved = true
   while has_anyone_moved {
@@ -517,6 +542,13 @@ fn Brigade.end_activity(edit self, who: Size) {
   // No machine comes free if she goes straight on to her next piece.
   claim if (old self).wastes_no_machine() and @workers[who].activity != :waiting {
     @wastes_no_machine()
+  }
+
+  // Nor does any pile change, unless she sends a piece back.
+  spec bundle_count = (old @floor.ledger.bundles).size
+  claim @floor.ledger.bundles.size >= bundle_count
+  claim if @workers[who].activity != :waiting and @floor.ledger.bundles.size == bundle_count {
+    @floor.piles == old @floor.piles
   }
 
   activity = @workers[who].activity

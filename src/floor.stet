@@ -22,6 +22,8 @@ pub data Pile {
   peak: Size = 0,
 }
 
+pub spec fn pieces_in(piles: [Pile]) -> Int { piles.sum(pile => pile.ready + pile.unmatched) }
+
 // Cut bundles of a part that begins partway along the line. They're held back until the operation
 // before theirs has done pieces of the same lot, so that the parts of a garment keep in step.
 type Supply {
