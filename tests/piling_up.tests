@@ -3,8 +3,8 @@
 import /sewline { Line }
 import /src/balance { Tolerance }
 import /src/ledger { Lot }
-import /src/samples { plan_of, sew, trained_for }
-import ./planner { taking }
+import /src/samples { all_rounder, plan_of, sew, trained_for }
+import ./planner { hour_ms, shirt_line, slowest_to_fastest, taking }
 
 const usual = Tolerance { mean_shift: 0.1, waiting_share: 0.05 }
 
@@ -26,4 +26,44 @@ test growth_behind_a_slow_seam {
   6001, 99_000 => -4
   -5, 99_000   => 0
   6001, 0      => 0
+}
+
+// From hour 1, one operator feeds the long seam four times as fast as the other can sew it.
+fn buried_line() -> Line {
+  operations = [taking(10_000, sew(:body)), taking(40_000, sew(:body))]
+  var line = Line.new(plan_of(operations, [all_rounder(2), all_rounder(2)], gap_cm: 100))
+  for _ in 0..5000 { line.cut(Lot { batch: 1, size: 1 }, :body, 4) }
+  line.run_for(hour_ms)
+  line.take_off(0, 1)
+  line.run_for(39 * hour_ms)
+  line
+}
+
+test "a line that's buried in piles isn't balanced" {
+  balance = buried_line().balance(0, 40 * hour_ms, usual)
+  expect balance.pile_growth == 10_532 and balance.verdict != :balanced
+}
+
+test "a period with another verdict keeps it, and still has its growth" {
+  line = buried_line()
+  first = line.balance(0, hour_ms, usual)
+  expect first.verdict == :held_up and first.pile_growth == 0
+
+  rest = line.balance(hour_ms, 40 * hour_ms, usual)
+  expect rest.verdict == :too_few_handovers and rest.pile_growth == 10_532
+}
+
+test "the planner's line stops being balanced if Bea is taken off hemming sleeves" {
+  var line = shirt_line([:collar, :sleeve, :body], slowest_to_fastest)
+  line.run_for(16 * hour_ms)
+  var without_bea = copy line
+  without_bea.take_off(1, 3)
+
+  line.run_for(24 * hour_ms)
+  last_day = line.balance(32 * hour_ms, 40 * hour_ms, usual)
+  expect last_day.verdict == :balanced and last_day.pile_growth == -4
+
+  without_bea.run_for(24 * hour_ms)
+  piled = without_bea.balance(32 * hour_ms, 40 * hour_ms, usual)
+  expect piled.pile_growth == 456 and piled.verdict != :balanced
 }
