@@ -202,7 +202,9 @@ export fn Line.balance(self, from_ms: Int, to_ms: Int, tolerance: Tolerance) -> 
 
   // **No false approval.**
   claim if result.verdict == :balanced {
-    result.waiting_share is some(share) and not share > tolerance.waiting_share
+    result.waiting_share is some(share)
+      and not share > tolerance.waiting_share
+      and result.pile_growth <= tolerance.pile_growth
   }
 
   // A line whose points have settled is held up just when it waits more than the planner tolerates.

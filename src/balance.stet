@@ -31,8 +31,10 @@ pub data Boundary {
   mean_shift: F64,
 }
 
+pub type Pieces = Int where it >= 0
+
 // The most that a line may have of each and still be called balanced.
-pub data Tolerance { mean_shift: Share, waiting_share: Share }
+pub data Tolerance { mean_shift: Share, waiting_share: Share, pile_growth: Pieces }
 
 // With `too_few_handovers`, some operator after the first took over less than twice, or the line
 // has just one. With `held_up`, the points have settled but the operators wait too much. The

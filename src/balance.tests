@@ -1,6 +1,6 @@
 import ./samples { route_of, shirt }
 
-const strict = Tolerance { mean_shift: 0.125, waiting_share: 0.25 }
+const strict = Tolerance { mean_shift: 0.125, waiting_share: 0.25, pile_growth: 10 }
 
 // Operator 1 takes over at each point in turn, a second apart.
 fn handovers_at(points: [F64]) -> List<Handover> {

@@ -97,7 +97,7 @@ test "a long line with collars at its second operation works as a bucket brigade
   line.run_for(40 * hour_ms)
   expect line.finished_garments() == 2036
 
-  tolerance = Tolerance { mean_shift: 0.1, waiting_share: 0.05 }
+  tolerance = Tolerance { mean_shift: 0.1, waiting_share: 0.05, pile_growth: 100 }
   last_day = line.balance(32 * hour_ms, 40 * hour_ms, tolerance)
   expect last_day.verdict == :balanced and last_day.pile_growth == 4
 }

@@ -6,7 +6,7 @@ import /src/ledger { Lot }
 import /src/samples { all_rounder, plan_of, sew, trained_for }
 import ./planner { hour_ms, shirt_line, slowest_to_fastest, taking }
 
-const usual = Tolerance { mean_shift: 0.1, waiting_share: 0.05 }
+const usual = Tolerance { mean_shift: 0.1, waiting_share: 0.05, pile_growth: 100 }
 
 // The second and third bundles reach the slow operation's pile at 4 s and 6 s, and the line is idle
 // at 33 s.

@@ -146,7 +146,7 @@ test "it makes no difference how the time is sliced" (seed: Int) {
   expect sliced.accounts() == whole.accounts() and sliced.piles() == whole.piles()
   expect sliced.machines() == whole.machines() and sliced.operations() == whole.operations()
 
-  tolerance = Tolerance { mean_shift: 0.5, waiting_share: 0.5 }
+  tolerance = Tolerance { mean_shift: 0.5, waiting_share: 0.5, pile_growth: 3 }
   for from_ms in [0, whole.now_ms() / 3] {
     for to_ms in [whole.now_ms() / 2, whole.now_ms()] {
       expect sliced.balance(from_ms, to_ms, tolerance) == whole.balance(from_ms, to_ms, tolerance)

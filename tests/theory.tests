@@ -20,7 +20,11 @@ fn line_with(speeds: [Percent]) -> Line {
 }
 
 fn second_hour(line: Line) -> Balance {
-  line.balance(hour_ms, 2 * hour_ms, Tolerance { mean_shift: 0.01, waiting_share: 0.02 })
+  line.balance(hour_ms, 2 * hour_ms, Tolerance {
+    mean_shift: 0.01,
+    waiting_share: 0.02,
+    pile_growth: 100,
+  })
 }
 
 fn output_in_second_hour(edit line: Line) -> Int {
@@ -69,7 +73,7 @@ test "a period includes its start and leaves out its end" {
   var line = line_with([80, 100])
   line.run_for(hour_ms / 2)
   (start, end) = (line.handovers()[2].at_ms, line.handovers()[5].at_ms)
-  tolerance = Tolerance { mean_shift: 0.0, waiting_share: 0.0 }
+  tolerance = Tolerance { mean_shift: 0.0, waiting_share: 0.0, pile_growth: 100 }
   expect line.balance(start, end, tolerance).boundaries[0].handovers == 3
   expect line.balance(end, start, tolerance).boundaries.is_empty()
 }

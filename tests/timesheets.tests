@@ -56,7 +56,7 @@ fn readings_of(story: Scenario) -> List<Reading> {
 }
 
 // This tolerates any shift, so that more verdicts turn on the waiting.
-const tolerance = Tolerance { mean_shift: 1.0, waiting_share: 0.4 }
+const tolerance = Tolerance { mean_shift: 1.0, waiting_share: 0.4, pile_growth: 3 }
 
 test "the waiting share is the timesheets', and a line that waits too much is never balanced" (
   seed: Int,
@@ -105,6 +105,21 @@ test "the pile growth is what the piles had just before each end of the period" 
       expect line.balance(from_ms, to_ms, tolerance).pile_growth
         == pieces - piled_pieces(start.line)
       expect line.balance(to_ms, from_ms, tolerance).pile_growth == 0
+    }
+  }
+}
+
+test "a line is never balanced if its piles grew by more than the planner tolerates" (seed: Int) {
+  readings = readings_of(scenario(seed))
+  line = readings[readings.size - 1].line
+  for at, end in readings {
+    for start in readings[..at] {
+      growth = piled_pieces(end.line) - piled_pieces(start.line)
+      if growth <= 0 { continue }
+
+      strict = Tolerance { mean_shift: 1.0, waiting_share: 1.0, pile_growth: growth - 1 }
+      expect line.balance(start.line.now_ms() + 1, end.line.now_ms() + 1, strict).verdict
+        != :balanced
     }
   }
 }

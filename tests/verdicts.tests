@@ -5,7 +5,7 @@ import /src/balance { Tolerance, Verdict }
 import /src/ledger { Lot }
 import /src/samples { all_rounder, plan_of, sew }
 
-const usual = Tolerance { mean_shift: 0.1, waiting_share: 0.05 }
+const usual = Tolerance { mean_shift: 0.1, waiting_share: 0.05, pile_growth: 100 }
 const hour_ms = 3_600_000
 
 // Each body has two seams of a second. Walks and handovers take no time.
