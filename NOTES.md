@@ -23,7 +23,7 @@
 8. **The waiting share agrees with the timesheets.** It's what the planner would get by reading them
    at both ends of the period, and leaving out the time when the line was idle.
 9. **No false approval.** A line is never called balanced for a period in which it waited more than
-   the planner tolerates.
+   the planner tolerates, or in which its piles grew by more than she tolerates.
 10. **A judgment stands.** That of a period that's over, with its pile growth, is the same whenever
     the planner asks, and however she sliced the time.
 11. **No machine wasted or shared.** Nobody waits for a machine while one that her bundle's operation
@@ -105,8 +105,8 @@
   mended first, or of two made at once, that of the later operation. A faulty part that's already
   joined takes its garment back with it.
 - No piece is beyond repair, so a repair always works and nothing is scrapped.
-- A line is balanced when its handover points have stopped moving and hardly anyone waits. The
-  planner says how much of each it will tolerate. Piles aren't part of the verdict.
+- A line is balanced when its handover points have stopped moving, hardly anyone waits and its piles
+  hardly grow. The planner says how much of each it will tolerate.
 - Each piece's time and each walk is rounded up to a whole millisecond. There are no breaks or shifts.
 - The spec gives no limits, but the plan's numbers have wide ranges so that no piece's or walk's time
   overflows. They're in src/plan.stet and the C header. A bundle has 1 to 1,000,000 pieces.

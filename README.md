@@ -97,7 +97,9 @@ the line. If no time is left there's no share. Otherwise there is one, whatever 
 Every judgment also has a `pile_growth`. That's the pieces in all piles, ready and unmatched, just
 before the second time, less those just before the first, and it may be negative. Piles are empty
 before time 0, and count as they stand now for any time after the present. The growth is 0 unless the
-second time is later than the first.
+second time is later than the first. A period that would be `balanced`, but whose piles grew by more
+than the tolerance's `pile_growth`, is `piling_up`. That tolerance is a whole number of pieces from 0
+up, so if you leave it zero, no growth is tolerated.
 
 ## Spare machines
 
@@ -205,10 +207,14 @@ that it can't abort.
   each moment. That record accounts for all the waiting in `operators`, and has nobody busy just when
   `is_idle` says so. `balance` gives the exact share from it for any period, leaving out idle time and
   the future. The share of a period that's over never changes.
-- **No false approval.** A line is never called `balanced` if its waiting share is above the planner's
-  tolerance. If the handover points that `balance` reports have settled, the verdict is `held_up` above
-  that tolerance, and otherwise `balanced`. Working out those points is only tested. Piles are no part
-  of the verdict, so they may be growing on a `balanced` line.
+- **The pile growth agrees with the piles.** The line records the pieces in all piles at each moment.
+  That record has none before time 0, and from the present on it has the total of what `piles` reports.
+  `balance` gives the exact growth from it for any period, and that of a period that's over never
+  changes. That `piles` counts the right pieces is only tested.
+- **No false approval.** A line is never called `balanced` if its waiting share or its pile growth is
+  above the planner's tolerance. If the handover points that `balance` reports have settled, the verdict
+  is `held_up` if it waited too much, or else `piling_up` if its piles grew too much, and otherwise
+  `balanced`. Working out those points is only tested.
 - **Taking someone off leaves the past alone.** `take_off` changes no credit or timesheet, and no
   handover that's on record. Any handover that it leads to at once is dated at that moment. It's
   accepted just when she and someone else are trained for the operation, and takes away only that
@@ -243,7 +249,8 @@ itself.
 |-|-|
 | tests/agreement.tests | Compares every report but the verdict with a plain model's (tests/model.tests), on invented lines with and without spares and take-offs |
 | tests/seams.tests | Adds up the sewing on each piece with a stopwatch of its own, and sees who made each fault |
-| tests/timesheets.tests | Compares the waiting share and the verdict with the timesheets, and asks again later |
+| tests/timesheets.tests | Compares the waiting share, the pile growth and the verdict with the timesheets and the piles, and asks again later |
+| tests/piling_up.tests | Judges lines whose piles grow and shrink by known amounts |
 | tests/verdicts.tests | Judges periods of a small line whose waiting was worked out by hand |
 | tests/spares.tests | Runs small lines with spare machines, whose results were worked out by hand |
 | tests/take_offs.tests | Takes people off on small lines, in each activity, with results that were worked out by hand |

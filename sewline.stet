@@ -182,9 +182,9 @@ export fn Line.piles(self) -> [Pile] { @brigade.floor.piles }
 // Returns every handover so far, oldest first. It's valid until the line next changes.
 export fn Line.handovers(self) -> [Handover] { @brigade.handovers }
 
-// Judges whether the line balanced itself, by its handovers and all of its waiting from one time up
-// to just before another. Time in which it was idle is left out. Any two times may be given, and if
-// they're in the wrong order the period is empty.
+// Judges whether the line balanced itself, by its handovers, all of its waiting and the growth of
+// its piles, from one time up to just before another. The waiting leaves out time in which it was
+// idle. Any two times may be given, and if they're in the wrong order the period is empty.
 export fn Line.balance(self, from_ms: Int, to_ms: Int, tolerance: Tolerance) -> Balance {
   // The share is that of the time when the line wasn't idle, up to the present.
   spec end_ms = min(to_ms, @brigade.now_ms)
@@ -208,9 +208,15 @@ export fn Line.balance(self, from_ms: Int, to_ms: Int, tolerance: Tolerance) -> 
   }
 
   // A line whose points have settled is held up just when it waits more than the planner tolerates.
+  // Otherwise its piles decide.
   claim if result.waiting_share is some(share)
       and has_settled(result.boundaries, @brigade.workers.size, tolerance) {
-    result.verdict == if share > tolerance.waiting_share { :held_up } else { :balanced }
+    if share > tolerance.waiting_share {
+      result.verdict == :held_up
+    } else {
+      result.verdict
+        == if result.pile_growth > tolerance.pile_growth { :piling_up } else { :balanced }
+    }
   } else {
     result.verdict is :too_few_handovers | :shifting
   }

@@ -38,8 +38,9 @@ pub data Tolerance { mean_shift: Share, waiting_share: Share, pile_growth: Piece
 
 // With `too_few_handovers`, some operator after the first took over less than twice, or the line
 // has just one. With `held_up`, the points have settled but the operators wait too much. The
-// reports on the operations show where.
-pub type Verdict = too_few_handovers | shifting | held_up | balanced
+// reports on the operations show where. With `piling_up`, the line would be balanced, but its piles
+// grew too much.
+pub type Verdict = too_few_handovers | shifting | held_up | balanced | piling_up
 
 pub data Balance {
   verdict: Verdict,
@@ -100,7 +101,7 @@ pub fn balance_of(
     if boundary_of(taker, own_points) is some(boundary) { boundaries.push(boundary) }
   }
 
-  verdict = verdict_of(boundaries, operator_count, waiting_share, tolerance)
+  verdict = verdict_of(boundaries, operator_count, waiting_share, pile_growth, tolerance)
   Balance { verdict, boundaries, waiting_share, pile_growth }
 }
 
@@ -122,11 +123,13 @@ fn verdict_of(
   boundaries: [Boundary],
   operator_count: Size,
   waiting_share: F64?,
+  pile_growth: Int,
   tolerance: Tolerance,
 ) -> Verdict {
   waiting = waiting_share else return :too_few_handovers
   regular_takers = boundaries.count(boundary => boundary.handovers >= 2)
   if operator_count == 1 or regular_takers < operator_count - 1 { return :too_few_handovers }
   if boundaries.any(boundary => boundary.mean_shift > tolerance.mean_shift) { return :shifting }
-  if waiting > tolerance.waiting_share { :held_up } else { :balanced }
+  if waiting > tolerance.waiting_share { return :held_up }
+  if pile_growth > tolerance.pile_growth { :piling_up } else { :balanced }
 }

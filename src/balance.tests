@@ -55,13 +55,20 @@ test "a line that both shifts and waits is called shifting" {
   expect balance_of(handovers_at([0.25, 0.75]), 0.5, 0, 2, strict).verdict == :shifting
 }
 
-test "a line that's just at both tolerances is balanced" {
-  expect balance_of(handovers_at([0.25, 0.375, 0.5]), 0.25, 0, 2, strict).verdict == :balanced
+test "a line that's just at each tolerance is balanced" {
+  expect balance_of(handovers_at([0.25, 0.375, 0.5]), 0.25, 10, 2, strict).verdict == :balanced
 }
 
 test "steady points don't make up for waiting" {
   balance = balance_of(handovers_at([0.5, 0.5, 0.5]), 0.5, 0, 2, strict)
   expect balance.verdict == :held_up and balance.waiting_share == 0.5
+}
+
+test "growing piles only change a verdict that would be balanced" {
+  expect balance_of(handovers_at([0.5, 0.5]), 0.0, 11, 2, strict).verdict == :piling_up
+  expect balance_of(handovers_at([0.5, 0.5]), 0.5, 11, 2, strict).verdict == :held_up
+  expect balance_of(handovers_at([0.25, 0.75]), 0.0, 11, 2, strict).verdict == :shifting
+  expect balance_of(handovers_at([0.5]), 0.0, 11, 2, strict).verdict == :too_few_handovers
 }
 
 test "there's no verdict until everyone after the first has taken over twice" {

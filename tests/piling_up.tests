@@ -1,7 +1,7 @@
 // Judges lines whose piles grow and shrink.
 
 import /sewline { Line }
-import /src/balance { Tolerance }
+import /src/balance { Tolerance, Verdict }
 import /src/ledger { Lot }
 import /src/samples { all_rounder, plan_of, sew, trained_for }
 import ./planner { hour_ms, shirt_line, slowest_to_fastest, taking }
@@ -39,9 +39,16 @@ fn buried_line() -> Line {
   line
 }
 
-test "a line that's buried in piles isn't balanced" {
-  balance = buried_line().balance(0, 40 * hour_ms, usual)
-  expect balance.pile_growth == 10_532 and balance.verdict != :balanced
+test "a line that's buried in piles is only balanced if the planner tolerates them all" {
+  line = buried_line()
+  for (pile_growth, verdict) in [
+    (100, Verdict.piling_up),
+    (10_531, :piling_up),
+    (10_532, :balanced),
+  ] {
+    balance = line.balance(0, 40 * hour_ms, Tolerance { ..usual, pile_growth })
+    expect balance.verdict == verdict and balance.pile_growth == 10_532
+  }
 }
 
 test "a period with another verdict keeps it, and still has its growth" {
@@ -65,5 +72,5 @@ test "the planner's line stops being balanced if Bea is taken off hemming sleeve
 
   without_bea.run_for(24 * hour_ms)
   piled = without_bea.balance(32 * hour_ms, 40 * hour_ms, usual)
-  expect piled.pile_growth == 456 and piled.verdict != :balanced
+  expect piled.verdict == :piling_up and piled.pile_growth == 456
 }

@@ -55,7 +55,7 @@ fn readings_of(story: Scenario) -> List<Reading> {
   moments.sorted().map(moment => reading_at(story, min(moment, max_clock_ms)))
 }
 
-// This tolerates any shift, so that more verdicts turn on the waiting.
+// This tolerates any shift, so that more verdicts turn on the waiting and the piles.
 const tolerance = Tolerance { mean_shift: 1.0, waiting_share: 0.4, pile_growth: 3 }
 
 test "the waiting share is the timesheets', and a line that waits too much is never balanced" (
@@ -67,7 +67,10 @@ test "the waiting share is the timesheets', and a line that waits too much is ne
     for end in readings {
       balance = line.balance(start.line.now_ms(), end.line.now_ms(), tolerance)
       share = share_between(start, end)
-      if balance.verdict == :balanced { expect share is some(waited) and waited <= 0.4 }
+      if balance.verdict is :balanced | :piling_up {
+        expect share is some(waited) and waited <= 0.4
+      }
+
       if balance.verdict == :held_up { expect share is some(waited) and waited > 0.4 }
       expect balance.waiting_share == share
     }
@@ -151,5 +154,5 @@ test "the drawn periods do reach each verdict that turns on waiting, and idle ti
     }
   }
 
-  expect verdicts.has(:balanced) and verdicts.has(:held_up) and with_breaks >= 10
+  expect verdicts.has_all(Set.of([Verdict.balanced, :held_up, :piling_up])) and with_breaks >= 10
 }

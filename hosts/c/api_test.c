@@ -98,7 +98,7 @@ static void test_handovers_are_reported_and_judged(void) {
   sewline_HandoverSlice handovers = sewline_Line_handovers(&line);
   EXPECT(handovers.size == 19 && handovers.data[0].giver == 0 && handovers.data[0].taker == 1);
 
-  sewline_Tolerance anything = {.mean_shift = 1, .waiting_share = 1};
+  sewline_Tolerance anything = {.mean_shift = 1, .waiting_share = 1, .pile_growth = INT64_MAX};
   sewline_Balance balance = sewline_Line_balance(&line, 0, INT64_MAX, &anything);
   EXPECT(balance.verdict == sewline_Verdict_balanced && balance.boundaries.data[0].handovers == 19);
   sewline_drop_Balance(&balance);
@@ -124,6 +124,25 @@ static void test_a_huge_bundle_holds_the_line_up(void) {
   EXPECT(balance.verdict == sewline_Verdict_held_up);
   EXPECT(balance.waiting_share.is_some && balance.waiting_share.value == 200.0 / 440.0);
   sewline_drop_Balance(&balance);
+  sewline_drop_Line(&line);
+}
+
+static void test_sleeves_with_no_bodies_pile_up(void) {
+  Sample sample;
+  fill(&sample);
+  sewline_Line line = new_line(&sample);
+  for (int bundle = 0; bundle < 20; bundle++) cut(&line, 40, sewline_Part_sleeve, 10);
+  cut(&line, 42, sewline_Part_body, 100);
+  sewline_Line_run_until_idle(&line);
+  EXPECT(sewline_Line_finished_garments(&line) == 0);
+
+  sewline_Tolerance tolerance = {.mean_shift = 1, .waiting_share = 1, .pile_growth = 100};
+  sewline_Balance balance = sewline_Line_balance(&line, 0, INT64_MAX, &tolerance);
+  EXPECT(balance.verdict == sewline_Verdict_piling_up && balance.pile_growth == 200);
+  sewline_drop_Balance(&balance);
+
+  tolerance.pile_growth = -1;
+  EXPECT(sewline_try_Line_balance(NULL, &line, 0, INT64_MAX, &tolerance, &balance) != sewline_RETURNED);
   sewline_drop_Line(&line);
 }
 
@@ -253,6 +272,7 @@ int main(void) {
   test_garments_are_made_and_accounted_for();
   test_handovers_are_reported_and_judged();
   test_a_huge_bundle_holds_the_line_up();
+  test_sleeves_with_no_bodies_pile_up();
   test_a_spare_is_used_and_reported();
   test_a_bad_spare_is_refused();
   test_an_operator_is_taken_off();

@@ -150,8 +150,9 @@ static void report_balance(const sewline_Line *line, const Person *people) {
     [sewline_Verdict_shifting] = "not balanced, since the handover points keep shifting",
     [sewline_Verdict_held_up] = "steady, but held up by waiting",
     [sewline_Verdict_balanced] = "balanced",
+    [sewline_Verdict_piling_up] = "steady, but work is piling up",
   };
-  sewline_Tolerance tolerance = {.mean_shift = 0.1, .waiting_share = 0.05};
+  sewline_Tolerance tolerance = {.mean_shift = 0.1, .waiting_share = 0.05, .pile_growth = 100};
   int64_t now = sewline_Line_now_ms(line);
   sewline_Balance balance = sewline_Line_balance(line, now - DAY_HOURS * HOUR_MS, now, &tolerance);
   printf("  The last day: %s\n", verdicts[balance.verdict]);
@@ -160,6 +161,7 @@ static void report_balance(const sewline_Line *line, const Person *people) {
     printf("    %s took over %.0f%% of the way along, at a point that moved by %.0f%% each time\n",
       people[boundary->taker].name, 100 * boundary->mean, 100 * boundary->mean_shift);
   }
+  printf("    The piles changed by %+" PRId64 " pieces\n", balance.pile_growth);
   sewline_drop_Balance(&balance);
 }
 
