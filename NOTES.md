@@ -105,8 +105,9 @@
   mended first, or of two made at once, that of the later operation. A faulty part that's already
   joined takes its garment back with it.
 - No piece is beyond repair, so a repair always works and nothing is scrapped.
-- A line is balanced when its handover points have stopped moving, hardly anyone waits and its piles
-  hardly grow. The planner says how much of each it will tolerate.
+- A line is balanced when its handover points move little from one handover to the next, hardly anyone
+  waits and its piles hardly grow. The planner says how much of each it will tolerate. The points may
+  still drift in small steps, which their lowest and highest show.
 - Each piece's time and each walk is rounded up to a whole millisecond. There are no breaks or shifts.
 - The spec gives no limits, but the plan's numbers have wide ranges so that no piece's or walk's time
   overflows. They're in src/plan.stet and the C header. A bundle has 1 to 1,000,000 pieces.

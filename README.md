@@ -20,8 +20,8 @@ make 1,156 shirts, and the handover points settle, drifting a little as the begi
 fastest to slowest they make 720, and at fixed stations 844, with piles of unjoined parts.
 
 Then it gives six people a shirt whose sleeves take 110 seconds to set. They make 1,632 and are held
-up. The reports show 31.9 hours of waiting at that operation, so the planner gives it a spare machine,
-and the line balances and makes 1,908.
+up. The planner tries a spare machine at each operation that has waiting. It helps most at that one,
+where the line then balances and makes 1,908.
 
 ## Call it
 
@@ -101,11 +101,20 @@ second time is later than the first. A period that would be `balanced`, but whos
 than the tolerance's `pile_growth`, is `piling_up`. That tolerance is a whole number of pieces from 0
 up, so if you leave it zero, no growth is tolerated.
 
+A `balanced` line's handover points may still drift in small steps, since the tolerance is only for
+the mean shift from one handover to the next. Each boundary's `lowest` and `highest` show how far its
+point ranged.
+
+If the verdict is `held_up`, look at the waiting in `operations`, at the timesheets in `operators`, and
+at the training. `operations` only counts waiting for a machine with a bundle in hand, so it can be 0
+everywhere. The rest of a timesheet's waiting is empty-handed, as when someone is only trained for an
+operation that gets too little work. These reports and `machines` count from time 0 to the present,
+including what's under way, so for a period, read them at both ends and subtract.
+
 ## Spare machines
 
-An operation with one machine caps the line at that machine's pace. If the verdict is `held_up`, look
-for the operation with the most waiting. `machines` and `operations` count from time 0 to the present,
-including what's under way, so for a period, read them at both ends and subtract.
+An operation with one machine caps the line at that machine's pace. Try a spare at each operation that
+has waiting, since the one with the most isn't always where it helps.
 
 ```c
 sewline_OperationReportList reports = sewline_Line_operations(line);
@@ -113,7 +122,7 @@ for (size_t at = 0; at < reports.size; at++) printf("%zu: %.0f ms\n", at, report
 sewline_drop_OperationReportList(&reports);
 ```
 
-Then add a machine to the plan, list it as that operation's spare, and make a new line. In the
+To try one, add a machine to the plan, list it as that operation's spare, and make a new line. In the
 example above, this gives the join a second machine:
 
 ```c
@@ -252,6 +261,7 @@ itself.
 | tests/timesheets.tests | Compares the waiting share, the pile growth and the verdict with the timesheets and the piles, and asks again later |
 | tests/piling_up.tests | Judges lines whose piles grow and shrink by known amounts |
 | tests/verdicts.tests | Judges periods of a small line whose waiting was worked out by hand |
+| tests/advice.tests | Runs the lines that the advice above is for: empty-handed waiting, a spare that gains nothing, and a drifting point |
 | tests/spares.tests | Runs small lines with spare machines, whose results were worked out by hand |
 | tests/take_offs.tests | Takes people off on small lines, in each activity, with results that were worked out by hand |
 | tests/going_on.tests | Sews collars and sleeves partway through the work on bodies, and checks that half-made garments don't mount up |

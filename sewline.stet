@@ -290,8 +290,9 @@ export fn Line.machines(self) -> List<MachineReport> {
   @brigade.usage.so_far(@brigade.workers, @brigade.now_ms).machines
 }
 
-// Returns a report on each operation, in the plan's order. The one with the most waiting is where a
-// spare machine would help.
+// Returns a report on each operation, in the plan's order. A spare machine may help at any that has
+// waiting, and not always at the one with the most, so try each. Those who wait empty-handed aren't
+// counted here, so read the operators' timesheets and check their training too.
 export fn Line.operations(self) -> List<OperationReport> {
   @brigade.usage.so_far(@brigade.workers, @brigade.now_ms).operations
 }

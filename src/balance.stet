@@ -28,6 +28,7 @@ pub data Boundary {
   lowest: F64,
   highest: F64,
   // How far the point moved from one handover to the next, on average. It's 0 if there was one.
+  // Small shifts can add up to a long drift, so look at `lowest` and `highest` too.
   mean_shift: F64,
 }
 
@@ -37,9 +38,14 @@ pub type Pieces = Int where it >= 0
 pub data Tolerance { mean_shift: Share, waiting_share: Share, pile_growth: Pieces }
 
 // With `too_few_handovers`, some operator after the first took over less than twice, or the line
-// has just one. With `held_up`, the points have settled but the operators wait too much. The
-// reports on the operations show where. With `piling_up`, the line would be balanced, but its piles
-// grew too much.
+// has just one.
+//
+// With `held_up`, the points move little but the operators wait too much. The reports on the
+// operations only show waiting for a machine, with a bundle in hand, and may all be 0. So read the
+// operators' timesheets too, and check the training of those who wait empty-handed.
+//
+// A `balanced` line's points may still drift in small steps, which each boundary's `lowest` and
+// `highest` show. With `piling_up`, the line would be balanced, but its piles grew too much.
 pub type Verdict = too_few_handovers | shifting | held_up | balanced | piling_up
 
 pub data Balance {

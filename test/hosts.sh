@@ -42,5 +42,7 @@ set sleeves, for 31.9 hours
 run collar, for 0.6 hours
 END
 
+grep -qx '  A spare helps most at set sleeves' dist/planner.txt
+
 compile size_test
 dist/size_test

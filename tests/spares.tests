@@ -135,7 +135,7 @@ fn with_a_slow_middle(spares: [Int]) -> Line {
   line
 }
 
-test "a spare for the operation with the most waiting balances a line that was held up" {
+test "a spare for a slow operation balances a line that was held up" {
   tolerance = Tolerance { mean_shift: 0.1, waiting_share: 0.05, pile_growth: 100 }
   before = with_a_slow_middle([])
   expect before.balance(200_000, 400_000, tolerance).verdict == :held_up

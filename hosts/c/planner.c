@@ -1,5 +1,5 @@
 // A small planner. It keeps one style of shirt, tries three ways to staff its line for a working
-// week, and charts the results. Then it finds what holds up a larger crew, and tries a spare machine.
+// week, and charts the results. Then it finds where a spare machine helps a larger crew that's held up.
 #include <inttypes.h>
 #include <stdio.h>
 #include <stdlib.h>
@@ -160,6 +160,7 @@ static void report_balance(const sewline_Line *line, const Person *people) {
     const sewline_Boundary *boundary = &balance.boundaries.data[at];
     printf("    %s took over %.0f%% of the way along, at a point that moved by %.0f%% each time\n",
       people[boundary->taker].name, 100 * boundary->mean, 100 * boundary->mean_shift);
+    printf("      It ranged from %.0f%% to %.0f%%\n", 100 * boundary->lowest, 100 * boundary->highest);
   }
   printf("    The piles changed by %+" PRId64 " pieces\n", balance.pile_growth);
   sewline_drop_Balance(&balance);
@@ -236,8 +237,8 @@ static void report_machines(const sewline_Line *line, Layout layout, int operati
   sewline_drop_MachineReportList(&reports);
 }
 
-// Returns the operation where people have waited longest for a machine.
-static int report_bottleneck(const sewline_Line *line) {
+// This leaves out waiting empty-handed, which only the timesheets show.
+static void report_most_waiting(const sewline_Line *line) {
   sewline_OperationReportList reports = sewline_Line_operations(line);
   int worst = 0;
   for (int at = 1; at < OPERATIONS; at++) {
@@ -245,14 +246,36 @@ static int report_bottleneck(const sewline_Line *line) {
   }
   printf("  Most waiting: %s, for %.1f hours\n", shirt[worst].name, reports.data[worst].waiting_ms / HOUR_MS);
   sewline_drop_OperationReportList(&reports);
-  return worst;
 }
 
-static sewline_Line run_week(const char *title, Layout layout) {
+static sewline_Line after_a_week(Layout layout) {
   sewline_Line line = set_up(layout);
   cut_order(&line, layout.headcount);
   if (sewline_Line_run_for(&line, WEEK_HOURS * HOUR_MS).kind == sewline_NothingOrBadTime_failed) abort();
+  return line;
+}
 
+// Returns the operation where a spare gains the most shirts, or NOWHERE. It tries each one that has
+// waiting, since the one with the most isn't always where a spare helps.
+static int choose_spare(const sewline_Line *line, Layout layout) {
+  sewline_OperationReportList reports = sewline_Line_operations(line);
+  int best = NOWHERE;
+  int64_t best_gain = 0;
+  for (int at = 0; at < OPERATIONS; at++) {
+    if (reports.data[at].waiting_ms == 0) continue;
+    layout.spare_at = at;
+    sewline_Line trial = after_a_week(layout);
+    int64_t gain = sewline_Line_finished_garments(&trial) - sewline_Line_finished_garments(line);
+    sewline_drop_Line(&trial);
+    printf("  With a spare for %s: %+" PRId64 " shirts\n", shirt[at].name, gain);
+    if (gain > best_gain) best = at, best_gain = gain;
+  }
+  sewline_drop_OperationReportList(&reports);
+  return best;
+}
+
+static sewline_Line run_week(const char *title, Layout layout) {
+  sewline_Line line = after_a_week(layout);
   printf("%s: %" PRId64 " shirts in %d hours\n", title, sewline_Line_finished_garments(&line), WEEK_HOURS);
   return line;
 }
@@ -269,18 +292,25 @@ static void try_staffing(const char *title, const Person people[PEOPLE]) {
   sewline_drop_Line(&line);
 }
 
-// Runs a line, and then runs it again with a spare for the operation that held it up most.
+// Runs a line, and then runs it again with a spare where that helps most.
 static void try_spare(Layout layout) {
   sewline_Line line = run_week("Six people and slow sleeves", layout);
   report_balance(&line, layout.people);
-  layout.spare_at = report_bottleneck(&line);
+  report_most_waiting(&line);
+  layout.spare_at = choose_spare(&line, layout);
+  if (layout.spare_at == NOWHERE) {
+    puts("  No spare helps, so look at the timesheets and the training");
+    sewline_drop_Line(&line);
+    return;
+  }
+  printf("  A spare helps most at %s\n", shirt[layout.spare_at].name);
   report_machines(&line, layout, layout.spare_at);
   putchar('\n');
   sewline_drop_Line(&line);
 
   line = run_week("The same with a spare there", layout);
   report_balance(&line, layout.people);
-  report_bottleneck(&line);
+  report_most_waiting(&line);
   report_machines(&line, layout, layout.spare_at);
   sewline_drop_Line(&line);
 }
