@@ -1,15 +1,23 @@
 // Runs lines that are far larger than a factory's, each in a different way, and prints their times.
+#include <inttypes.h>
 #include <stdio.h>
 #include <stdlib.h>
 #include <time.h>
 #include "sewline.h"
 
+typedef enum {
+  // All are trained for everything, and the last is the fastest.
+  ALL_ROUNDERS,
+  // Each is trained for her own stretch of the line, and the first is the fastest, so work piles up.
+  SPECIALISTS,
+  // Each is trained for the operation with her own number, and two on either side.
+  ZONES,
+} Crew;
+
 typedef struct {
   const char *name;
   int operations, operators;
-  // Each specialist is trained for her own stretch of the line, and the first is the fastest, so
-  // work piles up. Otherwise all are trained for everything, and the last is the fastest.
-  bool has_specialists;
+  Crew crew;
   int bundles, bundles_per_lot, garments_per_bundle;
   double mistake_chance;
   // How many spare machines there are. Every operation lists them all.
@@ -21,6 +29,20 @@ static void *allocate(size_t count, size_t size) {
   void *memory = calloc(count, size);
   if (!memory) abort();
   return memory;
+}
+
+static bool is_trained(const Trial *trial, int who, int at) {
+  switch (trial->crew) {
+    case ALL_ROUNDERS: return true;
+    case SPECIALISTS: return at * trial->operators / trial->operations == who;
+    case ZONES: return abs(at - who) <= 2;
+  }
+  abort();
+}
+
+static int first_speed(const Trial *trial, int who) {
+  if (trial->crew == ALL_ROUNDERS) return 50 + 100 * who / trial->operators;
+  return trial->crew == SPECIALISTS && who == 0 ? 1000 : 100;
 }
 
 // The first quarter of the line makes sleeves, they're joined halfway, and the last operation inspects.
@@ -48,9 +70,9 @@ static sewline_Line set_up(const Trial *trial) {
   for (size_t who = 0; who < people; who++) {
     sewline_SkillList *own = &operators[who].skills;
     own->data = skills + who * count;
-    int64_t speed = trial->has_specialists ? (who == 0 ? 1000 : 100) : 50 + 100 * who / people;
+    int64_t speed = first_speed(trial, who);
     for (size_t at = 0; at < count; at++) {
-      if (trial->has_specialists && at * people / count != who) continue;
+      if (!is_trained(trial, who, at)) continue;
       own->data[own->size++] = (sewline_Skill){
         .operation = at, .speed_percent = speed, .best_speed_percent = speed + 20, .pieces_to_halfway = 500};
     }
@@ -79,7 +101,8 @@ static void take_people_off(sewline_Line *line, const Trial *trial) {
   }
 }
 
-static void run(Trial trial) {
+// Returns the seconds that it took.
+static double run(Trial trial) {
   clock_t start = clock();
   sewline_Line line = set_up(&trial);
   for (int bundle = 0; bundle < trial.bundles; bundle++) {
@@ -103,18 +126,38 @@ static void run(Trial trial) {
 
   sewline_drop_Balance(&balance);
   sewline_drop_AccountList(&accounts);
+  int64_t idle_ms = sewline_Line_now_ms(&line);
   sewline_drop_Line(&line);
-  printf("%s: %.2f s\n", trial.name, (double)(clock() - start) / CLOCKS_PER_SEC);
+  double seconds = (double)(clock() - start) / CLOCKS_PER_SEC;
+  printf("%s: idle at %" PRId64 " ms, after %.2f s\n", trial.name, idle_ms, seconds);
+  return seconds;
 }
 
-int main(void) {
-  run((Trial){"A year of 250,000 garments", 40, 12, false, 25000, 20, 10, 0.002, 0, false});
-  run((Trial){"500 operations and 100 operators", 500, 100, false, 200, 20, 10, 0.0002, 0, false});
-  run((Trial){"Huge piles of one lot", 8, 4, true, 200000, 200000, 1, 0.01, 0, false});
-  run((Trial){"A lot for each garment", 8, 4, true, 200000, 1, 1, 0.01, 0, false});
-  run((Trial){"The largest bundles", 4, 2, false, 1, 1, sewline_max_bundle_pieces, 0.1, 0, false});
-  run((Trial){"100 operators for 40 spares", 4, 100, false, 2000, 20, 10, 0.002, 40, false});
-  run((Trial){"200,000 spares", 4, 100, false, 2000, 20, 10, 0.002, 200000, false});
-  run((Trial){"9,900 take-offs", 100, 100, false, 200, 20, 10, 0.0002, 0, true});
-  run((Trial){"Take-offs from the largest bundles", 4, 4, false, 1, 1, sewline_max_bundle_pieces, 0.1, 0, true});
+static double run_crew(const char *name, Crew crew, int garments) {
+  return run((Trial){name, 100, 100, crew, garments, 20, 1, 0.002, 0, false});
+}
+
+// However a crew is trained, it may take at most three times as long as one that knows everything.
+static void compare_crews(int garments) {
+  double limit = 3 * run_crew("All-rounders", ALL_ROUNDERS, garments);
+  if (run_crew("Zones", ZONES, garments) > limit) {
+    fputs("A crew with gaps in its training took too long\n", stderr);
+    exit(1);
+  }
+}
+
+// Given a number of garments, it only compares the crews.
+int main(int argc, char **argv) {
+  if (argc == 2) return compare_crews(atoi(argv[1])), 0;
+
+  run((Trial){"A year of 250,000 garments", 40, 12, ALL_ROUNDERS, 25000, 20, 10, 0.002, 0, false});
+  run((Trial){"500 operations and 100 operators", 500, 100, ALL_ROUNDERS, 200, 20, 10, 0.0002, 0, false});
+  run((Trial){"Huge piles of one lot", 8, 4, SPECIALISTS, 200000, 200000, 1, 0.01, 0, false});
+  run((Trial){"A lot for each garment", 8, 4, SPECIALISTS, 200000, 1, 1, 0.01, 0, false});
+  run((Trial){"The largest bundles", 4, 2, ALL_ROUNDERS, 1, 1, sewline_max_bundle_pieces, 0.1, 0, false});
+  run((Trial){"100 operators for 40 spares", 4, 100, ALL_ROUNDERS, 2000, 20, 10, 0.002, 40, false});
+  run((Trial){"200,000 spares", 4, 100, ALL_ROUNDERS, 2000, 20, 10, 0.002, 200000, false});
+  run((Trial){"9,900 take-offs", 100, 100, ALL_ROUNDERS, 200, 20, 10, 0.0002, 0, true});
+  run((Trial){"Take-offs from the largest bundles", 4, 4, ALL_ROUNDERS, 1, 1, sewline_max_bundle_pieces, 0.1, 0, true});
+  compare_crews(1000);
 }
