@@ -12,6 +12,8 @@ typedef enum {
   SPECIALISTS,
   // Each is trained for the operation with her own number, and two on either side.
   ZONES,
+  // The others are ways to vary that, which is_trained spells out.
+  STATIONS, WIDE_ZONES, REVERSED_ZONES, SCATTERED_ZONES, ZONES_AND_A_FLOATER, ZONES_AND_BOTH_ENDS,
 } Crew;
 
 typedef struct {
@@ -36,6 +38,12 @@ static bool is_trained(const Trial *trial, int who, int at) {
     case ALL_ROUNDERS: return true;
     case SPECIALISTS: return at * trial->operators / trial->operations == who;
     case ZONES: return abs(at - who) <= 2;
+    case STATIONS: return at == who;
+    case WIDE_ZONES: return abs(at - who) <= 15;
+    case REVERSED_ZONES: return abs(trial->operations - 1 - at - who) <= 2;
+    case SCATTERED_ZONES: return at % 20 == who % 20;
+    case ZONES_AND_A_FLOATER: return abs(at - who) <= 2 || who == 0;
+    case ZONES_AND_BOTH_ENDS: return abs(at - who) <= 2 || at == 0 || at == trial->operations - 1;
   }
   abort();
 }
@@ -139,9 +147,22 @@ static double run_crew(const char *name, Crew crew, int garments) {
 
 // However a crew is trained, it may take at most three times as long as one that knows everything.
 static void compare_crews(int garments) {
+  static const char *const names[] = {
+    [ZONES] = "Zones",
+    [STATIONS] = "Fixed stations",
+    [WIDE_ZONES] = "Wide zones",
+    [REVERSED_ZONES] = "Zones in reverse",
+    [SCATTERED_ZONES] = "Scattered zones",
+    [ZONES_AND_A_FLOATER] = "Zones and a floater",
+    [ZONES_AND_BOTH_ENDS] = "Zones and both ends",
+  };
   double limit = 3 * run_crew("All-rounders", ALL_ROUNDERS, garments);
-  if (run_crew("Zones", ZONES, garments) > limit) {
-    fputs("A crew with gaps in its training took too long\n", stderr);
+  int too_slow = 0;
+  for (Crew crew = ZONES; crew < sizeof names / sizeof *names; crew++) {
+    too_slow += run_crew(names[crew], crew, garments) > limit;
+  }
+  if (too_slow > 0) {
+    fprintf(stderr, "%d crews took more than %.2f s\n", too_slow, limit);
     exit(1);
   }
 }
