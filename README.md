@@ -270,7 +270,8 @@ itself.
 | tests/joining.tests | Marks pieces with faults, to see that a join uses the oldest bundles first |
 | tests/rules.tests | Checks what each invented line has made and credited, that cutting piles nothing up, and that nobody goes on with what she was taken off |
 | tests/theory.tests | Compares simple lines with the published theory of bucket brigades |
-| test/hosts.sh | Calls the built library from C, on the planner's line and on very large ones |
+| test/hosts.sh | Calls the built library from C, on the planner's line and on very large ones. Checks that crews with gaps in their training take at most three times as long as one without |
+| slow/crews.sh | Times those crews on 25,000 garments. It takes over a minute, so run it by hand |
 
 The model was written with the library's code in view, so it catches a later slip, and not a
 misreading that they share. Nothing has been compared with a real factory. NOTES.md has the choices

@@ -26,6 +26,9 @@ pub type Brigade {
   pub readonly usage: Usage,
   // The progress of each seam that was left halfway, while its bundle is back on a pile.
   left_seams: Map<BundleId, Int> = Map(),
+  // Who has looked for work and found none. Only a bundle's arrival at one of her operations can
+  // change that, since a takeover moves work later in the chain. So she doesn't look until then.
+  is_out_of_work: List<Bool>,
   scale: WorkScale,
   walking_cm_per_second: WalkingSpeed,
   handover_ms: Int,
@@ -198,6 +201,7 @@ pub fn Brigade.new(plan: Plan) -> Brigade fails BadPlan {
     quality: Quality.new(plan.seed),
     // `List.filled` would read a Worker's padding, which a host's Valgrind reports.
     workers: List.filled_by(plan.operators.size, _ => Worker.new(first_machine)),
+    is_out_of_work: List.filled(plan.operators.size, false),
     usage: Usage.new(plan.machines.size, plan.operations.size),
     walking_cm_per_second: plan.walking_cm_per_second,
     handover_ms: plan.handover_ms,
@@ -325,6 +329,7 @@ fn Brigade.make_moves(edit self) {
     ms < @now_ms or @pile_history.count_at(ms) == pieces_in(@floor.piles)
   }
 
+  @announce_arrivals()
   var has_anyone_moved = true
   while has_anyone_moved {
     invariant has_anyone_moved or @wastes_no_machine()
@@ -343,10 +348,20 @@ fn Brigade.make_moves(edit self) {
   @workload.record(@now_ms, @workers.count(worker => worker.activity != :waiting))
 }
 
+fn Brigade.announce_arrivals(edit self) {
+  while @floor.next_arrival() is some(operation) {
+    for who, edit is_out in @is_out_of_work {
+      if is_out and @floor.ledger.crew.is_trained(who, operation) { is_out = false }
+    }
+  }
+}
+
 // Returns false if she has to go on waiting.
 fn Brigade.make_move(edit self, who: Size) -> Bool {
   proved require who < @workers.size and @workers[who].activity == :waiting
-  claim result or (identical(self, old self) and not @waits_needlessly(who))
+  claim result
+    or (identical(self, Brigade { ..old self, is_out_of_work: @is_out_of_work })
+      and not @waits_needlessly(who))
   claim @has_records_of(old self)
 
   if @workers[who].job is some(job) {
@@ -355,7 +370,12 @@ fn Brigade.make_move(edit self, who: Size) -> Bool {
     return true
   }
 
-  opening = @choose_opening(who) else return false
+  if @is_out_of_work[who] { return false }
+  opening = @choose_opening(who) else {
+    @is_out_of_work[who] = true
+    return false
+  }
+
   machine = @machine_for(opening)
   if not @workers[who].is_at(opening.operation, machine) {
     return @walk(who, opening.operation, machine)

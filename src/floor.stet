@@ -41,6 +41,8 @@ pub type Floor {
   pub readonly piles: List<Pile>,
   // For each operation, the bundles that an operator could pick up, in the order that she would.
   queues: List<Queue>,
+  // The operation of each bundle that has joined a queue, until the operators have heard of it.
+  arrivals: List<Size> = [],
   supplies: Map<Label, Supply> = Map(),
   meetings: Map<(Lot, Size), Meeting> = Map(),
 }
@@ -71,6 +73,10 @@ pub fn Floor.cut(edit self, label: Label, count: Int) fails BadCut {
 }
 
 pub fn Floor.has_work(self, operation: Size) -> Bool { not @queues[operation].is_empty() }
+
+// Returns an operation that has been brought a bundle, once for each time. A bundle that's carried
+// straight on counts too, since someone could take it over.
+pub fn Floor.next_arrival(edit self) -> Size? { @arrivals.pop() }
 
 // Gives the first bundle that waits for an operation to an operator who is trained for it.
 pub fn Floor.pick_up(edit self, operation: Size, operator: Size) -> BundleId {
@@ -137,6 +143,7 @@ fn Floor.expedite(edit self, id: BundleId) {
   bundle = @ledger.bundles[id]
   station = bundle.station()
   @queues[station].push_front(id, bundle.label.lot)
+  @arrivals.push(station)
   if bundle.place == :piled { @piles[station].ready += bundle.pieces.size }
 }
 
@@ -196,10 +203,10 @@ fn Floor.deliver(edit self, id: BundleId) {
 
   bundle = @ledger.bundles[id]
   match bundle.place {
-    :cut => @queues[bundle.next].push_back(id, bundle.label.lot)
-    :piled => {
+    :cut | :piled => {
       @queues[bundle.next].push_back(id, bundle.label.lot)
-      @piles[bundle.next].ready += bundle.pieces.size
+      @arrivals.push(bundle.next)
+      if bundle.place == :piled { @piles[bundle.next].ready += bundle.pieces.size }
     }
     :cut_unmatched | :unmatched => @meet(id)
     :joined | :finished => {}
@@ -238,6 +245,7 @@ fn Floor.meet(edit self, id: BundleId) {
     garments = @ledger.bundles[matched]
     if garments.place == :piled { @piles[at].ready += garments.pieces.size }
     @queues[at].push_back(matched, garments.label.lot)
+    @arrivals.push(at)
   }
 }
 
