@@ -141,6 +141,43 @@ static double run(Trial trial) {
   return seconds;
 }
 
+// The line sews bodies, collars and bodies again. The first bodies have no collars, and the second
+// operator is too slow to clear them, so the first passes all of them for each of the others.
+static void pass_a_huge_pile(int garments) {
+  clock_t start = clock();
+  sewline_Operation operations[4];
+  sewline_Machine machines[4] = {0};
+  sewline_Skill quick[4], slow = {.operation = 2, .speed_percent = 1, .best_speed_percent = 1};
+  for (int at = 0; at < 4; at++) {
+    operations[at] = (sewline_Operation){.part = sewline_Part_body, .machine = at, .standard_ms = 1000};
+    quick[at] = (sewline_Skill){.operation = at, .speed_percent = 100, .best_speed_percent = 100};
+  }
+  operations[1].part = sewline_Part_collar;
+  operations[2].spares = (sewline_IntList){(int64_t[]){3}, 1, 0};
+  operations[3].task = (sewline_Task){.kind = sewline_Task_join, .join = {sewline_Part_collar, 1}};
+
+  sewline_LineOrBadPlan made = sewline_Line_new(&(sewline_Plan){
+    .operations = {operations, 4, 0},
+    .machines = {machines, 4, 0},
+    .operators = {(sewline_Operator[]){{{quick, 4, 0}}, {{&slow, 1, 0}}}, 2, 0},
+    .walking_cm_per_second = 100,
+    .repair_percent = 200,
+  });
+  if (made.kind != sewline_LineOrBadPlan_ok) abort();
+  for (int batch = 0; batch < 2 * garments; batch++) {
+    sewline_Lot lot = {.batch = batch};
+    if (sewline_Line_cut(&made.ok, &lot, sewline_Part_body, 1).kind != sewline_NothingOrBadCut_ok) abort();
+    if (batch < garments) continue;
+    if (sewline_Line_cut(&made.ok, &lot, sewline_Part_collar, 1).kind != sewline_NothingOrBadCut_ok) abort();
+  }
+  sewline_Line_run_until_idle(&made.ok);
+
+  if (sewline_Line_finished_garments(&made.ok) != garments) abort();
+  if (sewline_Line_piles(&made.ok).data[2].peak < garments / 2) abort();
+  sewline_drop_Line(&made.ok);
+  printf("Passing a huge pile: %.2f s\n", (double)(clock() - start) / CLOCKS_PER_SEC);
+}
+
 static double run_crew(const char *name, Crew crew, int garments) {
   return run((Trial){name, 100, 100, crew, garments, 20, 1, 0.002, 0, false});
 }
@@ -180,5 +217,6 @@ int main(int argc, char **argv) {
   run((Trial){"200,000 spares", 4, 100, ALL_ROUNDERS, 2000, 20, 10, 0.002, 200000, false});
   run((Trial){"9,900 take-offs", 100, 100, ALL_ROUNDERS, 200, 20, 10, 0.0002, 0, true});
   run((Trial){"Take-offs from the largest bundles", 4, 4, ALL_ROUNDERS, 1, 1, sewline_max_bundle_pieces, 0.1, 0, true});
+  pass_a_huge_pile(200000);
   compare_crews(1000);
 }
