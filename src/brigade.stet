@@ -343,8 +343,8 @@ fn Brigade.make_moves(edit self) {
     }
   }
 
-  @floor.record_peaks()
-  @pile_history.record(@now_ms, @floor.piled_pieces())
+  piled_pieces = @floor.record_peaks()
+  @pile_history.record(@now_ms, piled_pieces)
   @workload.record(@now_ms, @workers.count(worker => worker.activity != :waiting))
 }
 

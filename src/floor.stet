@@ -189,13 +189,20 @@ pub fn Floor.pass_on(edit self, id: BundleId, operator: Size) -> BundleId? {
 }
 
 // Call this once the operators have made their moves, so that a bundle which is carried straight
-// on doesn't count as having waited.
-pub fn Floor.record_peaks(edit self) {
-  for edit pile in @piles { pile.peak = max(pile.peak, pile.ready + pile.unmatched) }
-}
+// on doesn't count as having waited. Returns the pieces in all the piles, since a second pass over
+// them would slow a long line down.
+pub fn Floor.record_peaks(edit self) -> Size {
+  claim result == pieces_in(@piles)
 
-// Returns the pieces in all the piles, ready and unmatched.
-pub fn Floor.piled_pieces(self) -> Size { @piles.sum(pile => pile.ready + pile.unmatched) }
+  var total = 0
+  for edit pile in @piles {
+    pieces = pile.ready + pile.unmatched
+    if pieces > pile.peak { pile.peak = pieces }
+    total += pieces
+  }
+
+  total
+}
 
 // Puts a bundle that nobody holds where the ledger says that it belongs.
 fn Floor.deliver(edit self, id: BundleId) {

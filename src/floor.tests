@@ -68,9 +68,9 @@ test "a bundle is left on the pile of an operation that its holder isn't trained
     expect floor.work_through(floor.pick_up(0, 1), 1) is none
   }
 
-  floor.record_peaks()
+  expect floor.record_peaks() == 7
   expect floor.pick_up(1, 0) == 0
-  floor.record_peaks()
+  expect floor.record_peaks() == 4
   expect floor.piles[1] == Pile { ready: 4, peak: 7 }
 }
 
