@@ -4,7 +4,7 @@ import ./src/accounts { Account, accounts_of, is_right, total }
 import ./src/balance { Balance, Handover, Tolerance, balance_of, has_settled }
 import ./src/brigade { Brigade }
 import ./src/crew { BadTakeOff, speed_after, speed_per_percent }
-import ./src/floor { BadCut, Pile }
+import ./src/floor { BadCut, Pile, pieces_in }
 import ./src/ledger { Label, Lot }
 import ./src/plan { BadPlan, Part, Plan }
 import ./src/quality { Defect }
@@ -177,7 +177,11 @@ export fn Line.accounts(self) -> List<Account> {
 }
 
 // Returns the work that waits in front of each operation. It's valid until the line next changes.
-export fn Line.piles(self) -> [Pile] { @brigade.floor.piles }
+export fn Line.piles(self) -> [Pile] {
+  claim pieces_in(result) == @brigade.pile_history.count_at(@brigade.now_ms)
+
+  @brigade.floor.piles
+}
 
 // Returns every handover so far, oldest first. It's valid until the line next changes.
 export fn Line.handovers(self) -> [Handover] { @brigade.handovers }
