@@ -1,11 +1,7 @@
 # Notes
 
 ## Open questions about the spec
-- **What should become of a bundle that an operator holds when she's taken off its operation?** The
-  ticket doesn't say, and rule 2 doesn't let her keep it. For now it goes straight back to the front of
-  that operation's pile, with all the work that it has had, and gives up its machine. So it may be
-  finished on another. If it kept the machine, everyone else who is trained for it could be left
-  waiting for that machine with a bundle of her own, for ever, which rule 6 forbids.
+None.
 
 ## What must always hold
 1. **No mixed garments.** A body only gets sleeves and collars of its own size and cutting batch.
@@ -60,7 +56,8 @@
 - If the very next operation neither takes her finished bundle nor is the first on its own part, and
   she's trained for it, she at once takes the first bundle on its pile of the same batch and size, and
   carries it there. That may be a repair, or one that was put back. If there's none, she's
-  empty-handed, as she is after a repair or a bundle whose pieces were all sent back.
+  empty-handed, as she is after a repair or a bundle whose pieces were all sent back. A bundle that
+  someone earlier in the chain finishes in the same millisecond isn't yet on that pile.
 - Any operation may list spares from the plan's machines, even ones that other operations use. A plan
   is refused if a spare isn't in it, is listed twice for one operation, or is that operation's own.
 - An operation has one pile, at its own machine. An operator picks up a bundle there, and carries
