@@ -45,7 +45,6 @@ fn History.count_before(self, ms: Int) -> Size {
   claim result == @count_at(ms - 1)
 
   seen = @changes.partition_point(change => change.at_ms < ms)
-  proof between_changes(@changes, seen, ms - 1)
   @count_after(seen)
 }
 

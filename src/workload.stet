@@ -49,6 +49,8 @@ pub fn Workload.tally(self, from_ms: Int, to_ms: Int, operator_count: Size) -> T
 
     end_ms = min(to_ms, @busy.changes.get(seen)?.at_ms else to_ms)
     busy = @busy.count_after(seen)
+
+    // That many are busy all through the stretch, since it has no change inside it.
     prove every ms in start_ms..end_ms { @busy_at(ms) == busy } by {
       between_changes(@busy.changes, seen, ms)
     }
