@@ -1,12 +1,6 @@
 import ./crew { Crew }
-import ./ledger { BundleId, Lot }
-import ./samples { all_rounder, join, route_of, sew }
-
-fn Ledger.do_operation(edit self, id: BundleId) {
-  expect @hand_to(id, 0)
-  for _ in 0..@bundles[id].pieces.size { @finish_piece(id) }
-  @set_down(id)
-}
+import ./ledger { Lot }
+import ./samples { all_rounder, do_operation, join, route_of, sew }
 
 test "an account follows its pieces through the line" {
   bodies = Label { lot: Lot { batch: 1, size: 38 }, part: :body }
@@ -16,7 +10,7 @@ test "an account follows its pieces through the line" {
   expect accounts_of(ledger).is_empty()
 
   (body_id, sleeve_id) = (ledger.cut(bodies, 3), ledger.cut(sleeves, 3))
-  for id in [body_id, sleeve_id] { ledger.do_operation(id) }
+  for id in [body_id, sleeve_id] { do_operation(edit ledger, id) }
   ready = ledger.join(body_id, sleeve_id) else panic("they match")
   expect accounts_of(ledger) == [
     Account { label: bodies, cut: 3, now: Whereabouts { piled: 1, unmatched: 2 } },

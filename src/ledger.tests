@@ -1,4 +1,4 @@
-import ./samples { all_rounder, inspect, join, route_of, sew, shirt, trained_for }
+import ./samples { all_rounder, do_operation, inspect, join, route_of, sew, shirt, trained_for }
 
 const lot = Lot { batch: 7, size: 40 }
 const bodies = Label { lot, part: :body }
@@ -11,22 +11,16 @@ fn ledger_for(route: Route) -> Ledger {
   Ledger.new(route, Crew.new(operators, route.end()))
 }
 
-fn Ledger.do_operation(edit self, id: BundleId) {
-  expect @hand_to(id, 0)
-  for _ in 0..@bundles[id].pieces.size { @finish_piece(id) }
-  @set_down(id)
-}
-
 test "a bundle goes through its operations to the end of the line" {
   var ledger = ledger_for(route_of([sew(:body), sew(:body)]))
   id = ledger.cut(bodies, 3)
   expect ledger.bundles[id].place == :cut
 
-  ledger.do_operation(id)
+  do_operation(edit ledger, id)
   expect ledger.bundles[id]
     == Bundle { label: bodies, pieces: List.filled(3, Piece {}), next: 1, place: :piled }
 
-  ledger.do_operation(id)
+  do_operation(edit ledger, id)
   expect ledger.bundles[id].place == :finished and not ledger.hand_to(id, 0)
 }
 
@@ -44,7 +38,7 @@ test "a bundle that changes hands has each piece credited to the one who finishe
 test "a bundle stays where it is if the operator isn't trained for it" {
   var ledger = ledger_for(route_of([sew(:body), sew(:body)]))
   id = ledger.cut(bodies, 1)
-  ledger.do_operation(id)
+  do_operation(edit ledger, id)
   expect ledger.hand_to(id, 0) and not ledger.hand_to(id, each(2, 3))
   expect ledger.bundles[id].place == :held(0)
 }
@@ -52,7 +46,7 @@ test "a bundle stays where it is if the operator isn't trained for it" {
 test "nobody can work on a bundle that waits at a join" {
   var ledger = ledger_for(route_of(shirt()))
   id = ledger.cut(each(bodies, collars), 2)
-  ledger.do_operation(id)
+  do_operation(edit ledger, id)
   expect ledger.bundles[id].next == 3 and ledger.bundles[id].place == :unmatched
   expect not ledger.hand_to(id, 0)
 }
@@ -81,7 +75,7 @@ test "matched bodies are piled if either they or their sleeves have had work" {
   worked = each(Part.body, Part.sleeve)
   var ledger = ledger_for(route_of([sew(worked), join(:sleeve, 2)]))
   (body_id, sleeve_id) = (ledger.cut(bodies, each(2, 5)), ledger.cut(sleeves, 7))
-  ledger.do_operation(if worked == :body { body_id } else { sleeve_id })
+  do_operation(edit ledger, if worked == :body { body_id } else { sleeve_id })
   ready = ledger.join(body_id, sleeve_id) else panic("they match")
   expect ledger.bundles[ready].place == :piled
 }

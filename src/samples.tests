@@ -1,7 +1,16 @@
-// Small plans that several modules' tests share.
+// The small plans, constants and helpers that several test files share.
 
-import ./plan { Join, Machine, Operation, Operator, Part, Percent, PerGarment, Plan, Skill }
+import /sewline { Line }
+import ./balance { Tolerance }
+import ./ledger { BundleId, Ledger, Lot }
+import ./plan {
+  Join, Machine, Operation, Operator, Part, Percent, PerGarment, Plan, Share, Skill, StandardMs,
+}
 import ./route { Route }
+
+pub const hour_ms = 3_600_000
+
+pub const usual_tolerance = Tolerance { mean_shift: 0.1, waiting_share: 0.05, pile_growth: 100 }
 
 pub fn sew(part: Part) -> Operation { Operation { part, machine: 0, standard_ms: 1000 } }
 
@@ -10,6 +19,14 @@ pub fn join(part: Part, per_garment: PerGarment) -> Operation {
 }
 
 pub fn inspect(part: Part) -> Operation { Operation { ..sew(part), task: :inspect } }
+
+pub fn taking(standard_ms: StandardMs, operation: Operation) -> Operation {
+  Operation { ..operation, standard_ms }
+}
+
+pub fn careless(operation: Operation, mistake_chance: Share = 1.0) -> Operation {
+  Operation { ..operation, mistake_chance }
+}
 
 pub fn shirt() -> List<Operation> {
   [sew(:collar), sew(:sleeve), sew(:body), join(:collar, 1), join(:sleeve, 2), inspect(:body)]
@@ -58,4 +75,16 @@ pub fn per_garment(plan: Plan, part: Part) -> Int {
   }
 
   1
+}
+
+// Cuts a bundle of bodies for each of these numbers of pieces, all of one lot.
+pub fn cut_bodies(edit line: Line, piece_counts: [Int]) {
+  for pieces in piece_counts { line.cut(Lot { batch: 1, size: 1 }, :body, pieces) }
+}
+
+// Has operator 0 do a bundle's next operation, and set it down.
+pub fn do_operation(edit ledger: Ledger, id: BundleId) {
+  expect ledger.hand_to(id, 0)
+  for _ in 0..ledger.bundles[id].pieces.size { ledger.finish_piece(id) }
+  ledger.set_down(id)
 }

@@ -1,13 +1,10 @@
 // Runs the lines that the advice in README.md and the C header is there for.
 
 import /sewline { Line }
-import /src/balance { Tolerance }
-import /src/ledger { Lot }
 import /src/plan { Machine, Operator, Plan, Skill, StandardMs }
-import /src/samples { all_rounder, plan_of, sew, trained_for }
-import ./planner { hour_ms, taking }
-
-const usual = Tolerance { mean_shift: 0.1, waiting_share: 0.05, pile_growth: 100 }
+import /src/samples {
+  all_rounder, cut_bodies, hour_ms, plan_of, sew, taking, trained_for, usual_tolerance,
+}
 
 fn seams_on_bodies(times: [StandardMs], operators: [Operator]) -> Plan {
   plan_of(times.map(ms => taking(ms, sew(:body))), operators, gap_cm: 100)
@@ -15,14 +12,14 @@ fn seams_on_bodies(times: [StandardMs], operators: [Operator]) -> Plan {
 
 fn after_hours(plan: Plan, hours: Int) -> Line {
   var line = Line.new(plan)
-  for _ in 0..5000 { line.cut(Lot { batch: 1, size: 1 }, :body, 4) }
+  cut_bodies(edit line, [4; 5000])
   line.run_for(hours * hour_ms)
   line
 }
 
 test "only the timesheets show an operator who holds the line up by waiting empty-handed" {
   line = after_hours(seams_on_bodies([30_000, 10_000], [all_rounder(2), trained_for([1])]), 40)
-  expect line.balance(32 * hour_ms, 40 * hour_ms, usual).verdict == :held_up
+  expect line.balance(32 * hour_ms, 40 * hour_ms, usual_tolerance).verdict == :held_up
   expect line.operations().all(report => report.waiting_ms == 0.0)
   expect line.operators().map(report => report.time.waiting_ms / hour_ms) == [0, 26]
 }
@@ -52,7 +49,7 @@ test "the lowest and highest points show a balanced line's drift" {
   }
 
   plan = seams_on_bodies(List<StandardMs>.filled(20, 10_000), [beginner, all_rounder(20, 150)])
-  balance = after_hours(plan, 40).balance(0, 40 * hour_ms, usual)
+  balance = after_hours(plan, 40).balance(0, 40 * hour_ms, usual_tolerance)
   expect balance.verdict == :balanced
   expect balance.boundaries[0].lowest < 0.14 and balance.boundaries[0].highest > 0.4
 }

@@ -1,15 +1,11 @@
 import /sewline { FaultCounts, Line }
 import /src/ledger { Fault, Lot }
-import /src/plan { Machine, Operation, Part, Plan, Share }
+import /src/plan { Machine, Operation, Part, Plan }
 import /src/quality { Defect }
-import /src/samples { all_rounder, inspect, join, plan_of, sew, shirt, trained_for }
+import /src/samples { all_rounder, careless, inspect, join, plan_of, sew, shirt, trained_for }
 import /src/worker { Timesheet }
 
 const lot = Lot { batch: 3, size: 40 }
-
-fn careless(operation: Operation, mistake_chance: Share = 1.0) -> Operation {
-  Operation { ..operation, mistake_chance }
-}
 
 fn sewn(plan: Plan, garments: Int) -> Line {
   var line = Line.new(plan)

@@ -1,12 +1,13 @@
 // Runs lines that turn to another part and then come back, to see what an operator goes on with.
 
 import /sewline { Line, OperatorReport }
-import /src/balance { Tolerance }
 import /src/ledger { Label, Lot }
 import /src/plan { Operation, Operator, Part, Percent, Plan }
-import /src/samples { all_rounder, inspect, join, per_garment, plan_of, sew, trained_for }
+import /src/samples {
+  all_rounder, careless, hour_ms, inspect, join, per_garment, plan_of, sew, taking, trained_for,
+  usual_tolerance,
+}
 import /src/scenarios { Delivery, Scenario, play, scenario }
-import ./planner { hour_ms, shirt_line, six_people, taking }
 
 // Each operation takes a second, and so does the walk to the next.
 fn collars_partway(operators: [Operator]) -> Line {
@@ -70,8 +71,7 @@ test "she carries on with a seam that was put back halfway" {
 }
 
 test "she takes a repair of her batch that's ahead of the next body" {
-  careless = Operation { ..sew(:body), mistake_chance: 1.0 }
-  operations = [sew(:body), sew(:collar), careless, inspect(:body), join(:collar, 1)]
+  operations = [sew(:body), sew(:collar), careless(sew(:body)), inspect(:body), join(:collar, 1)]
   operators = [trained_for([0, 1, 2, 4]), trained_for([3])]
   var line = Line.new(plan_of(operations, operators, gap_cm: 100))
   for _ in 0..2 {
@@ -97,21 +97,8 @@ test "a long line with collars at its second operation works as a bucket brigade
   line.run_for(40 * hour_ms)
   expect line.finished_garments() == 2036
 
-  tolerance = Tolerance { mean_shift: 0.1, waiting_share: 0.05, pile_growth: 100 }
-  last_day = line.balance(32 * hour_ms, 40 * hour_ms, tolerance)
+  last_day = line.balance(32 * hour_ms, 40 * hour_ms, usual_tolerance)
   expect last_day.verdict == :balanced and last_day.pile_growth == 4
-}
-
-fn shirts_in_a_week(order: [Part]) -> Int {
-  var line = shirt_line(order, six_people)
-  line.run_for(40 * hour_ms)
-  line.finished_garments()
-}
-
-test shirts_in_a_week {
-  [:collar, :sleeve, :body] => 2280
-  [:body, :collar, :sleeve] => 2056
-  [:collar, :body, :sleeve] => 2148
 }
 
 // Returns the most garments that ever have pieces in hands or on piles at once. Each is a batch of

@@ -3,8 +3,8 @@
 
 import /sewline { Line }
 import /src/ledger { Lot }
-import /src/plan { Operation, Part }
-import /src/samples { all_rounder, join, plan_of, sew }
+import /src/plan { Part }
+import /src/samples { all_rounder, careless, join, plan_of, sew }
 
 type Few = Int where 1 <= it <= 7
 
@@ -15,7 +15,7 @@ data Marked { pieces: Int, after_ms: Int, until_ms: Int }
 
 test "a join uses up each bundle before any that came later" (cuts: List<Cut>, per_garment: Few) {
   faulty = each(Part.body, Part.sleeve)
-  operations = [Operation { ..sew(faulty), mistake_chance: 1.0 }, join(:sleeve, per_garment)]
+  operations = [careless(sew(faulty)), join(:sleeve, per_garment)]
   var line = Line.new(plan_of(operations, [all_rounder(2)])), marked = List<Marked>()
   for cut in cuts {
     part: Part = if cut.is_body { :body } else { :sleeve }

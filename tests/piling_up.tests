@@ -2,21 +2,19 @@
 
 import /sewline { Line }
 import /src/balance { Tolerance, Verdict }
-import /src/ledger { Lot }
-import /src/samples { all_rounder, plan_of, sew, trained_for }
-import ./planner { hour_ms, shirt_line, slowest_to_fastest, taking }
-
-const usual = Tolerance { mean_shift: 0.1, waiting_share: 0.05, pile_growth: 100 }
+import /src/samples {
+  all_rounder, cut_bodies, hour_ms, plan_of, sew, taking, trained_for, usual_tolerance,
+}
 
 // The second and third bundles reach the slow operation's pile at 4 s and 6 s, and the line is idle
 // at 33 s.
 fn growth_behind_a_slow_seam(from_ms: Int, to_ms: Int) -> Int {
   operations = [sew(:body), taking(5000, sew(:body))]
   var line = Line.new(plan_of(operations, [trained_for([0]), trained_for([1])], gap_cm: 100))
-  for _ in 0..3 { line.cut(Lot { batch: 1, size: 1 }, :body, 2) }
+  cut_bodies(edit line, [2, 2, 2])
   line.run_until_idle()
   expect line.now_ms() == 33_000
-  line.balance(from_ms, to_ms, usual).pile_growth
+  line.balance(from_ms, to_ms, usual_tolerance).pile_growth
 }
 
 test growth_behind_a_slow_seam {
@@ -32,7 +30,7 @@ test growth_behind_a_slow_seam {
 fn buried_line() -> Line {
   operations = [taking(10_000, sew(:body)), taking(40_000, sew(:body))]
   var line = Line.new(plan_of(operations, [all_rounder(2), all_rounder(2)], gap_cm: 100))
-  for _ in 0..5000 { line.cut(Lot { batch: 1, size: 1 }, :body, 4) }
+  cut_bodies(edit line, [4; 5000])
   line.run_for(hour_ms)
   line.take_off(0, 1)
   line.run_for(39 * hour_ms)
@@ -46,31 +44,16 @@ test "a line that's buried in piles is only balanced if the planner tolerates th
     (10_531, :piling_up),
     (10_532, :balanced),
   ] {
-    balance = line.balance(0, 40 * hour_ms, Tolerance { ..usual, pile_growth })
+    balance = line.balance(0, 40 * hour_ms, Tolerance { ..usual_tolerance, pile_growth })
     expect balance.verdict == verdict and balance.pile_growth == 10_532
   }
 }
 
 test "a period with another verdict keeps it, and still has its growth" {
   line = buried_line()
-  first = line.balance(0, hour_ms, usual)
+  first = line.balance(0, hour_ms, usual_tolerance)
   expect first.verdict == :held_up and first.pile_growth == 0
 
-  rest = line.balance(hour_ms, 40 * hour_ms, usual)
+  rest = line.balance(hour_ms, 40 * hour_ms, usual_tolerance)
   expect rest.verdict == :too_few_handovers and rest.pile_growth == 10_532
-}
-
-test "the planner's line stops being balanced if Bea is taken off hemming sleeves" {
-  var line = shirt_line([:collar, :sleeve, :body], slowest_to_fastest)
-  line.run_for(16 * hour_ms)
-  var without_bea = copy line
-  without_bea.take_off(1, 3)
-
-  line.run_for(24 * hour_ms)
-  last_day = line.balance(32 * hour_ms, 40 * hour_ms, usual)
-  expect last_day.verdict == :balanced and last_day.pile_growth == -4
-
-  without_bea.run_for(24 * hour_ms)
-  piled = without_bea.balance(32 * hour_ms, 40 * hour_ms, usual)
-  expect piled.verdict == :piling_up and piled.pile_growth == 456
 }

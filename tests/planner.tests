@@ -1,16 +1,14 @@
-// The shirt, the people and the order of hosts/c/planner.c, with no mistakes.
+// Runs the shirt, the people and the order of hosts/c/planner.c, with no mistakes.
 
 import /sewline { Line }
 import /src/ledger { Lot }
-import /src/plan { Operation, Operator, Part, Percent, Plan, Skill, StandardMs }
-import /src/samples { inspect, join, plan_of, sew }
-
-pub const hour_ms = 3_600_000
+import /src/plan { Operation, Operator, Part, Percent, Plan, Skill }
+import /src/samples { hour_ms, inspect, join, plan_of, sew, taking, usual_tolerance }
 
 // Each person's speed at first, and her best.
-pub const slowest_to_fastest: List<(Percent, Percent)> = [(45, 90), (95, 105), (145, 150)]
+const slowest_to_fastest: List<(Percent, Percent)> = [(45, 90), (95, 105), (145, 150)]
 
-pub const six_people: List<(Percent, Percent)> = [
+const six_people: List<(Percent, Percent)> = [
   (60, 70),
   (75, 85),
   (90, 100),
@@ -18,10 +16,6 @@ pub const six_people: List<(Percent, Percent)> = [
   (120, 130),
   (140, 150),
 ]
-
-pub fn taking(standard_ms: StandardMs, operation: Operation) -> Operation {
-  Operation { ..operation, standard_ms }
-}
 
 fn first_seams(part: Part) -> List<Operation> {
   match part {
@@ -32,7 +26,7 @@ fn first_seams(part: Part) -> List<Operation> {
 }
 
 // Sets up a line that sews the parts in this order before it joins them, and cuts its week's work.
-pub fn shirt_line(order: [Part], people: [(Percent, Percent)]) -> Line {
+fn shirt_line(order: [Part], people: [(Percent, Percent)]) -> Line {
   operations = order.flat_map(part => first_seams(part)) + [
     taking(40_000, join(:collar, 1)),
     taking(38_000, join(:sleeve, 2)),
@@ -60,4 +54,31 @@ pub fn shirt_line(order: [Part], people: [(Percent, Percent)]) -> Line {
   }
 
   line
+}
+
+fn shirts_in_a_week(order: [Part]) -> Int {
+  var line = shirt_line(order, six_people)
+  line.run_for(40 * hour_ms)
+  line.finished_garments()
+}
+
+test shirts_in_a_week {
+  [:collar, :sleeve, :body] => 2280
+  [:body, :collar, :sleeve] => 2056
+  [:collar, :body, :sleeve] => 2148
+}
+
+test "the planner's line stops being balanced if Bea is taken off hemming sleeves" {
+  var line = shirt_line([:collar, :sleeve, :body], slowest_to_fastest)
+  line.run_for(16 * hour_ms)
+  var without_bea = copy line
+  without_bea.take_off(1, 3)
+
+  line.run_for(24 * hour_ms)
+  last_day = line.balance(32 * hour_ms, 40 * hour_ms, usual_tolerance)
+  expect last_day.verdict == :balanced and last_day.pile_growth == -4
+
+  without_bea.run_for(24 * hour_ms)
+  piled = without_bea.balance(32 * hour_ms, 40 * hour_ms, usual_tolerance)
+  expect piled.verdict == :piling_up and piled.pile_growth == 456
 }

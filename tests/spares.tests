@@ -1,10 +1,10 @@
 // Runs small lines with spare machines, whose results were worked out by hand.
 
 import /sewline { Line }
-import /src/balance { Tolerance }
-import /src/ledger { Lot }
 import /src/plan { Centimeters, Machine, Operation, Percent, Plan }
-import /src/samples { all_rounder, inspect, machines, sew, trained_for }
+import /src/samples {
+  all_rounder, careless, cut_bodies, inspect, machines, sew, trained_for, usual_tolerance,
+}
 
 // It takes a second, and its own machine is 0.
 fn seam(spares: [Int]) -> Operation { Operation { ..sew(:body), spares } }
@@ -18,10 +18,6 @@ fn line_of(operations: [Operation], positions_cm: [Centimeters], speeds: [Percen
   })
 }
 
-fn Line.cut_bodies(edit self, bundles: [Int]) {
-  for pieces in bundles { @cut(Lot { batch: 1, size: 1 }, :body, pieces) }
-}
-
 // Returns each machine's time and pieces.
 fn Line.work(self) -> List<(Int, Size)> {
   @machines().map(machine => (machine.working_ms, machine.pieces_credited))
@@ -33,7 +29,7 @@ fn Line.waits(self) -> List<F64> { @operations().map(operation => operation.wait
 
 test "a spare lets two people sew one operation at once" {
   var line = line_of([seam([1])], [0, 100], [100, 100])
-  line.cut_bodies([4, 4])
+  cut_bodies(edit line, [4, 4])
   line.run_until_idle()
   expect line.now_ms() == 5000 and line.handovers().is_empty()
   expect line.work() == [(4000, 4), (4000, 4)] and line.waits() == [0.0]
@@ -41,7 +37,7 @@ test "a spare lets two people sew one operation at once" {
 
 test "a machine that isn't listed as a spare stays unused" {
   var line = line_of([seam([])], [0, 100], [100, 100])
-  line.cut_bodies([4, 4])
+  cut_bodies(edit line, [4, 4])
   line.run_until_idle()
   expect line.now_ms() == 8000
   expect line.work() == [(8000, 8), (0, 0)] and line.waits() == [4000.0]
@@ -49,7 +45,7 @@ test "a machine that isn't listed as a spare stays unused" {
 
 test "a bundle is taken over at its spare, and stays there though the own machine is free" {
   var line = line_of([seam([1])], [0, 100], [80, 100])
-  line.cut_bodies([2, 6, 1])
+  cut_bodies(edit line, [2, 6, 1])
   line.run_for(3000)
   expect line.users() == [none, some(1)]
 
@@ -63,7 +59,7 @@ test "a bundle is taken over at its spare, and stays there though the own machin
 
 test "spares are taken in the order listed, and are taken before anyone has walked to them" {
   var line = line_of([seam([2, 1])], [0, 100, 300], [100; 4])
-  line.cut_bodies([10; 4])
+  cut_bodies(edit line, [10; 4])
   line.run_for(500)
   expect line.users() == [some(3), some(1), some(2)]
   expect line.operators().map(report => (report.activity, report.machine))
@@ -74,7 +70,7 @@ test "spares are taken in the order listed, and are taken before anyone has walk
 
 test "of two bundles that have machines, the one that's held later is taken over first" {
   var line = line_of([seam([1, 2])], [0, 0, 0], [200, 100, 100])
-  line.cut_bodies([1, 10, 10])
+  cut_bodies(edit line, [1, 10, 10])
   line.run_for(1000)
   expect line.handovers().map(handover => {
     (handover.at_ms, handover.giver, handover.taker, handover.pieces_done)
@@ -85,7 +81,7 @@ test "of two bundles that have machines, the one that's held later is taken over
 
 test "an operation waits for its own machine while that's in use as another's spare" {
   var line = line_of([seam([1]), Operation { ..sew(:body), machine: 1 }], [0, 0], [100, 100])
-  line.cut_bodies([2, 5])
+  cut_bodies(edit line, [2, 5])
   line.run_until_idle()
   expect line.now_ms() == 12_000
   expect line.handovers().map(handover => (handover.at_ms, handover.operation)) == [(7000, 1)]
@@ -93,14 +89,11 @@ test "an operation waits for its own machine while that's in use as another's sp
 }
 
 test "a repair may use a spare, and its defect's distance is between the own machines" {
-  operations = [
-    Operation { ..seam([1]), mistake_chance: 1.0 },
-    Operation { ..inspect(:body), machine: 2 },
-  ]
+  operations = [careless(seam([1])), Operation { ..inspect(:body), machine: 2 }]
   var line = line_of(operations, [0, 100, 0], [100, 100])
-  line.cut_bodies([1])
+  cut_bodies(edit line, [1])
   line.run_for(1000)
-  line.cut_bodies([10])
+  cut_bodies(edit line, [10])
   line.run_for(2000)
   expect line.operators()[0].activity == :repairing and line.operators()[0].machine == 1
 
@@ -121,7 +114,7 @@ test "bundles go on in the order in which they finish, and in a tie the one that
   })
 
   (pieces, first_on) = each((3, 1), (4, 0))
-  line.cut_bodies([2, pieces])
+  cut_bodies(edit line, [2, pieces])
   line.run_for(2000)
   expect line.operators()[2].bundle == first_on
 }
@@ -130,19 +123,18 @@ fn with_a_slow_middle(spares: [Int]) -> Line {
   slow = Operation { ..seam(spares), machine: 1, standard_ms: 4000 }
   operations = [sew(:body), slow, Operation { ..sew(:body), machine: 2 }]
   var line = line_of(operations, [0; 4], [80, 100, 125])
-  line.cut_bodies([1; 300])
+  cut_bodies(edit line, [1; 300])
   line.run_for(400_000)
   line
 }
 
 test "a spare for a slow operation balances a line that was held up" {
-  tolerance = Tolerance { mean_shift: 0.1, waiting_share: 0.05, pile_growth: 100 }
   before = with_a_slow_middle([])
-  expect before.balance(200_000, 400_000, tolerance).verdict == :held_up
+  expect before.balance(200_000, 400_000, usual_tolerance).verdict == :held_up
   expect before.finished_garments() == 118 and before.waits() == [2600.0, 553_250.0, 0.0]
 
   after = with_a_slow_middle([3])
-  balance = after.balance(200_000, 400_000, tolerance)
+  balance = after.balance(200_000, 400_000, usual_tolerance)
   expect balance.verdict == :balanced and balance.waiting_share == 0.0
   expect after.finished_garments() == 201
 }

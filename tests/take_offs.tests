@@ -1,10 +1,10 @@
 // Takes operators off operations on small lines, whose results were worked out by hand.
 
 import /sewline { Line, Practice }
-import /src/ledger { Lot }
 import /src/plan { Operation, Plan }
-import /src/samples { all_rounder, inspect, machines, plan_of, sew, trained_for }
-import /src/worker { Timesheet }
+import /src/samples {
+  all_rounder, careless, cut_bodies, inspect, machines, plan_of, sew, trained_for,
+}
 
 // Two people are trained for two seams of a second each. A meter takes a second.
 fn two_seams(gap_cm: Size = 100) -> Plan {
@@ -12,17 +12,13 @@ fn two_seams(gap_cm: Size = 100) -> Plan {
 }
 
 fn with_faults() -> Plan {
-  operations = [Operation { ..sew(:body), mistake_chance: 1.0 }, inspect(:body)]
+  operations = [careless(sew(:body)), inspect(:body)]
   plan_of(operations, [all_rounder(2), all_rounder(2)], gap_cm: 100)
-}
-
-fn Line.cut_bodies(edit self, bundles: [Int]) {
-  for pieces in bundles { @cut(Lot { batch: 1, size: 1 }, :body, pieces) }
 }
 
 fn line_after(plan: Plan, bundles: [Int], ms: Int) -> Line {
   var line = Line.new(plan)
-  line.cut_bodies(bundles)
+  cut_bodies(edit line, bundles)
   line.run_for(ms)
   line
 }
@@ -40,7 +36,7 @@ fn Line.passes(self) -> List<(Int, Size)> {
 test "an operator who is taken off before any cut only takes over at her other operation" {
   var line = Line.new(two_seams())
   line.take_off(1, 0)
-  line.cut_bodies([2, 2])
+  cut_bodies(edit line, [2, 2])
   line.run_until_idle()
   expect line.now_ms() == 9000 and line.passes() == [(3000, 1), (7000, 1)]
   expect line.credits() == [[4, 0], [0, 4]]
@@ -54,7 +50,7 @@ test "her report keeps the credits and the speed that she had reached" {
   expect line.now_ms() == 4000
 
   line.take_off(1, 0)
-  line.cut_bodies([2])
+  cut_bodies(edit line, [2])
   line.run_until_idle()
   expect line.now_ms() == 8000 and line.credits()[0][0] == 2
   expect line.operators()[1].practice == [
@@ -119,7 +115,7 @@ test "each refusal has its own reason" {
   expect line.take_off(0, 1) fails :not_trained
   expect line.take_off(1, 1) fails :only_one_trained
 
-  line.cut_bodies([1])
+  cut_bodies(edit line, [1])
   line.run_until_idle()
   expect line.now_ms() == 3000 and line.finished_garments() == 1
 }
@@ -228,7 +224,7 @@ test "nobody leaves a pile to an operator who has been taken off it" {
   operators = [trained_for([0, 2]), trained_for([1]), trained_for([2])]
   var line = Line.new(plan_of(List.filled(3, sew(:body)), operators))
   line.take_off(2, 2)
-  line.cut_bodies([1; 100])
+  cut_bodies(edit line, [1; 100])
   line.run_for(20_000)
   expect line.finished_garments() >= 8
 }

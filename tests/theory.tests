@@ -4,18 +4,16 @@
 
 import /sewline { Line }
 import /src/balance { Balance, Tolerance }
-import /src/ledger { Lot }
 import /src/plan { Percent }
-import /src/samples { all_rounder, plan_of, sew }
+import /src/samples { all_rounder, cut_bodies, hour_ms, plan_of, sew }
 
 const seams = 40
-const hour_ms = 3_600_000
 
 // A garment takes 40 s at 100%, and the bundles last for more than two hours.
 fn line_with(speeds: [Percent]) -> Line {
   operators = speeds.map(speed => all_rounder(seams, speed))
   var line = Line.new(plan_of(List.filled(seams, sew(:body)), operators))
-  for _ in 0..300 { line.cut(Lot { batch: 1, size: 1 }, :body, 2) }
+  cut_bodies(edit line, [2; 300])
   line
 }
 

@@ -2,22 +2,19 @@
 
 import /sewline { Line }
 import /src/balance { Tolerance, Verdict }
-import /src/ledger { Lot }
-import /src/samples { all_rounder, plan_of, sew }
-
-const usual = Tolerance { mean_shift: 0.1, waiting_share: 0.05, pile_growth: 100 }
-const hour_ms = 3_600_000
+import /src/samples { all_rounder, cut_bodies, hour_ms, plan_of, sew, usual_tolerance }
 
 // Each body has two seams of a second. Walks and handovers take no time.
 fn line_of(operator_count: Size) -> Line {
   Line.new(plan_of([sew(:body), sew(:body)], List.filled(operator_count, all_rounder(2))))
 }
 
-fn Line.cut_bodies(edit self, bundles: Int, pieces: Int) {
-  for _ in 0..bundles { @cut(Lot { batch: 1, size: 1 }, :body, pieces) }
-}
-
-fn Line.judge(self, from_ms: Int, to_ms: Int, tolerance: Tolerance = usual) -> (Verdict, F64?) {
+fn Line.judge(
+  self,
+  from_ms: Int,
+  to_ms: Int,
+  tolerance: Tolerance = usual_tolerance,
+) -> (Verdict, F64?) {
   balance = @balance(from_ms, to_ms, tolerance)
   (balance.verdict, balance.waiting_share)
 }
@@ -26,14 +23,14 @@ fn Line.judge(self, from_ms: Int, to_ms: Int, tolerance: Tolerance = usual) -> (
 // second never waits.
 fn with_a_huge_bundle() -> Line {
   var line = line_of(2)
-  line.cut_bodies(20, 1)
-  line.cut_bodies(1, 100)
+  cut_bodies(edit line, [1; 20])
+  cut_bodies(edit line, [100])
   line
 }
 
 // The order takes 21 s. One of the two operators waits in its first second, and one in its last.
 fn Line.sew_an_order_and_rest(edit self) {
-  @cut_bodies(20, 1)
+  cut_bodies(edit self, [1; 20])
   @run_for(hour_ms)
 }
 
@@ -42,7 +39,7 @@ test "a line that waits behind a huge bundle after its last handover is held up"
   line.run_until_idle()
   expect line.now_ms() == 220_000
   expect line.judge(0, 220_000) == (:held_up, 200.0 / 440.0)
-  expect line.judge(0, 220_000, Tolerance { ..usual, waiting_share: 0.5 })
+  expect line.judge(0, 220_000, Tolerance { ..usual_tolerance, waiting_share: 0.5 })
     == (:balanced, 200.0 / 440.0)
 }
 
@@ -52,7 +49,7 @@ test "a wait counts for its part inside the period, whether or not anyone takes 
   expect line.judge(2000, 21_000) == (:balanced, 0.0)
   expect line.judge(20_500, 21_500) == (:too_few_handovers, 0.25)
   expect line.judge(50_000, 60_000) == (:too_few_handovers, 0.5)
-  expect line.balance(50_000, 60_000, usual).boundaries.is_empty()
+  expect line.balance(50_000, 60_000, usual_tolerance).boundaries.is_empty()
 }
 
 test "a period only covers the time from 0 to the present" {
@@ -88,7 +85,7 @@ test "a period that's idle, empty, backward or still to come has no share" {
 
 test "a line of one operator has a share, but too few handovers" {
   var line = line_of(1)
-  line.cut_bodies(20, 1)
+  cut_bodies(edit line, [1; 20])
   line.run_until_idle()
   expect line.now_ms() == 40_000
   expect line.judge(0, 40_000) == (:too_few_handovers, 0.0)
