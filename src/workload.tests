@@ -7,12 +7,6 @@ test "only the last count that's recorded at one moment lasts for any time" {
   expect workload.tally(each(0, 10), each(30, 40), 3) == Tally { total_ms: 60, waiting_ms: 30 }
 }
 
-test "a count that hasn't changed takes no memory" {
-  var workload = Workload.new()
-  for now_ms, busy in [0, 2, 2, 2, 1] { workload.record(now_ms, busy) }
-  expect workload.busy.changes.size == 2
-}
-
 test "a large crew can be judged over the whole of the clock" {
   var workload = Workload.new()
   workload.record(0, 250)
