@@ -51,6 +51,15 @@ test "a plan that sews and joins each sleeve separately is refused for its secon
   expect route_of(operations[..3]) fails :never_joined(2)
 }
 
+test "work that's never joined is reported last, unless it comes after its part's join" {
+  lost = Operation { ..sew(:body), machine: 9 }
+  expect Route.new([sew(:collar), lost], machines(1, 0)) fails :unknown_machine(1)
+  expect Route.new(
+    [sew(:body), join(:collar, 1), sew(:collar), lost],
+    machines(1, 0),
+  ) fails :never_joined(2)
+}
+
 test "an operation needs a machine that exists" {
   operation = Operation { ..sew(:body), machine: each(-1, 2) }
   expect Route.new([operation], machines(2, 100)) fails :unknown_machine(0)

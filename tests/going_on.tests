@@ -4,15 +4,15 @@ import /sewline { Line, OperatorReport }
 import /src/ledger { Label, Lot }
 import /src/plan { Operation, Operator, Part, Percent, Plan }
 import /src/samples {
-  all_rounder, careless, hour_ms, inspect, join, per_garment, plan_of, sew, taking, trained_for,
-  usual_tolerance,
+  all_rounder, careless, cut_bodies, hour_ms, inspect, join, per_garment, plan_of, sew, taking,
+  trained_for, usual_tolerance,
 }
 import /src/scenarios { Delivery, Scenario, play, scenario }
 
-// Each operation takes a second, and so does the walk to the next.
-fn collars_partway(operators: [Operator]) -> Line {
+// Each operation takes a second, and so does a walk of 100 cm.
+fn collars_partway(operators: [Operator], gap_cm: Size = 100) -> Line {
   operations = [sew(:body), sew(:collar), sew(:body), join(:collar, 1)]
-  Line.new(plan_of(operations, operators, gap_cm: 100))
+  Line.new(plan_of(operations, operators, gap_cm))
 }
 
 // The bodies are bundles 0, 2 and 4.
@@ -53,6 +53,29 @@ test "she passes the bodies of other batches" {
   expect line.operators().map(report => (report.activity, report.operation, report.bundle else -1))
     == [(:walking, 2, 2), (:sewing, 2, 0)]
   expect line.accounts().map(account => account.now.piled) == [0, 1, 0, 0]
+}
+
+test "she passes the bodies of other sizes in her own batch" {
+  var line = collars_partway([all_rounder(4), trained_for([2, 3], 10)])
+  for size in [36, 38, 40] { line.cut(Lot { batch: 0, size }, :body, 1) }
+  line.cut(Lot { batch: 0, size: 40 }, :collar, 1)
+  line.run_for(5000)
+  expect line.operators().map(report => (report.activity, report.operation, report.bundle else -1))
+    == [(:walking, 2, 2), (:sewing, 2, 0)]
+  expect line.accounts().map(account => account.now.piled) == [0, 1, 0, 0]
+  expect line.piles()[2].ready == 1
+}
+
+test "she misses a body that someone earlier in the chain finishes in the same millisecond" {
+  var line = collars_partway([trained_for([0]), all_rounder(4), trained_for([2], 10)], gap_cm: 0)
+  cut_bodies(edit line, [1, 1, 1])
+  line.cut(Lot { batch: 1, size: 1 }, :collar, 1)
+  line.run_for(2000)
+
+  // The bodies are bundles 0 to 2, and operator 2 has the first.
+  expect line.operators()[1] is OperatorReport { activity: :sewing, operation: 0, .. }
+  expect line.operators().map(report => report.bundle) == [none, some(2), some(0)]
+  expect line.piles()[2].ready == 1
 }
 
 test "she carries on with a seam that was put back halfway" {

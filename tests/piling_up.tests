@@ -26,6 +26,24 @@ test growth_behind_a_slow_seam {
   6001, 0      => 0
 }
 
+// The bundle of 3 is put back at 1,400 ms, and is picked up again at 3,400.
+fn growth_around_a_take_off(from_ms: Int, to_ms: Int) -> Int {
+  var line = Line.new(plan_of([sew(:body)], [all_rounder(1), all_rounder(1)]))
+  cut_bodies(edit line, [3, 2])
+  line.run_for(1400)
+  line.take_off(1, 0)
+  line.run_until_idle()
+  expect line.now_ms() == 5000
+  line.balance(from_ms, to_ms, usual_tolerance).pile_growth
+}
+
+test growth_around_a_take_off {
+  0, 1400    => 0
+  0, 1401    => 3
+  1401, 3400 => 0
+  1401, 3401 => -3
+}
+
 // From hour 1, one operator feeds the long seam four times as fast as the other can sew it.
 fn buried_line() -> Line {
   operations = [taking(10_000, sew(:body)), taking(40_000, sew(:body))]

@@ -68,6 +68,22 @@ test "spares are taken in the order listed, and are taken before anyone has walk
   expect line.work() == [(500, 0), (0, 0), (0, 0)] and line.waits() == [500.0]
 }
 
+fn two_bundles_done(spares: [Int]) -> Line {
+  operations = [seam(spares), Operation { ..sew(:body), machine: 1 }]
+  var line = line_of(operations, [0, 100, 5000], [100, 100])
+  cut_bodies(edit line, [2, 2])
+  line.run_until_idle()
+  line
+}
+
+test "she walks to a free spare however far off it is, even if waiting would be quicker" {
+  expect two_bundles_done([]).now_ms() == 7000
+
+  line = two_bundles_done([2])
+  expect line.now_ms() == 103_000
+  expect line.operators().map(report => report.time.walking_ms) == [99_000, 99_000]
+}
+
 test "of two bundles that have machines, the one that's held later is taken over first" {
   var line = line_of([seam([1, 2])], [0, 0, 0], [200, 100, 100])
   cut_bodies(edit line, [1, 10, 10])

@@ -220,6 +220,42 @@ test "a seam that's left twice keeps the work of both who left it" {
   expect line.credits() == [[1], [0], [0]]
 }
 
+test "two seams that are left halfway each keep their own work" {
+  plan = Plan {
+    operations: [Operation { ..sew(:body), spares: [1] }],
+    machines: machines(2, 0),
+    operators: [all_rounder(1, 50), all_rounder(1), all_rounder(1, 200)],
+  }
+
+  var line = line_after(plan, [1, 1], 300)
+  for who in [2, 1] { line.take_off(who, 0) }
+  line.run_for(799)
+  expect line.finished_garments() == 0
+
+  line.run_for(1)
+  expect line.finished_garments() == 1
+
+  line.run_until_idle()
+  expect line.now_ms() == 2500 and line.credits() == [[2], [0], [0]] and line.handovers().is_empty()
+  expect line.machines().map(machine => (machine.working_ms, machine.pieces_credited))
+    == [(2500, 2), (300, 0)]
+}
+
+// Takes operator 1 off some operations in one millisecond. Returns the times of the handovers, and
+// the time when the line is idle.
+fn after_take_offs_from(operations: [Int]) -> (List<Int>, Int) {
+  plan = plan_of(List.filled(3, sew(:body)), [all_rounder(3), all_rounder(3)])
+  var line = line_after(plan, [2, 2], 2500)
+  for operation in operations { line.take_off(1, operation) }
+  line.run_until_idle()
+  (line.handovers().map(handover => handover.at_ms), line.now_ms())
+}
+
+test "she chooses again between two take-offs in one millisecond, so their order matters" {
+  expect after_take_offs_from([0, 1]) == ([6000, 8000], 10_000)
+  expect after_take_offs_from([1, 0]) == ([2500, 4000, 7500], 9500)
+}
+
 test "nobody leaves a pile to an operator who has been taken off it" {
   operators = [trained_for([0, 2]), trained_for([1]), trained_for([2])]
   var line = Line.new(plan_of(List.filled(3, sew(:body)), operators))
