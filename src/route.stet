@@ -19,6 +19,11 @@ pub type Route { pub readonly operations: List<Operation>, machines: List<Machin
       or any later in at..@operations.size { @operations[later].joins(operation.part) }
   }
 
+// Of several faults, it reports the first in this order:
+// 1. There's no work on bodies.
+// 2. For each operation in turn: its own machine, its spares, and if it's a join, what it joins and
+//    any work on that part after it.
+// 3. For each operation in turn: it works on a part that has no join at all.
 pub fn Route.new(operations: [Operation], machines: [Machine]) -> Route fails BadPlan {
   claim if succeeds { identical(result.operations[..], operations) }
   claim if succeeds { result.machines[..] == machines }
@@ -27,27 +32,36 @@ pub fn Route.new(operations: [Operation], machines: [Machine]) -> Route fails Ba
 
   if not operations.any(operation => operation.part == :body) { fail :no_body_operation }
   for at, operation in operations {
+    invariant every earlier in 0..at { has_sound_spares(operations[earlier], machines.size) }
+
     if not 0 <= operation.machine < machines.size { fail :unknown_machine(at) }
     check_spares(operation, at, machines.size)
-    if operation.task is :join(join) {
-      if operation.part != :body or join.part == :body { fail :not_joined_to_body(at) }
-      if operations[..at].any(earlier => earlier.joins(join.part)) { fail :joined_twice(at) }
-
-      // If work on the part follows and is joined again, it's that join which gets refused.
-      if operations[at..].find_where(later => later.part == join.part) is some(offset)
-          and not operations[at + offset + 1..].any(later => later.joins(join.part)) {
-        fail :never_joined(at + offset)
-      }
-    }
+    if operation.task is :join(join) { check_join(operations, at, join.part) }
   }
 
-  for at, operation in operations {
-    is_joined =
-      operation.part == :body or operations[at..].any(later => later.joins(operation.part))
-    if not is_joined { fail :never_joined(at) }
-  }
+  for at in 0..operations.size { check_gets_joined(operations, at) }
 
   Route { operations, machines }
+}
+
+fn check_join(operations: [Operation], at: Size, part: Part) fails BadPlan {
+  if operations[at].part != :body or part == :body { fail :not_joined_to_body(at) }
+  if operations[..at].any(earlier => earlier.joins(part)) { fail :joined_twice(at) }
+
+  // `Route.new`'s last pass would refuse more work on this part too. It's checked here so that it's
+  // reported in the join's turn, ahead of any later operation's faults. If that work is joined
+  // again, it passes, and the second join is refused.
+  for later in at + 1..operations.size {
+    if operations[later].part == part { return check_gets_joined(operations, later) }
+  }
+}
+
+// Refuses work on sleeves or collars that no later operation joins to a body.
+fn check_gets_joined(operations: [Operation], at: Size) fails BadPlan {
+  part = operations[at].part
+  if part != :body and not operations[at + 1..].any(later => later.joins(part)) {
+    fail :never_joined(at)
+  }
 }
 
 fn check_spares(operation: Operation, at: Size, machine_count: Size) fails BadPlan {
