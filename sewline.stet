@@ -4,7 +4,7 @@ import ./src/accounts { Account, accounts_of, is_right, total }
 import ./src/balance { Balance, Handover, Tolerance, balance_of, has_settled }
 import ./src/brigade { Brigade }
 import ./src/crew { BadTakeOff, speed_after, speed_per_percent }
-import ./src/floor { BadCut, Pile, pieces_in }
+import ./src/floor { BadCut, Pile, pieces_in_piles }
 import ./src/ledger { Label, Lot }
 import ./src/plan { BadPlan, Part, Plan }
 import ./src/quality { Defect }
@@ -54,10 +54,12 @@ pub type Line { brigade: Brigade }
   // **No piece lost.** Only the planner's cuts add to what has to be accounted for.
   claim every method except [cut] { identical(cut_counts(self), cut_counts(old self)) }
   // **The waiting share agrees with the timesheets.** The workload that it comes from does so at
-  // every moment, and what it says of the past never changes.
+  // every moment.
   claim @brigade.fits_timesheets()
-  // **A judgment stands.** The same goes for the piles' history.
+  // **The pile growth agrees with the piles.** The history that it comes from does so at every
+  // moment.
   claim @brigade.fits_piles()
+  // **A judgment stands.** What the workload and the piles' history say of the past never changes.
   claim every method { @brigade.extends(old @brigade) }
   // **Nobody waits for a machine while one that her bundle's operation may use is free.**
   claim @brigade.wastes_no_machine()
@@ -178,7 +180,7 @@ export fn Line.accounts(self) -> List<Account> {
 
 // Returns the work that waits in front of each operation. It's valid until the line next changes.
 export fn Line.piles(self) -> [Pile] {
-  claim pieces_in(result) == @brigade.pile_history.count_at(@brigade.now_ms)
+  claim pieces_in_piles(result) == @brigade.pile_history.count_at(@brigade.now_ms)
 
   @brigade.floor.piles
 }

@@ -26,14 +26,15 @@ pub spec fn total(now: Whereabouts) -> Int {
 
 // This leaves out the pieces in hand, since the total settles those.
 pub spec fn is_right(now: Whereabouts, bundles: [Bundle], label: Label) -> Bool {
-  now.not_started == pieces_in(:cut, bundles, label) + pieces_in(:cut_unmatched, bundles, label)
-    and now.piled == pieces_in(:piled, bundles, label)
-    and now.unmatched == pieces_in(:unmatched, bundles, label)
-    and now.joined == pieces_in(:joined, bundles, label)
-    and now.finished == pieces_in(:finished, bundles, label)
+  now.not_started
+      == pieces_placed(:cut, bundles, label) + pieces_placed(:cut_unmatched, bundles, label)
+    and now.piled == pieces_placed(:piled, bundles, label)
+    and now.unmatched == pieces_placed(:unmatched, bundles, label)
+    and now.joined == pieces_placed(:joined, bundles, label)
+    and now.finished == pieces_placed(:finished, bundles, label)
 }
 
-spec fn pieces_in(place: Place, bundles: [Bundle], label: Label) -> Int {
+spec fn pieces_placed(place: Place, bundles: [Bundle], label: Label) -> Int {
   bundles.sum(bundle => if bundle.place == place { pieces_with(bundle, label) } else { 0 })
 }
 

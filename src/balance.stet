@@ -1,4 +1,5 @@
-// Where along the line bundles change hands, and whether those points have settled.
+// Judges whether a line balanced itself in some period. The verdict weighs three things: how far
+// the handover points moved, how much the operators waited, and how much the piles grew.
 
 import ./ledger { BundleId }
 import ./plan { Share }
@@ -32,10 +33,11 @@ pub data Boundary {
   mean_shift: F64,
 }
 
-pub type Pieces = Int where it >= 0
+// The pieces that all the piles together may gain in a period.
+pub type GrowthLimit = Int where it >= 0
 
 // The most that a line may have of each and still be called balanced.
-pub data Tolerance { mean_shift: Share, waiting_share: Share, pile_growth: Pieces }
+pub data Tolerance { mean_shift: Share, waiting_share: Share, pile_growth: GrowthLimit }
 
 // With `too_few_handovers`, some operator after the first took over less than twice, or the line
 // has just one.

@@ -4,7 +4,7 @@
 
 import ./balance { Handover, WorkScale }
 import ./crew { BadTakeOff, Crew, speed_after, speed_per_percent }
-import ./floor { BadCut, Floor, pieces_in }
+import ./floor { BadCut, Floor, pieces_in_piles }
 import ./history { History }
 import ./ledger { Bundle, BundleId, Fault, Label, Ledger }
 import ./plan { BadPlan, Plan, WalkingSpeed }
@@ -116,7 +116,7 @@ pub spec fn Brigade.fits_timesheets(self) -> Bool {
 pub spec fn Brigade.fits_piles(self) -> Bool {
   every ms: Int {
     (ms >= 0 or @pile_history.count_at(ms) == 0)
-      and (ms < @now_ms or @pile_history.count_at(ms) == pieces_in(@floor.piles))
+      and (ms < @now_ms or @pile_history.count_at(ms) == pieces_in_piles(@floor.piles))
   }
 }
 
@@ -326,7 +326,7 @@ fn Brigade.make_moves(edit self) {
   claim @workload.busy_ms(0, @now_ms) == (old @workload).busy_ms(0, @now_ms)
   claim @wastes_no_machine() and @has_records_of(old self)
   claim every ms: Int {
-    ms < @now_ms or @pile_history.count_at(ms) == pieces_in(@floor.piles)
+    ms < @now_ms or @pile_history.count_at(ms) == pieces_in_piles(@floor.piles)
   }
 
   @announce_arrivals()

@@ -22,7 +22,7 @@ pub data Pile {
   peak: Size = 0,
 }
 
-pub spec fn pieces_in(piles: [Pile]) -> Int { piles.sum(pile => pile.ready + pile.unmatched) }
+pub spec fn pieces_in_piles(piles: [Pile]) -> Int { piles.sum(pile => pile.ready + pile.unmatched) }
 
 // Cut bundles of a part that begins partway along the line. They're held back until the operation
 // before theirs has done pieces of the same lot, so that the parts of a garment keep in step.
@@ -192,7 +192,7 @@ pub fn Floor.pass_on(edit self, id: BundleId, operator: Size) -> BundleId? {
 // on doesn't count as having waited. Returns the pieces in all the piles, since a second pass over
 // them would slow a long line down.
 pub fn Floor.record_peaks(edit self) -> Size {
-  claim result == pieces_in(@piles)
+  claim result == pieces_in_piles(@piles)
 
   var total = 0
   for edit pile in @piles {

@@ -11,7 +11,7 @@ pub type WalkingSpeed = Int where 1 <= it <= 1_000_000
 pub type PerGarment = Int where 1 <= it <= 100
 pub type Percent = Int where 1 <= it <= 10_000
 pub type Share = F64 where 0.0 <= it <= 1.0
-pub type PieceCount = Int where 0 <= it <= 1_000_000_000
+pub type PieceCount = Int where 0 <= it <= 1_000_000_000  // The pieces sewn as practice.
 
 // A machine or a table, which one operator can use at a time. Several operations may share it.
 pub data Machine {
