@@ -3,6 +3,7 @@
 // jumps from the end of one activity to the next, in whole milliseconds.
 
 import ./balance { Handover, WorkScale }
+import ./choice { choose_onward, choose_opening, machine_for }
 import ./crew { BadTakeOff, Crew, speed_after, speed_per_percent }
 import ./floor { BadCut, Floor, pieces_in_piles }
 import ./history { History }
@@ -183,9 +184,6 @@ spec fn own_speed(ledger: Ledger, who: Size, at: Size) -> Int {
   gap = 100 * (skill.best_speed_percent - skill.speed_percent)
   100 * skill.speed_percent + gap * pieces / max(1, pieces + skill.pieces_to_halfway)
 }
-
-// Work that an empty-handed operator could go to. With no holder, it's on the operation's pile.
-type Opening { operation: Size, holder: Size? }
 
 pub fn Brigade.new(plan: Plan) -> Brigade fails BadPlan {
   claim if succeeds {
@@ -371,12 +369,12 @@ fn Brigade.make_move(edit self, who: Size) -> Bool {
   }
 
   if @is_out_of_work[who] { return false }
-  opening = @choose_opening(who) else {
+  opening = choose_opening(who, @workers, @floor) else {
     @is_out_of_work[who] = true
     return false
   }
 
-  machine = @machine_for(opening)
+  machine = machine_for(opening, @workers, @floor)
   if not @workers[who].is_at(opening.operation, machine) {
     return @walk(who, opening.operation, machine)
   }
@@ -409,52 +407,6 @@ fn Brigade.seek_machine(edit self, who: Size, job: Job) -> Bool {
   @workers[who].job = Job { ..job, has_machine: true }
   @usage.machines[machine].operator = who
   true
-}
-
-// Returns the machine that an opening's bundle has, or else its operation's own.
-fn Brigade.machine_for(self, opening: Opening) -> Size {
-  if opening.holder is some(holder) and @workers[holder].job?.has_machine == true {
-    return @workers[holder].machine
-  }
-
-  @floor.ledger.route.own_machine(opening.operation)
-}
-
-// Chooses the furthest-along work that she's trained for, on a pile or with someone earlier in the
-// chain. She leaves the piles ahead of her to those later in the chain, unless none of them is
-// trained for one, or she has nothing else to do.
-fn Brigade.choose_opening(self, who: Size) -> Opening? {
-  claim if result?.holder is some(holder) { holder < who }
-  claim if result is some(opening) { @floor.ledger.crew.is_trained(who, opening.operation) }
-
-  crew = @floor.ledger.crew
-  takeover = @furthest_takeover(who)
-  var nearest_ahead: Opening? = none
-  for operation in reverse 0..@floor.ledger.route.end() {
-    if takeover?.operation == operation { return takeover }
-    if not (@floor.has_work(operation) and crew.is_trained(who, operation)) { continue }
-
-    pile = Opening { operation, holder: none }
-    if operation <= @workers[who].at or crew.last_trained(operation) == who { return pile }
-    nearest_ahead = pile
-  }
-
-  nearest_ahead
-}
-
-// Of two operators at one operation, one who has a machine is further along, or else the later.
-fn Brigade.furthest_takeover(self, who: Size) -> Opening? {
-  var furthest: Opening? = none, furthest_place = (0, false)
-  for holder in 0..who {
-    job = @workers[holder].job else continue
-    operation = @bundle_of(job).station()
-    place = (operation, job.has_machine)
-    if @floor.ledger.crew.is_trained(who, operation) and place >= furthest_place {
-      (furthest, furthest_place) = (Opening { operation, holder }, place)
-    }
-  }
-
-  furthest
 }
 
 fn Brigade.walk(edit self, who: Size, operation: Size, machine: Size) -> Bool {
@@ -587,7 +539,11 @@ fn Brigade.end_activity(edit self, who: Size) {
   @usage.machines[@workers[who].machine].operator = none
   if activity == :repairing { return @floor.finish_repair(job.bundle) }
 
-  @workers[who].job = @floor.pass_on(job.bundle, who).map(next => job_for(next, edit @left_seams))
+  if @floor.pass_on(job.bundle) is some(onward)
+      and choose_onward(who, onward, @floor) is some(ticket) {
+    @workers[who].job = job_for(@floor.pick_up_at(onward.operation, ticket, who), edit @left_seams)
+  }
+
   if @bundle_of(job).place == :finished {
     @quality.record_escapes(@floor.ledger.route, @floor.ledger.bundles[job.bundle], @now_ms)
   }

@@ -99,40 +99,6 @@ test "the only operator who is trained for a pile ahead sees to it before she st
   expect brigade.floor.ledger.credits[2][0] >= 8
 }
 
-// Sets a new bundle down at an operation, without any time passing. Operator 0 takes it there.
-fn Brigade.pile_at(edit self, operation: Size) {
-  @floor.cut(Label { lot: Lot { batch: 1, size: 1 }, part: :body }, 1)
-  for at in 0..operation {
-    id = @floor.pick_up(at, 0)
-    @floor.finish_piece(id)
-    expect @floor.pass_on(id, @workers.size) is none  // Nobody of that number can carry it on.
-  }
-}
-
-test "an operator with nothing else to do goes to the nearest pile ahead of her" {
-  var brigade = Brigade.new(plan_of(seams(4), [all_rounder(4), all_rounder(4)]))
-  for operation in [3, 2] { brigade.pile_at(operation) }
-  expect brigade.choose_opening(0) == Opening { operation: 2, holder: none }
-  expect brigade.choose_opening(1) == Opening { operation: 3, holder: none }
-
-  brigade.pile_at(0)
-  expect brigade.choose_opening(0) == Opening { operation: 0, holder: none }
-}
-
-test "at one operation, she relieves whoever has the machine, or else the later in the chain" {
-  var brigade = Brigade.new(plan_of(seams(1), List.filled(3, all_rounder(1))))
-  for _ in 0..3 { brigade.pile_at(0) }
-
-  (at_machine, relieved) = each((some(0), 0), (some(1), 1), (none, 1))
-  for who in 0..2 {
-    bundle = brigade.floor.pick_up(0, who)
-    brigade.workers[who].job = Job { bundle, has_machine: who == at_machine }
-  }
-
-  // The third bundle is still on the pile, and comes after both of theirs.
-  expect brigade.choose_opening(2) == Opening { operation: 0, holder: relieved }
-}
-
 test "two operations on one machine take turns" {
   shared_machine = Plan {
     ..plan_of(seams(2), [all_rounder(2), all_rounder(2)]),

@@ -36,6 +36,15 @@ type Supply {
 // What waits at one join for one lot, in the order in which it came.
 type Meeting { bodies: Deque<BundleId> = Deque(), parts: Deque<BundleId> = Deque() }
 
+// What a finished bundle has led to at the very next operation.
+pub data Onward {
+  operation: Size,
+  lot: Lot,
+  // The first bundle that it made ready there, if any. That may be the same bundle, bodies that it
+  // was matched with, or a cut bundle that it called for.
+  new_work: Ticket?,
+}
+
 pub type Floor {
   pub readonly ledger: Ledger,
   pub readonly piles: List<Pile>,
@@ -78,30 +87,31 @@ pub fn Floor.has_work(self, operation: Size) -> Bool { not @queues[operation].is
 // straight on counts too, since someone could take it over.
 pub fn Floor.next_arrival(edit self) -> Size? { @arrivals.pop() }
 
+// Returns the first bundle of a lot that waits for an operation which comes back to its part.
+pub fn Floor.first_of(self, operation: Size, lot: Lot) -> Ticket? {
+  @queues[operation].first_of(lot)
+}
+
 // Gives the first bundle that waits for an operation to an operator who is trained for it.
 pub fn Floor.pick_up(edit self, operation: Size, operator: Size) -> BundleId {
   @pick_up_at(operation, @queues[operation].front, operator)
-    else panic("she chose a pile of work that she's trained for")
 }
 
-fn Floor.pick_up_at(edit self, operation: Size, ticket: Ticket, operator: Size) -> BundleId? {
+// Does the same for the bundle with this ticket.
+pub fn Floor.pick_up_at(edit self, operation: Size, ticket: Ticket, operator: Size) -> BundleId {
   spec before = old @ledger.bundles
-  claim if result is some(id) {
-    id < before.size
-      and not is_held(before, id)
-      and @ledger.bundles
-        == before.with_item_at(id, Bundle { ..before[id], place: :held(operator) })
-  } else {
-    @ledger.bundles == before
-  }
+  claim result < before.size
+    and not is_held(before, result)
+    and @ledger.bundles
+      == before.with_item_at(result, Bundle { ..before[result], place: :held(operator) })
 
-  id = try @queues[operation].get(ticket)
-  if @ledger.bundles[id].place is :held(_) { panic("a bundle leaves its pile when it's picked up") }
-  was_piled = @ledger.bundles[id].place == :piled
-  if not @ledger.hand_to(id, operator) { return none }
+  id = @queues[operation].get(ticket) else panic("she chose a bundle that's on the pile")
+  bundle = @ledger.bundles[id]
+  if bundle.place is :held(_) { panic("a bundle leaves its pile when it's picked up") }
 
-  @queues[operation].remove(ticket, @ledger.bundles[id].label.lot)
-  if was_piled { @piles[operation].ready -= @ledger.bundles[id].pieces.size }
+  @queues[operation].remove(ticket, bundle.label.lot)
+  if bundle.place == :piled { @piles[operation].ready -= bundle.pieces.size }
+  if not @ledger.hand_to(id, operator) { panic("she chose work that she's trained for") }
   id
 }
 
@@ -147,45 +157,31 @@ fn Floor.expedite(edit self, id: BundleId) {
   if bundle.place == :piled { @piles[station].ready += bundle.pieces.size }
 }
 
-// Sends on a bundle that has had its operation, and returns the one that the operator goes on with
-// at the very next operation, if she's trained for it. That's the work which her bundle has just
-// made there. Where the line comes back to another part, it's the first bundle of her lot that
-// waits.
-pub fn Floor.pass_on(edit self, id: BundleId, operator: Size) -> BundleId? {
+// Sends on a bundle that has had its operation. Returns none if that was the last operation, or if
+// an inspection sent back every piece.
+pub fn Floor.pass_on(edit self, id: BundleId) -> Onward? {
   claim (old @ledger.bundles).size <= @ledger.bundles.size
   claim every other, bundle in old @ledger.bundles {
     other == id or bundle.place is not :held(_) or @ledger.bundles[other] == bundle
   }
 
   claim every other, bundle in @ledger.bundles {
-    if bundle.place is :held(_) {
-      result == other or (other != id and is_held(old @ledger.bundles, other))
-    }
-  }
-
-  claim if result is some(next) {
-    next < @ledger.bundles.size and @ledger.bundles[next].place == :held(operator)
+    if bundle.place is :held(_) { other != id and is_held(old @ledger.bundles, other) }
   }
 
   lot = @ledger.bundles[id].label.lot
   count = @ledger.bundles[id].pieces.size
   following = @ledger.bundles[id].next + 1
   @ledger.set_down(id)
-
-  // An inspection may have sent back every piece.
   if count == 0 or following == @ledger.route.end() { return none }
 
-  first_new = @queues[following].back()
+  // Any work that this makes joins the back of the queue, whether it's delivered, matched or called
+  // for. So if the queue grows, the first of that work is where the queue used to end.
+  old_end = @queues[following].back()
   @deliver(id)
   if @ledger.route.begins_part(following) { @call_for(lot, following, count) }
-
-  ticket = if @ledger.route.resumes_part(following) {
-    try @queues[following].first_of(lot)
-  } else {
-    first_new
-  }
-
-  @pick_up_at(following, ticket, operator)
+  has_grown = @queues[following].back() > old_end
+  Onward { operation: following, lot, new_work: if has_grown { old_end } else { none } }
 }
 
 // Call this once the operators have made their moves, so that a bundle which is carried straight

@@ -1,3 +1,4 @@
+import ./choice { choose_onward }
 import ./crew { Crew }
 import ./plan { Operation, Part }
 import ./samples { all_rounder, inspect, join, route_of, sew, shirt, trained_for }
@@ -10,9 +11,11 @@ fn floor_for(operations: [Operation]) -> Floor {
 
 fn label(batch: Int, part: Part) -> Label { Label { lot: Lot { batch, size: 40 }, part } }
 
+// Finishes a bundle, and returns the one that the operator goes on with.
 fn Floor.work_through(edit self, id: BundleId, operator: Size = 0) -> BundleId? {
   for _ in 0..@ledger.bundles[id].pieces.size { @finish_piece(id) }
-  @pass_on(id, operator)
+  onward = try @pass_on(id)
+  @pick_up_at(onward.operation, try choose_onward(operator, onward, self), operator)
 }
 
 // Has operator 0 go as far as she can from a pile, and returns the bundle's label at each step.
@@ -74,13 +77,24 @@ test "a bundle is left on the pile of an operation that its holder isn't trained
   expect floor.piles[1] == Pile { ready: 4, peak: 7 }
 }
 
+test "a finished bundle only names new work if it made some at the very next operation" {
+  var floor = floor_for([sew(:body), join(:sleeve, 2)])
+  floor.cut(label(1, :sleeve), 4)
+  for new_work in [some(0), some(1), none] {
+    floor.cut(label(1, :body), 1)
+    id = floor.pick_up(0, 0)
+    floor.finish_piece(id)
+    expect floor.pass_on(id) == Onward { operation: 1, lot: label(1, :body).lot, new_work }
+  }
+}
+
 test "a returned piece goes to the front of the pile for its repair, and then of its inspection's" {
   var floor = floor_for([sew(:body), inspect(:body)])
   for _ in 0..3 { floor.cut(label(1, :body), 1) }
   for _ in 0..2 {
     id = floor.pick_up(0, 1)
     floor.finish_piece(id, Fault { operation: 0, operator: 1, made_at_ms: 0 })
-    expect floor.pass_on(id, 1) is none
+    expect floor.pass_on(id) is some(onward) and choose_onward(1, onward, floor) is none
   }
 
   // Bundle 2 waits to be sewn and bundle 1 to be inspected. The returned piece becomes bundle 3.
