@@ -4,8 +4,9 @@ import ./src/accounts { Account, accounts_of, is_right, total }
 import ./src/balance { Balance, Handover, Tolerance, balance_of, has_settled }
 import ./src/brigade { Brigade }
 import ./src/crew { BadTakeOff, speed_after, speed_per_percent }
-import ./src/floor { BadCut, Pile, pieces_in_piles }
+import ./src/floor { BadCut }
 import ./src/ledger { Label, Lot }
+import ./src/piles { Pile, pieces_in_piles }
 import ./src/plan { BadPlan, Part, Plan }
 import ./src/quality { Defect }
 import ./src/usage { MachineReport, OperationReport }
@@ -182,7 +183,7 @@ export fn Line.accounts(self) -> List<Account> {
 export fn Line.piles(self) -> [Pile] {
   claim pieces_in_piles(result) == @brigade.pile_history.count_at(@brigade.now_ms)
 
-  @brigade.floor.piles
+  @brigade.floor.piles.counts
 }
 
 // Returns every handover so far, oldest first. It's valid until the line next changes.

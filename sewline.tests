@@ -1,5 +1,5 @@
 import ./src/accounts { Whereabouts }
-import ./src/floor { Pile }
+import ./src/piles { Pile }
 import ./src/samples { all_rounder, join, machines, plan_of, sew, shirt }
 
 fn Line.cut_shirts(edit self, lot: Lot, count: Int) {

@@ -5,9 +5,10 @@
 import ./balance { Handover, WorkScale }
 import ./choice { choose_onward, choose_opening, machine_for }
 import ./crew { BadTakeOff, Crew, speed_after, speed_per_percent }
-import ./floor { BadCut, Floor, pieces_in_piles }
+import ./floor { BadCut, Floor }
 import ./history { History }
 import ./ledger { Bundle, BundleId, Fault, Label, Ledger }
+import ./piles { pieces_in_piles }
 import ./plan { BadPlan, Plan, WalkingSpeed }
 import ./quality { Quality }
 import ./route { Route }
@@ -117,7 +118,7 @@ pub spec fn Brigade.fits_timesheets(self) -> Bool {
 pub spec fn Brigade.fits_piles(self) -> Bool {
   every ms: Int {
     (ms >= 0 or @pile_history.count_at(ms) == 0)
-      and (ms < @now_ms or @pile_history.count_at(ms) == pieces_in_piles(@floor.piles))
+      and (ms < @now_ms or @pile_history.count_at(ms) == pieces_in_piles(@floor.piles.counts))
   }
 }
 
@@ -304,7 +305,7 @@ fn Brigade.step_to(edit self, moment: Int) {
       and @floor.ledger.bundles.size >= bundle_count
     invariant is_anyone_free
       or @floor.ledger.bundles.size > bundle_count
-      or @floor.piles == before.floor.piles
+      or @floor.piles.counts == before.floor.piles.counts
     invariant if before.wastes_no_machine() { is_anyone_free or @wastes_no_machine() }
 
     if @workers[who].until_ms != moment { continue }
@@ -324,7 +325,7 @@ fn Brigade.make_moves(edit self) {
   claim @workload.busy_ms(0, @now_ms) == (old @workload).busy_ms(0, @now_ms)
   claim @wastes_no_machine() and @has_records_of(old self)
   claim every ms: Int {
-    ms < @now_ms or @pile_history.count_at(ms) == pieces_in_piles(@floor.piles)
+    ms < @now_ms or @pile_history.count_at(ms) == pieces_in_piles(@floor.piles.counts)
   }
 
   @announce_arrivals()
@@ -341,7 +342,7 @@ fn Brigade.make_moves(edit self) {
     }
   }
 
-  piled_pieces = @floor.record_peaks()
+  piled_pieces = @floor.add_up_and_record_peaks()
   @pile_history.record(@now_ms, piled_pieces)
   @workload.record(@now_ms, @workers.count(worker => worker.activity != :waiting))
 }
@@ -520,7 +521,7 @@ fn Brigade.end_activity(edit self, who: Size) {
   spec bundle_count = (old @floor.ledger.bundles).size
   claim @floor.ledger.bundles.size >= bundle_count
   claim if @workers[who].activity != :waiting and @floor.ledger.bundles.size == bundle_count {
-    @floor.piles == old @floor.piles
+    @floor.piles.counts == old @floor.piles.counts
   }
 
   activity = @workers[who].activity

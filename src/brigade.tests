@@ -90,7 +90,7 @@ test "an operator waits until her neighbor reaches work that she's trained for" 
 
 test "work piles up in front of a slow specialist" {
   brigade = finished(plan_of(seams(2), [trained_for([0]), trained_for([1], 25)]), [1; 9])
-  expect brigade.floor.piles[1].peak == 6 and brigade.now_ms == 37_000
+  expect brigade.floor.piles.counts[1].peak == 6 and brigade.now_ms == 37_000
 }
 
 test "the only operator who is trained for a pile ahead sees to it before she starts more" {
@@ -139,7 +139,7 @@ test "at every moment, each operator has her own bundle and machine, and is trai
 
 test "at every moment, the piles agree with the ledger" (seed: Int) {
   _ = play(scenario(seed), brigade => {
-    for at, pile in brigade.floor.piles {
+    for at, pile in brigade.floor.piles.counts {
       here = brigade.floor.ledger.bundles.filter(bundle => bundle.station() == at)
       expect pile.ready
         == here.sum(bundle => if bundle.place == :piled { bundle.pieces.size } else { 0 })

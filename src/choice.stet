@@ -12,7 +12,7 @@ import ./worker { Worker }
 pub fn choose_onward(who: Size, onward: Onward, floor: Floor) -> Ticket? {
   if not floor.ledger.crew.is_trained(who, onward.operation) { return none }
   if floor.ledger.route.resumes_part(onward.operation) {
-    floor.first_of(onward.operation, onward.lot)
+    floor.piles.queues[onward.operation].first_of(onward.lot)
   } else {
     onward.new_work
   }
@@ -33,7 +33,7 @@ pub fn choose_opening(who: Size, workers: [Worker], floor: Floor) -> Opening? {
   var nearest_ahead: Opening? = none
   for operation in reverse 0..floor.ledger.route.end() {
     if takeover?.operation == operation { return takeover }
-    if not (floor.has_work(operation) and crew.is_trained(who, operation)) { continue }
+    if not (floor.piles.has_work(operation) and crew.is_trained(who, operation)) { continue }
 
     pile = Opening { operation, holder: none }
     if operation <= workers[who].at or crew.last_trained(operation) == who { return pile }

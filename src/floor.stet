@@ -1,28 +1,16 @@
-// The piles between the machines. This moves bundles from one to the next, brings matching parts
-// together at the joins, and decides when a cut bundle may be started.
+// Moves bundles from one pile to the next, brings matching parts together at the joins, and decides
+// when a cut bundle may be started.
 
 import ./ledger {
   Bundle, BundleId, Fault, Label, Ledger, Lot, holds_none_for, is_held, is_own_fault,
   leaves_held_alone,
 }
-import ./queue { Queue, Ticket }
+import ./piles { Piles }
+import ./queue { Ticket }
 
 export const max_bundle_pieces = 1_000_000
 
 pub type BadCut = bad_count | part_not_in_style
-
-// The work that waits in front of an operation, in pieces. It leaves out bundles that are only cut,
-// even at a join, until they're bodies that have been matched with parts that have had work.
-pub data Pile {
-  // Ready for an operator.
-  ready: Size = 0,
-  // Bodies and parts that wait for the rest of their lot, if the operation is a join.
-  unmatched: Size = 0,
-  // The most that has waited here at once, of both kinds together.
-  peak: Size = 0,
-}
-
-pub spec fn pieces_in_piles(piles: [Pile]) -> Int { piles.sum(pile => pile.ready + pile.unmatched) }
 
 // Cut bundles of a part that begins partway along the line. They're held back until the operation
 // before theirs has done pieces of the same lot, so that the parts of a garment keep in step.
@@ -47,20 +35,12 @@ pub data Onward {
 
 pub type Floor {
   pub readonly ledger: Ledger,
-  pub readonly piles: List<Pile>,
-  // For each operation, the bundles that an operator could pick up, in the order that she would.
-  queues: List<Queue>,
-  // The operation of each bundle that has joined a queue, until the operators have heard of it.
-  arrivals: List<Size> = [],
+  pub readonly piles: Piles,
   supplies: Map<Label, Supply> = Map(),
   meetings: Map<(Lot, Size), Meeting> = Map(),
 }
 
-pub fn Floor.new(take ledger: Ledger) -> Floor {
-  count = ledger.route.end()
-  queues = List.filled_by(count, at => Queue.new(finds_lots: ledger.route.resumes_part(at)))
-  Floor { ledger, piles: List.filled(count, Pile {}), queues }
-}
+pub fn Floor.new(take ledger: Ledger) -> Floor { Floor { piles: Piles.new(ledger.route), ledger } }
 
 // Adds a newly cut bundle.
 pub fn Floor.cut(edit self, label: Label, count: Int) fails BadCut {
@@ -81,20 +61,13 @@ pub fn Floor.cut(edit self, label: Label, count: Int) fails BadCut {
   }
 }
 
-pub fn Floor.has_work(self, operation: Size) -> Bool { not @queues[operation].is_empty() }
+pub fn Floor.next_arrival(edit self) -> Size? { @piles.next_arrival() }
 
-// Returns an operation that has been brought a bundle, once for each time. A bundle that's carried
-// straight on counts too, since someone could take it over.
-pub fn Floor.next_arrival(edit self) -> Size? { @arrivals.pop() }
-
-// Returns the first bundle of a lot that waits for an operation which comes back to its part.
-pub fn Floor.first_of(self, operation: Size, lot: Lot) -> Ticket? {
-  @queues[operation].first_of(lot)
-}
+pub fn Floor.add_up_and_record_peaks(edit self) -> Size { @piles.add_up_and_record_peaks() }
 
 // Gives the first bundle that waits for an operation to an operator who is trained for it.
 pub fn Floor.pick_up(edit self, operation: Size, operator: Size) -> BundleId {
-  @pick_up_at(operation, @queues[operation].front, operator)
+  @pick_up_at(operation, @piles.queues[operation].front, operator)
 }
 
 // Does the same for the bundle with this ticket.
@@ -105,12 +78,11 @@ pub fn Floor.pick_up_at(edit self, operation: Size, ticket: Ticket, operator: Si
     and @ledger.bundles
       == before.with_item_at(result, Bundle { ..before[result], place: :held(operator) })
 
-  id = @queues[operation].get(ticket) else panic("she chose a bundle that's on the pile")
+  id = @piles.queues[operation].get(ticket) else panic("she chose a bundle that's on the pile")
   bundle = @ledger.bundles[id]
   if bundle.place is :held(_) { panic("a bundle leaves its pile when it's picked up") }
 
-  @queues[operation].remove(ticket, bundle.label.lot)
-  if bundle.place == :piled { @piles[operation].ready -= bundle.pieces.size }
+  @piles.remove(operation, ticket, bundle)
   if not @ledger.hand_to(id, operator) { panic("she chose work that she's trained for") }
   id
 }
@@ -127,34 +99,26 @@ pub fn Floor.finish_piece(edit self, id: BundleId, fault: Fault? = none) {
 }
 
 pub fn Floor.send_back(edit self, id: BundleId, is_found: [Bool]) {
-  @expedite(@ledger.send_back(id, is_found))
+  returned = @ledger.send_back(id, is_found)
+  @piles.add(returned, @ledger.bundles[returned], :front)
 }
 
 pub fn Floor.finish_repair(edit self, id: BundleId) {
   @ledger.finish_repair(id)
-  @expedite(id)
+  @piles.add(id, @ledger.bundles[id], :front)
 }
 
 // Returns a bundle that someone holds to its pile. `is_mid_seam` says whether its next piece has
 // had some work.
 pub fn Floor.put_back(edit self, id: BundleId, is_mid_seam: Bool) {
   @ledger.put_back(id, is_mid_seam)
-  @expedite(id)
+  @piles.add(id, @ledger.bundles[id], :front)
 }
 
 pub fn Floor.take_off(edit self, operator: Size, operation: Size) {
   proved require holds_none_for(operator, operation, @ledger.bundles)
 
   @ledger.take_off(operator, operation)
-}
-
-// What's returned goes to the front of its pile, since it has already had its turn.
-fn Floor.expedite(edit self, id: BundleId) {
-  bundle = @ledger.bundles[id]
-  station = bundle.station()
-  @queues[station].push_front(id, bundle.label.lot)
-  @arrivals.push(station)
-  if bundle.place == :piled { @piles[station].ready += bundle.pieces.size }
 }
 
 // Sends on a bundle that has had its operation. Returns none if that was the last operation, or if
@@ -177,27 +141,11 @@ pub fn Floor.pass_on(edit self, id: BundleId) -> Onward? {
 
   // Any work that this makes joins the back of the queue, whether it's delivered, matched or called
   // for. So if the queue grows, the first of that work is where the queue used to end.
-  old_end = @queues[following].back()
+  old_end = @piles.queues[following].back()
   @deliver(id)
   if @ledger.route.begins_part(following) { @call_for(lot, following, count) }
-  has_grown = @queues[following].back() > old_end
+  has_grown = @piles.queues[following].back() > old_end
   Onward { operation: following, lot, new_work: if has_grown { old_end } else { none } }
-}
-
-// Call this once the operators have made their moves, so that a bundle which is carried straight
-// on doesn't count as having waited. Returns the pieces in all the piles, since a second pass over
-// them would slow a long line down.
-pub fn Floor.record_peaks(edit self) -> Size {
-  claim result == pieces_in_piles(@piles)
-
-  var total = 0
-  for edit pile in @piles {
-    pieces = pile.ready + pile.unmatched
-    if pieces > pile.peak { pile.peak = pieces }
-    total += pieces
-  }
-
-  total
 }
 
 // Puts a bundle that nobody holds where the ledger says that it belongs.
@@ -206,11 +154,7 @@ fn Floor.deliver(edit self, id: BundleId) {
 
   bundle = @ledger.bundles[id]
   match bundle.place {
-    :cut | :piled => {
-      @queues[bundle.next].push_back(id, bundle.label.lot)
-      @arrivals.push(bundle.next)
-      if bundle.place == :piled { @piles[bundle.next].ready += bundle.pieces.size }
-    }
+    :cut | :piled => @piles.add(id, bundle, :back)
     :cut_unmatched | :unmatched => @meet(id)
     :joined | :finished => {}
     :held(_) => panic("a bundle is set down before it's delivered")
@@ -225,7 +169,7 @@ fn Floor.meet(edit self, id: BundleId) {
   at = bundle.next
   :join(join) = @ledger.route.operations[at].task else panic("an unmatched bundle is at a join")
   key = (bundle.label.lot, at)
-  @piles[at].unmatched += unmatched_work(bundle)
+  @piles.add_unmatched(at, unmatched_work(bundle))
 
   edit meeting = @meetings.get_or_insert(key, Meeting {})
   if bundle.label.part == :body {
@@ -244,11 +188,8 @@ fn Floor.meet(edit self, id: BundleId) {
     if matched == bodies { meeting.bodies.pop_front() }
 
     work_left = unmatched_work(@ledger.bundles[bodies]) + unmatched_work(@ledger.bundles[parts])
-    @piles[at].unmatched -= work_before - work_left
-    garments = @ledger.bundles[matched]
-    if garments.place == :piled { @piles[at].ready += garments.pieces.size }
-    @queues[at].push_back(matched, garments.label.lot)
-    @arrivals.push(at)
+    @piles.add_unmatched(at, work_left - work_before)
+    @piles.add(matched, @ledger.bundles[matched], :back)
   }
 }
 

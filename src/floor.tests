@@ -1,5 +1,6 @@
 import ./choice { choose_onward }
 import ./crew { Crew }
+import ./piles { Pile }
 import ./plan { Operation, Part }
 import ./samples { all_rounder, inspect, join, route_of, sew, shirt, trained_for }
 
@@ -37,11 +38,11 @@ test "an operator goes from collars to sleeves to bodies of the same lot" {
   }
 
   floor.cut(label(1, :collar), 5)
-  expect not floor.has_work(1) and not floor.has_work(2)
+  expect not floor.piles.has_work(1) and not floor.piles.has_work(2)
 
   parts: List<Part> = [:collar, :sleeve, :body, :body, :body, :body]
   expect floor.carry_from(0) == parts.map(part => label(1, part))
-  expect floor.piles.all(pile => pile == Pile {})
+  expect floor.piles.counts.all(pile => pile == Pile {})
 }
 
 test "collars wait at their join for sleeves that are cut late" {
@@ -49,11 +50,11 @@ test "collars wait at their join for sleeves that are cut late" {
   floor.cut(label(1, :collar), 5)
   floor.cut(label(1, :body), 5)
   expect floor.carry_from(0).size == 1
-  expect floor.piles[3].unmatched == 5 and not floor.has_work(1)
+  expect floor.piles.counts[3].unmatched == 5 and not floor.piles.has_work(1)
 
   floor.cut(label(1, :sleeve), 10)
   expect floor.carry_from(1).size == 5
-  expect floor.piles[3].unmatched == 0
+  expect floor.piles.counts[3].unmatched == 0
 }
 
 test "as many sleeves are released as the collars call for" {
@@ -61,7 +62,7 @@ test "as many sleeves are released as the collars call for" {
   for _ in 0..5 { floor.cut(label(1, :sleeve), 3) }
   floor.cut(label(1, :collar), 4)
   _ = floor.work_through(floor.pick_up(0, 1), 1)
-  expect floor.queues[1].back() == 3
+  expect floor.piles.queues[1].back() == 3
 }
 
 test "a bundle is left on the pile of an operation that its holder isn't trained for" {
@@ -71,10 +72,10 @@ test "a bundle is left on the pile of an operation that its holder isn't trained
     expect floor.work_through(floor.pick_up(0, 1), 1) is none
   }
 
-  expect floor.record_peaks() == 7
+  expect floor.add_up_and_record_peaks() == 7
   expect floor.pick_up(1, 0) == 0
-  expect floor.record_peaks() == 4
-  expect floor.piles[1] == Pile { ready: 4, peak: 7 }
+  expect floor.add_up_and_record_peaks() == 4
+  expect floor.piles.counts[1] == Pile { ready: 4, peak: 7 }
 }
 
 test "a finished bundle only names new work if it made some at the very next operation" {
@@ -110,10 +111,10 @@ test "a bundle that's put back goes to the front of its pile, with the pieces th
   for _ in 0..2 { floor.cut(label(1, :body), 3) }
   floor.finish_piece(floor.pick_up(0, 1))
   floor.put_back(0, is_mid_seam: false)
-  expect floor.piles[0].ready == 3
+  expect floor.piles.counts[0].ready == 3
 
   expect floor.pick_up(0, 0) == 0
-  expect floor.ledger.bundles[0].done == 1 and floor.piles[0].ready == 0
+  expect floor.ledger.bundles[0].done == 1 and floor.piles.counts[0].ready == 0
 }
 
 test "a bundle that's put back is in no pile if it has had no work" {
@@ -122,10 +123,10 @@ test "a bundle that's put back is in no pile if it has had no work" {
   if floor.ledger.route.has(:sleeve) { floor.cut(label(1, :sleeve), 6) }
 
   floor.put_back(floor.pick_up(0, 0), is_mid_seam: false)
-  expect floor.ledger.bundles[0].place == :cut and floor.piles[0].ready == 0
+  expect floor.ledger.bundles[0].place == :cut and floor.piles.counts[0].ready == 0
 
   floor.put_back(floor.pick_up(0, 0), is_mid_seam: true)
-  expect floor.ledger.bundles[0].place == :piled and floor.piles[0].ready == 3
+  expect floor.ledger.bundles[0].place == :piled and floor.piles.counts[0].ready == 3
 }
 
 test "bodies that are put back at a join are piled if either they or their sleeves have had work" {
@@ -135,7 +136,7 @@ test "bodies that are put back at a join are piled if either they or their sleev
   expect floor.work_through(floor.pick_up(0, 0)) == 0
 
   floor.put_back(0, is_mid_seam: false)
-  expect floor.piles[1].ready == 3
+  expect floor.piles.counts[1].ready == 3
 }
 
 test "one delivery of parts can release several bundles of bodies" {
@@ -146,10 +147,11 @@ test "one delivery of parts can release several bundles of bodies" {
   }
 
   floor.cut(label(2, :sleeve), 20)
-  expect floor.piles[1] == Pile { unmatched: 6 }
+  expect floor.piles.counts[1] == Pile { unmatched: 6 }
 
   floor.cut(label(1, :sleeve), 11)
-  expect floor.piles[1] == Pile { ready: 5, unmatched: 1 } and floor.queues[1].back() == 3
+  expect floor.piles.counts[1] == Pile { ready: 5, unmatched: 1 }
+    and floor.piles.queues[1].back() == 3
 }
 
 test "a bundle that's empty, huge or not of this style is refused" {

@@ -11,8 +11,8 @@ import /sewline { FaultCounts, OperatorReport, Practice }
 import /src/accounts { Whereabouts }
 import /src/balance { Handover }
 import /src/crew { BadTakeOff }
-import /src/floor { Pile }
 import /src/ledger { Fault, Label, Lot }
+import /src/piles { Pile }
 import /src/plan { Plan, Skill }
 import /src/quality { Defect }
 import /src/samples { per_garment }
