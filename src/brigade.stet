@@ -26,8 +26,6 @@ pub type Brigade {
   // The pieces in all the piles, once each moment's moves have been made.
   pub readonly pile_history: History = History.new(),
   pub readonly usage: Usage,
-  // The progress of each seam that was left halfway, while its bundle is back on a pile.
-  left_seams: Map<BundleId, Int> = Map(),
   // Who has looked for work and found none. Only a bundle's arrival at one of her operations can
   // change that, since a takeover moves work later in the chain. So she doesn't look until then.
   is_out_of_work: List<Bool>,
@@ -178,6 +176,15 @@ spec fn just_covers(ms: Int, pace: Int, amount: Int) -> Bool {
   (ms - 1) * pace < amount <= ms * pace
 }
 
+// The work that an operator's piece had when she sat down to it, and what she has done since at her
+// own speed.
+spec fn Brigade.seam_work_now(self, who: Size) -> Int {
+  worker = @workers.get(who) else return 0
+  job = worker.job else return 0
+  bundle = @floor.ledger.bundles.get(job.bundle) else return 0
+  bundle.seam_work + worker.working_for(@now_ms) * own_speed(@floor.ledger, who, worker.at)
+}
+
 // The speed that an operator's own skill and credits give her.
 spec fn own_speed(ledger: Ledger, who: Size, at: Size) -> Int {
   skill = ledger.crew.skill(who, at) else return 0
@@ -231,19 +238,13 @@ fn Brigade.put_back(edit self, who: Size, job: Job) {
   proved require who < @workers.size and @workers[who].job == job
   claim @has_records_of(old self)
 
-  // **Each operation once.** The seam keeps the work that it had when she sat down, and gains what
-  // she has done since, at her own speed.
-  spec was = old @workers[who]
-  spec sewn_ms = if was.activity is :sewing | :repairing { old @now_ms - was.since_ms } else { 0 }
-  spec work = job.progress + sewn_ms * own_speed(old @floor.ledger, who, was.at)
-  claim if work > 0 { @left_seams.get(job.bundle) == work }
+  // **Each operation once.** The seam keeps all the work that it has had.
+  claim @floor.ledger.bundles[job.bundle].seam_work == (old self).seam_work_now(who)
 
-  progress = @progress_now(who, job)
-  if progress > 0 { @left_seams[job.bundle] = progress }
-  if @workers[who].activity != :walking { @stop(who) }
+  if @workers[who].activity != :walking { @interrupt(who, job.bundle) }
   if job.has_machine { @usage.machines[@workers[who].machine].operator = none }
   @workers[who].job = none
-  @floor.put_back(job.bundle, is_mid_seam: progress > 0)
+  @floor.put_back(job.bundle)
 }
 
 pub fn Brigade.run_until(edit self, end_ms: Int) {
@@ -384,13 +385,8 @@ fn Brigade.make_move(edit self, who: Size) -> Bool {
 
   // The wait that she has had so far was empty-handed, so it mustn't count against the operation.
   @stop(who)
-  @workers[who].job = job_for(@floor.pick_up(opening.operation, who), edit @left_seams)
+  @workers[who].job = Job { bundle: @floor.pick_up(opening.operation, who) }
   true
-}
-
-// A bundle that comes off a pile brings along any seam that was left halfway in it.
-fn job_for(bundle: BundleId, edit left_seams: Map<BundleId, Int>) -> Job {
-  Job { bundle, progress: left_seams.swap_remove(bundle) else 0 }
 }
 
 // Carries a bundle to its operation's own machine, and from there to the first one that's free,
@@ -432,10 +428,9 @@ fn Brigade.walk(edit self, who: Size, operation: Size, machine: Size) -> Bool {
 fn Brigade.take_over(edit self, who: Size, holder: Size) -> Bool {
   proved require holder < who < @workers.size and @workers[who].job is none
 
-  // **Each operation once.** The seam keeps the work that it had when the giver sat down, and gains
-  // what she has done since, at her own speed. A takeover that's refused changes nothing.
+  // **Each operation once.** The seam keeps all the work that it has had. A takeover that's refused
+  // changes nothing.
   spec was = old @workers[holder]
-  spec sewn_ms = if was.activity is :sewing | :repairing { old @now_ms - was.since_ms } else { 0 }
   claim if result {
     was.job is some(given)
       and @workers[who].job is some(taken)
@@ -443,21 +438,19 @@ fn Brigade.take_over(edit self, who: Size, holder: Size) -> Bool {
       and taken.bundle == given.bundle
       and taken.has_machine == given.has_machine
       and @workers[who].machine == was.machine
-      and taken.progress == given.progress + sewn_ms * own_speed(@floor.ledger, holder, was.at)
+      and @floor.ledger.bundles[taken.bundle].seam_work == (old self).seam_work_now(holder)
   } else {
     identical(self, old self)
   }
 
   giver = @workers[holder]
-  var job = giver.job else panic("an opening's holder has a bundle")
+  job = giver.job else panic("an opening's holder has a bundle")
   if not @workers[who].is_at(giver.at, giver.machine) { return false }
   if giver.activity is :walking | :taking_over { return false }
-  job.progress = @progress_now(holder, job)
-  if not @floor.hand_over(job.bundle, who) { return false }
 
-  @usage.add_time(@workers[holder], @now_ms)
+  @interrupt(holder, job.bundle)
+  @floor.hand_over(job.bundle, who)
   @workers[holder].job = none
-  @workers[holder].stop(@now_ms)
   @workers[who].job = job
   if job.has_machine { @usage.machines[@workers[who].machine].operator = who }
   @workers[who].begin(:taking_over, @now_ms, @handover_ms)
@@ -467,7 +460,7 @@ fn Brigade.take_over(edit self, who: Size, holder: Size) -> Bool {
 
 fn Brigade.record_handover(edit self, giver: Size, taker: Size, job: Job) {
   bundle = @bundle_of(job)
-  pieces_done = F64(bundle.done) + F64(job.progress) / F64(@work_per_piece(bundle))
+  pieces_done = F64(bundle.done) + F64(bundle.seam_work) / F64(@work_per_piece(bundle))
   waiting_ms = @workers.sum(worker => F64(worker.timesheet(@now_ms).waiting_ms))
   @handovers.push(Handover {
     at_ms: @now_ms,
@@ -485,7 +478,7 @@ fn Brigade.record_handover(edit self, giver: Size, taker: Size, job: Job) {
 
 fn Brigade.begin_piece(edit self, who: Size, job: Job) {
   proved require is_at_her_bundle(self, who, job.bundle)
-  proved require job.has_machine and @workers[who].job?.has_machine == true
+  proved require job.has_machine and @workers[who].job == job
   proved require @workers[who].activity == :waiting
 
   // **Each operation once.** The piece is due in the first millisecond by which its work, with
@@ -497,7 +490,8 @@ fn Brigade.begin_piece(edit self, who: Size, job: Job) {
     100
   }
 
-  spec to_do = old @floor.ledger.route.operations[at].standard_ms * percent * 100 - job.progress
+  spec to_do = old @floor.ledger.route.operations[at].standard_ms * percent * 100
+    - old @floor.ledger.bundles[job.bundle].seam_work
   claim @workers[who].job == job and @workers[who].since_ms == @now_ms
   claim if to_do > 0 {
     @workers[who].until_ms is some(until)
@@ -506,8 +500,7 @@ fn Brigade.begin_piece(edit self, who: Size, job: Job) {
 
   bundle = @bundle_of(job)
   activity: Activity = if bundle.needs_repair() { :repairing } else { :sewing }
-  work_left = @work_per_piece(bundle) - job.progress
-  @workers[who].job = job
+  work_left = @work_per_piece(bundle) - bundle.seam_work
   @workers[who].begin(activity, @now_ms, work_left.ceil_div(@speed(who)))
 }
 
@@ -531,9 +524,7 @@ fn Brigade.end_activity(edit self, who: Size) {
   job = @workers[who].job else panic("an operator who works has a bundle")
   if activity == :sewing {
     @finish_piece(who, job.bundle)
-    if @bundle_of(job).done < @bundle_of(job).pieces.size {
-      return @begin_piece(who, Job { ..job, progress: 0 })
-    }
+    if @bundle_of(job).done < @bundle_of(job).pieces.size { return @begin_piece(who, job) }
   }
 
   @workers[who].job = none
@@ -542,7 +533,7 @@ fn Brigade.end_activity(edit self, who: Size) {
 
   if @floor.pass_on(job.bundle) is some(onward)
       and choose_onward(who, onward, @floor) is some(ticket) {
-    @workers[who].job = job_for(@floor.pick_up_at(onward.operation, ticket, who), edit @left_seams)
+    @workers[who].job = Job { bundle: @floor.pick_up_at(onward.operation, ticket, who) }
   }
 
   if @bundle_of(job).place == :finished {
@@ -554,6 +545,17 @@ fn Brigade.end_activity(edit self, who: Size) {
 fn Brigade.stop(edit self, who: Size) {
   @usage.add_time(@workers[who], @now_ms)
   @workers[who].stop(@now_ms)
+}
+
+// Stops an operator who is about to lose her bundle, which keeps any work that she has done on it.
+fn Brigade.interrupt(edit self, who: Size, id: BundleId) {
+  proved require who < @workers.size and @workers[who].job?.bundle == id
+
+  if @workers[who].is_working() {
+    @floor.add_seam_work(id, (@now_ms - @workers[who].since_ms) * @speed(who))
+  }
+
+  @stop(who)
 }
 
 fn Brigade.finish_piece(edit self, who: Size, id: BundleId) {
@@ -580,14 +582,7 @@ fn Brigade.finish_piece(edit self, who: Size, id: BundleId) {
 
 fn Brigade.bundle_of(self, job: Job) -> read Bundle { @floor.ledger.bundles[job.bundle] }
 
-// Returns the work that an operator's current piece has had, with what she has done since she sat
-// down to it.
-fn Brigade.progress_now(self, who: Size, job: Job) -> Int {
-  worker = @workers[who]
-  job.progress + if worker.is_working() { (@now_ms - worker.since_ms) * @speed(who) } else { 0 }
-}
-
-// In the units of a Job's progress.
+// In the units of a bundle's `seam_work`.
 fn Brigade.work_per_piece(self, bundle: Bundle) -> Int {
   percent = if bundle.needs_repair() { @repair_percent } else { 100 }
   @floor.ledger.route.operations[bundle.station()].standard_ms * percent * speed_per_percent

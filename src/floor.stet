@@ -83,14 +83,16 @@ pub fn Floor.pick_up_at(edit self, operation: Size, ticket: Ticket, operator: Si
   if bundle.place is :held(_) { panic("a bundle leaves its pile when it's picked up") }
 
   @piles.remove(operation, ticket, bundle)
-  if not @ledger.hand_to(id, operator) { panic("she chose work that she's trained for") }
+  @hand_over(id, operator)
   id
 }
 
-// Passes a bundle that someone holds to this operator. Returns false if she isn't trained for it.
-pub fn Floor.hand_over(edit self, id: BundleId, operator: Size) -> Bool {
-  @ledger.hand_to(id, operator)
+// Puts a bundle in the hands of an operator who is trained for it.
+pub fn Floor.hand_over(edit self, id: BundleId, operator: Size) {
+  if not @ledger.hand_to(id, operator) { panic("she chose work that she's trained for") }
 }
+
+pub fn Floor.add_seam_work(edit self, id: BundleId, work: Int) { @ledger.add_seam_work(id, work) }
 
 pub fn Floor.finish_piece(edit self, id: BundleId, fault: Fault? = none) {
   proved require id < @ledger.bundles.size and is_own_fault(fault, @ledger.bundles[id])
@@ -108,10 +110,9 @@ pub fn Floor.finish_repair(edit self, id: BundleId) {
   @piles.add(id, @ledger.bundles[id], :front)
 }
 
-// Returns a bundle that someone holds to its pile. `is_mid_seam` says whether its next piece has
-// had some work.
-pub fn Floor.put_back(edit self, id: BundleId, is_mid_seam: Bool) {
-  @ledger.put_back(id, is_mid_seam)
+// Returns a bundle that someone holds to its pile.
+pub fn Floor.put_back(edit self, id: BundleId) {
+  @ledger.put_back(id)
   @piles.add(id, @ledger.bundles[id], :front)
 }
 

@@ -110,7 +110,7 @@ test "a bundle that's put back goes to the front of its pile, with the pieces th
   var floor = floor_for([sew(:body)])
   for _ in 0..2 { floor.cut(label(1, :body), 3) }
   floor.finish_piece(floor.pick_up(0, 1))
-  floor.put_back(0, is_mid_seam: false)
+  floor.put_back(0)
   expect floor.piles.counts[0].ready == 3
 
   expect floor.pick_up(0, 0) == 0
@@ -122,10 +122,11 @@ test "a bundle that's put back is in no pile if it has had no work" {
   floor.cut(label(1, :body), 3)
   if floor.ledger.route.has(:sleeve) { floor.cut(label(1, :sleeve), 6) }
 
-  floor.put_back(floor.pick_up(0, 0), is_mid_seam: false)
+  floor.put_back(floor.pick_up(0, 0))
   expect floor.ledger.bundles[0].place == :cut and floor.piles.counts[0].ready == 0
 
-  floor.put_back(floor.pick_up(0, 0), is_mid_seam: true)
+  floor.add_seam_work(floor.pick_up(0, 0), 1)
+  floor.put_back(0)
   expect floor.ledger.bundles[0].place == :piled and floor.piles.counts[0].ready == 3
 }
 
@@ -135,7 +136,7 @@ test "bodies that are put back at a join are piled if either they or their sleev
   floor.cut(label(1, :sleeve), 6)
   expect floor.work_through(floor.pick_up(0, 0)) == 0
 
-  floor.put_back(0, is_mid_seam: false)
+  floor.put_back(0)
   expect floor.piles.counts[1].ready == 3
 }
 

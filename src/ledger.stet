@@ -31,6 +31,9 @@ pub data Bundle {
   next: Size,
   // How many of its pieces have had that operation.
   done: Size = 0,
+  // The work that a half-sewn piece or repair has had, as milliseconds times speed. It's added when
+  // its holder is interrupted, so it leaves out what she has done since she sat down.
+  seam_work: Int = 0,
   place: Place,
   // What an inspection sent its one piece back for. These are mended from last to first, and then
   // it returns to that inspection.
@@ -244,19 +247,25 @@ pub fn Ledger.hand_to(edit self, id: BundleId, operator: Size) -> Bool {
   true
 }
 
-// Takes a bundle out of its holder's hands just as it is, for someone else to carry on with.
-// `is_mid_seam` says whether its next piece has had some work.
-pub fn Ledger.put_back(edit self, id: BundleId, is_mid_seam: Bool) {
+// Records work on a seam that a bundle's holder has to leave halfway.
+pub fn Ledger.add_seam_work(edit self, id: BundleId, work: Int) {
   require id < @bundles.size, @bundles[id].place is :held(_)
 
-  // It keeps its pieces, their faults and how many are done, and nobody's credits change.
+  @bundles[id].seam_work += work
+}
+
+// Takes a bundle out of its holder's hands just as it is, for someone else to carry on with.
+pub fn Ledger.put_back(edit self, id: BundleId) {
+  require id < @bundles.size, @bundles[id].place is :held(_)
+
+  // It keeps its pieces, their faults and all their work, and nobody's credits change.
   spec before = old @bundles[id]
   claim @bundles == (old @bundles).with_item_at(id, Bundle { ..before, place: @bundles[id].place })
   claim @bundles[id].place is :cut | :piled
   claim @credits == old @credits
 
   edit bundle = @bundles[id]
-  is_worked = is_mid_seam
+  is_worked = bundle.seam_work > 0
     or bundle.done > 0
     or bundle.needs_repair()
     or not @route.gets_only_cut_pieces(bundle.next)
@@ -282,7 +291,8 @@ pub fn Ledger.finish_piece(edit self, id: BundleId, fault: Fault? = none) {
     and @credits[before.next][holder] == (old @credits)[before.next][holder] + 1
   claim @faults_made == old @faults_made + (if fault is none { 0 } else { 1 })
 
-  // The fault goes on that piece, and nothing else changes in any bundle.
+  // The fault goes on that piece, the next starts from nothing, and nothing else changes in any
+  // bundle.
   spec faults = before.pieces[before.done].faults + if fault is some(made) { [made] } else { [] }
   claim @bundles[id].pieces[before.done].faults == faults
   claim @bundles[id].pieces
@@ -291,6 +301,7 @@ pub fn Ledger.finish_piece(edit self, id: BundleId, fault: Fault? = none) {
     ..before,
     pieces: @bundles[id].pieces,
     done: before.done + 1,
+    seam_work: 0,
   })
 
   edit bundle = @bundles[id]
@@ -301,6 +312,7 @@ pub fn Ledger.finish_piece(edit self, id: BundleId, fault: Fault? = none) {
   }
 
   bundle.done += 1
+  bundle.seam_work = 0
   @credits[bundle.next][operator] += 1
 }
 
@@ -336,11 +348,15 @@ pub fn Ledger.send_back(edit self, id: BundleId, is_found: [Bool]) -> BundleId {
     fault.made_at_ms <= @bundles[result].repairs[@bundles[result].repairs.size - 1].made_at_ms
   }
 
-  claim @bundles[..result]
-    == (old @bundles).with_item_at(id, Bundle { ..before, pieces: @bundles[id].pieces })
+  claim @bundles[..result] == (old @bundles).with_item_at(id, Bundle {
+    ..before,
+    pieces: @bundles[id].pieces,
+    seam_work: 0,
+  })
 
   edit bundle = @bundles[id]
   faulty = bundle.pieces.swap_remove(bundle.done)
+  bundle.seam_work = 0
   var missed = List<Fault>(), repairs = List<Fault>()
   for at, fault in faulty.faults {
     invariant missed.size + repairs.size == at
@@ -370,12 +386,14 @@ pub fn Ledger.finish_repair(edit self, id: BundleId) {
   claim @bundles == (old @bundles).with_item_at(id, Bundle {
     ..before,
     repairs: @bundles[id].repairs,
+    seam_work: 0,
     place: :piled,
   })
 
   claim @credits == old @credits
 
   _ = @bundles[id].repairs.pop()
+  @bundles[id].seam_work = 0
   @bundles[id].place = :piled
   @faults_repaired += 1
 }

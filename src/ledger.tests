@@ -35,6 +35,20 @@ test "a bundle that changes hands has each piece credited to the one who finishe
   expect ledger.credits[0] == [1, 2, 0]
 }
 
+test "a half-sewn seam's work stays with its bundle until that piece is done" {
+  var ledger = ledger_for(route_of([sew(:body)]))
+  id = ledger.cut(bodies, 2)
+  for who in 0..2 {
+    expect ledger.hand_to(id, who)
+    ledger.add_seam_work(id, 300)
+    ledger.put_back(id)
+  }
+
+  expect ledger.hand_to(id, 2) and ledger.bundles[id].seam_work == 600
+  ledger.finish_piece(id)
+  expect ledger.bundles[id].seam_work == 0
+}
+
 test "a bundle stays where it is if the operator isn't trained for it" {
   var ledger = ledger_for(route_of([sew(:body), sew(:body)]))
   id = ledger.cut(bodies, 1)

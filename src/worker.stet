@@ -19,8 +19,6 @@ pub data Job {
   bundle: BundleId,
   // If it has one, that's its holder's machine. It keeps it until its last piece is done.
   has_machine: Bool = false,
-  // The work that the current piece had before her present activity, as milliseconds times speed.
-  progress: Int = 0,
 }
 
 pub type Worker {

@@ -1,7 +1,7 @@
 // Watches invented lines with a stopwatch, for the half of "each operation once" that the ledger
 // can't see: that the sewing on a piece adds up to one operation's worth, whoever does it. The
 // stopwatch reads only the plan, what each operator is doing and who has been taken off. It keeps
-// its own count of practice, and never looks at the progress that a Job carries.
+// its own count of practice, and never looks at a bundle's `seam_work`.
 
 import /src/brigade { Brigade }
 import /src/ledger { Bundle, BundleId, Fault }
