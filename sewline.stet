@@ -271,7 +271,7 @@ export fn Line.operators(self) -> List<OperatorReport> {
     OperatorReport {
       activity: worker.activity,
       operation: worker.at,
-      bundle: worker.job?.bundle,
+      bundle: worker.bundle,
       time: worker.timesheet(@brigade.now_ms),
       practice: @practice_of(who),
       machine: worker.machine,
@@ -290,8 +290,16 @@ export fn Line.machines(self) -> List<MachineReport> {
   // It names an operator just when her bundle has that machine.
   claim every machine, report in result {
     every who, worker in workers {
-      (report.operator == who) == (worker.job?.has_machine == true and worker.machine == machine)
+      (report.operator == who)
+        == (@brigade.usage.has_machine(who, worker) and worker.machine == machine)
     }
+  }
+
+  // So it names everyone who is working, and nobody who is empty-handed.
+  claim every who, worker in workers {
+    is_named = result.get(worker.machine)?.operator == who
+    (is_named or worker.activity is not :sewing | :repairing)
+      and (not is_named or worker.bundle is not none)
   }
 
   @brigade.usage.so_far(@brigade.workers, @brigade.now_ms).machines

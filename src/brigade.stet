@@ -13,7 +13,7 @@ import ./plan { BadPlan, Plan, WalkingSpeed }
 import ./quality { Quality }
 import ./route { Route }
 import ./usage { Usage }
-import ./worker { Activity, Job, Worker, time_passes }
+import ./worker { Activity, Worker, time_passes }
 import ./workload { Workload, stays_steady }
 
 pub type Brigade {
@@ -34,36 +34,33 @@ pub type Brigade {
   handover_ms: Int,
   repair_percent: Int,
 }
-  // **Trained hands only.** She has the bundle that the ledger says, and only sews it at the
-  // operation that it has reached, which the ledger's own claim says that she's trained for.
+  // **Trained hands only.** She has the bundle that the ledger says, and the ledger's own claim
+  // says that she's trained for the operation which it has reached.
   claim every who, worker in @workers {
-    if worker.job is some(job) { fits_ledger(job, who, worker.at, @floor.ledger.bundles) }
+    if worker.bundle is some(id) { @floor.ledger.bundles.get(id)?.place == :held(who) }
   }
   // The ledger has no other bundle in anyone's hands.
   claim every id, bundle in @floor.ledger.bundles {
-    if bundle.place is :held(who) { @workers.get(who)?.job?.bundle == id }
+    if bundle.place is :held(who) { @workers.get(who)?.bundle == id }
   }
-  claim every worker in @workers {
-    if worker.activity is :sewing | :repairing { worker.job?.has_machine == true }
-  }
-  // **No two bundles ever have the same machine,** so two people never use one at once.
-  claim every who, worker in @workers {
-    if worker.job?.has_machine == true { is_free_for(who, @workers) }
-  }
-  // The machines' records name just those who have them, and each may be used for her operation.
-  claim every who, worker in @workers {
-    if worker.job?.has_machine == true {
-      @usage.machines.get(worker.machine)?.operator == who
-        and @floor.ledger.route.operations.get(worker.at) is some(operation)
-        and operation.may_use(worker.machine)
-    }
-  }
+  // Whoever has a machine is at it or on her way, with a bundle that has reached her operation, and
+  // that operation may use it.
   claim every machine, report in @usage.machines {
     if report.operator is some(who) {
       @workers.get(who) is some(worker)
-        and worker.job?.has_machine == true
         and worker.machine == machine
+        and worker.bundle is some(id)
+        and @floor.ledger.bundles.get(id)?.station() == worker.at
+        and @floor.ledger.route.operations.get(worker.at) is some(operation)
+        and operation.may_use(machine)
     }
+  }
+  claim every who, worker in @workers {
+    if worker.activity is :sewing | :repairing { @usage.has_machine(who, worker) }
+  }
+  // **No two bundles ever have the same machine,** so two people never use one at once.
+  claim every who, worker in @workers {
+    if @usage.has_machine(who, worker) { @has_machine_alone(who) }
   }
   // **The machines agree with the operators,** on the work that has ended and on the credits.
   claim @usage.working_ms() == @workers.sum(worker => worker.worked_earlier())
@@ -97,11 +94,11 @@ pub spec fn Brigade.wastes_no_machine(self) -> Bool {
 
 spec fn Brigade.waits_needlessly(self, who: Int) -> Bool {
   worker = @workers.get(who) else return false
-  job = worker.job else return false
+  id = worker.bundle else return false
   operation = @floor.ledger.route.operations.get(worker.at) else return worker.activity == :waiting
   worker.activity == :waiting
-    and (job.has_machine
-      or @floor.ledger.bundles.get(job.bundle)?.station() != worker.at
+    and (@usage.has_machine(Size(who), worker)
+      or @floor.ledger.bundles.get(id)?.station() != worker.at
       or not @usage.has_none_free(operation))
 }
 
@@ -151,12 +148,6 @@ pub spec fn Brigade.has_records_of(self, earlier: Brigade) -> Bool {
     }
 }
 
-spec fn fits_ledger(job: Job, who: Size, at: Size, bundles: [Bundle]) -> Bool {
-  job.bundle < bundles.size
-    and bundles[job.bundle].place == :held(who)
-    and (not job.has_machine or at == bundles[job.bundle].station())
-}
-
 spec fn is_at_her_bundle(brigade: Brigade, who: Size, id: BundleId) -> Bool {
   bundles = brigade.floor.ledger.bundles
   who < brigade.workers.size
@@ -165,10 +156,12 @@ spec fn is_at_her_bundle(brigade: Brigade, who: Size, id: BundleId) -> Bool {
     and brigade.workers[who].at == bundles[id].station()
 }
 
-// Says that nobody else has the machine where an operator stands.
-spec fn is_free_for(who: Size, workers: [Worker]) -> Bool {
-  every other, worker in workers {
-    other == who or worker.job?.has_machine != true or worker.machine != workers[who].machine
+// Says that nobody else has the machine where an operator stands, or works on it.
+spec fn Brigade.has_machine_alone(self, who: Size) -> Bool {
+  every other, worker in @workers {
+    if other != who and worker.machine == @workers[who].machine {
+      not @usage.has_machine(other, worker) and worker.activity is not :sewing | :repairing
+    }
   }
 }
 
@@ -180,8 +173,8 @@ spec fn just_covers(ms: Int, pace: Int, amount: Int) -> Bool {
 // own speed.
 spec fn Brigade.seam_work_now(self, who: Size) -> Int {
   worker = @workers.get(who) else return 0
-  job = worker.job else return 0
-  bundle = @floor.ledger.bundles.get(job.bundle) else return 0
+  id = worker.bundle else return 0
+  bundle = @floor.ledger.bundles.get(id) else return 0
   bundle.seam_work + worker.working_for(@now_ms) * own_speed(@floor.ledger, who, worker.at)
 }
 
@@ -224,8 +217,8 @@ pub fn Brigade.take_off(edit self, who: Int, operation: Int) fails BadTakeOff {
   claim @has_records_of(old self)
 
   @floor.ledger.crew.check_take_off(who, operation)
-  if @workers[who].job is some(job) and @bundle_of(job).station() == operation {
-    @put_back(who, job)
+  if @workers[who].bundle is some(id) and @floor.ledger.bundles[id].station() == operation {
+    @put_back(who, id)
   }
 
   @floor.take_off(who, operation)
@@ -234,17 +227,17 @@ pub fn Brigade.take_off(edit self, who: Int, operation: Int) fails BadTakeOff {
 
 // Returns her bundle to its pile just as it is, even in the middle of a seam, and frees any machine
 // that it has. She stops what she's doing, unless that's a walk.
-fn Brigade.put_back(edit self, who: Size, job: Job) {
-  proved require who < @workers.size and @workers[who].job == job
+fn Brigade.put_back(edit self, who: Size, id: BundleId) {
+  proved require who < @workers.size and @workers[who].bundle == id
   claim @has_records_of(old self)
 
   // **Each operation once.** The seam keeps all the work that it has had.
-  claim @floor.ledger.bundles[job.bundle].seam_work == (old self).seam_work_now(who)
+  claim @floor.ledger.bundles[id].seam_work == (old self).seam_work_now(who)
 
-  if @workers[who].activity != :walking { @interrupt(who, job.bundle) }
-  if job.has_machine { @usage.machines[@workers[who].machine].operator = none }
-  @workers[who].job = none
-  @floor.put_back(job.bundle)
+  if @workers[who].activity != :walking { @interrupt(who, id) }
+  if @has_machine(who) { @usage.machines[@workers[who].machine].operator = none }
+  @workers[who].bundle = none
+  @floor.put_back(id)
 }
 
 pub fn Brigade.run_until(edit self, end_ms: Int) {
@@ -364,19 +357,19 @@ fn Brigade.make_move(edit self, who: Size) -> Bool {
       and not @waits_needlessly(who))
   claim @has_records_of(old self)
 
-  if @workers[who].job is some(job) {
-    if not job.has_machine { return @seek_machine(who, job) }
-    @begin_piece(who, job)
+  if @workers[who].bundle is some(id) {
+    if not @has_machine(who) { return @seek_machine(who, id) }
+    @begin_piece(who, id)
     return true
   }
 
   if @is_out_of_work[who] { return false }
-  opening = choose_opening(who, @workers, @floor) else {
+  opening = choose_opening(who, @workers, @floor, @usage) else {
     @is_out_of_work[who] = true
     return false
   }
 
-  machine = machine_for(opening, @workers, @floor)
+  machine = machine_for(opening, @workers, @floor, @usage)
   if not @workers[who].is_at(opening.operation, machine) {
     return @walk(who, opening.operation, machine)
   }
@@ -385,29 +378,28 @@ fn Brigade.make_move(edit self, who: Size) -> Bool {
 
   // The wait that she has had so far was empty-handed, so it mustn't count against the operation.
   @stop(who)
-  @workers[who].job = Job { bundle: @floor.pick_up(opening.operation, who) }
+  @workers[who].bundle = @floor.pick_up(opening.operation, who)
   true
 }
 
 // Carries a bundle to its operation's own machine, and from there to the first one that's free,
 // which it has from the moment that she sets out. Returns false if none is.
-fn Brigade.seek_machine(edit self, who: Size, job: Job) -> Bool {
-  proved require who < @workers.size and @workers[who].job == job and not job.has_machine
+fn Brigade.seek_machine(edit self, who: Size, id: BundleId) -> Bool {
+  proved require who < @workers.size and @workers[who].bundle == id and not @has_machine(who)
 
-  operation = @bundle_of(job).station()
+  operation = @floor.ledger.bundles[id].station()
   own = @floor.ledger.route.own_machine(operation)
   if not @workers[who].is_at(operation, own) { return @walk(who, operation, own) }
 
   machine = @usage.first_free(@floor.ledger.route.operations[operation]) else return false
   @stop(who)
   if machine != own { _ = @walk(who, operation, machine) }
-  @workers[who].job = Job { ..job, has_machine: true }
   @usage.machines[machine].operator = who
   true
 }
 
 fn Brigade.walk(edit self, who: Size, operation: Size, machine: Size) -> Bool {
-  proved require who < @workers.size and @workers[who].job?.has_machine != true
+  proved require who < @workers.size and not @has_machine(who)
 
   // She arrives in the first millisecond by which she has covered the distance.
   spec cm = (old @floor.ledger.route).cm_between_machines(old @workers[who].machine, machine)
@@ -426,47 +418,45 @@ fn Brigade.walk(edit self, who: Size, operation: Size, machine: Size) -> Bool {
 // Takes a bundle just as it is, even in the middle of a seam. Returns false if its holder is still
 // on her way to the machine, or is herself still taking it over.
 fn Brigade.take_over(edit self, who: Size, holder: Size) -> Bool {
-  proved require holder < who < @workers.size and @workers[who].job is none
+  proved require holder < who < @workers.size and @workers[who].bundle is none
 
   // **Each operation once.** The seam keeps all the work that it has had. A takeover that's refused
   // changes nothing.
   spec was = old @workers[holder]
   claim if result {
-    was.job is some(given)
-      and @workers[who].job is some(taken)
-      and @workers[holder].job is none
-      and taken.bundle == given.bundle
-      and taken.has_machine == given.has_machine
+    was.bundle is some(id)
+      and @workers[who].bundle == id
+      and @workers[holder].bundle is none
+      and @has_machine(who) == (old self).has_machine(holder)
       and @workers[who].machine == was.machine
-      and @floor.ledger.bundles[taken.bundle].seam_work == (old self).seam_work_now(holder)
+      and @floor.ledger.bundles[id].seam_work == (old self).seam_work_now(holder)
   } else {
     identical(self, old self)
   }
 
   giver = @workers[holder]
-  job = giver.job else panic("an opening's holder has a bundle")
+  id = giver.bundle else panic("an opening's holder has a bundle")
   if not @workers[who].is_at(giver.at, giver.machine) { return false }
   if giver.activity is :walking | :taking_over { return false }
 
-  @interrupt(holder, job.bundle)
-  @floor.hand_over(job.bundle, who)
-  @workers[holder].job = none
-  @workers[who].job = job
-  if job.has_machine { @usage.machines[@workers[who].machine].operator = who }
+  @interrupt(holder, id)
+  if @has_machine(holder) { @usage.machines[@workers[holder].machine].operator = who }
+  @floor.hand_over(id, who)
+  (@workers[holder].bundle, @workers[who].bundle) = (none, id)
   @workers[who].begin(:taking_over, @now_ms, @handover_ms)
-  @record_handover(holder, who, job)
+  @record_handover(holder, who, id)
   true
 }
 
-fn Brigade.record_handover(edit self, giver: Size, taker: Size, job: Job) {
-  bundle = @bundle_of(job)
+fn Brigade.record_handover(edit self, giver: Size, taker: Size, id: BundleId) {
+  bundle = @floor.ledger.bundles[id]
   pieces_done = F64(bundle.done) + F64(bundle.seam_work) / F64(@work_per_piece(bundle))
   waiting_ms = @workers.sum(worker => F64(worker.timesheet(@now_ms).waiting_ms))
   @handovers.push(Handover {
     at_ms: @now_ms,
     giver,
     taker,
-    bundle: job.bundle,
+    bundle: id,
     operation: bundle.station(),
     is_repair: bundle.needs_repair(),
     pieces: bundle.pieces.size,
@@ -476,29 +466,29 @@ fn Brigade.record_handover(edit self, giver: Size, taker: Size, job: Job) {
   })
 }
 
-fn Brigade.begin_piece(edit self, who: Size, job: Job) {
-  proved require is_at_her_bundle(self, who, job.bundle)
-  proved require job.has_machine and @workers[who].job == job
+fn Brigade.begin_piece(edit self, who: Size, id: BundleId) {
+  proved require is_at_her_bundle(self, who, id)
+  proved require @has_machine(who) and @workers[who].bundle == id
   proved require @workers[who].activity == :waiting
 
   // **Each operation once.** The piece is due in the first millisecond by which its work, with
   // that of those who had it before her, comes to one operation's worth.
   spec at = old @workers[who].at
-  spec percent = if old @floor.ledger.bundles[job.bundle].repairs.size > 0 {
+  spec percent = if old @floor.ledger.bundles[id].repairs.size > 0 {
     old @repair_percent
   } else {
     100
   }
 
   spec to_do = old @floor.ledger.route.operations[at].standard_ms * percent * 100
-    - old @floor.ledger.bundles[job.bundle].seam_work
-  claim @workers[who].job == job and @workers[who].since_ms == @now_ms
+    - old @floor.ledger.bundles[id].seam_work
+  claim @workers[who].bundle == id and @workers[who].since_ms == @now_ms
   claim if to_do > 0 {
     @workers[who].until_ms is some(until)
       and just_covers(until - @now_ms, own_speed(@floor.ledger, who, at), to_do)
   }
 
-  bundle = @bundle_of(job)
+  bundle = @floor.ledger.bundles[id]
   activity: Activity = if bundle.needs_repair() { :repairing } else { :sewing }
   work_left = @work_per_piece(bundle) - bundle.seam_work
   @workers[who].begin(activity, @now_ms, work_left.ceil_div(@speed(who)))
@@ -521,23 +511,24 @@ fn Brigade.end_activity(edit self, who: Size) {
   @stop(who)
   if activity is not :sewing | :repairing { return }
 
-  job = @workers[who].job else panic("an operator who works has a bundle")
+  id = @workers[who].bundle else panic("an operator who works has a bundle")
   if activity == :sewing {
-    @finish_piece(who, job.bundle)
-    if @bundle_of(job).done < @bundle_of(job).pieces.size { return @begin_piece(who, job) }
+    @finish_piece(who, id)
+    if @floor.ledger.bundles[id].done < @floor.ledger.bundles[id].pieces.size {
+      return @begin_piece(who, id)
+    }
   }
 
-  @workers[who].job = none
+  @workers[who].bundle = none
   @usage.machines[@workers[who].machine].operator = none
-  if activity == :repairing { return @floor.finish_repair(job.bundle) }
+  if activity == :repairing { return @floor.finish_repair(id) }
 
-  if @floor.pass_on(job.bundle) is some(onward)
-      and choose_onward(who, onward, @floor) is some(ticket) {
-    @workers[who].job = Job { bundle: @floor.pick_up_at(onward.operation, ticket, who) }
+  if @floor.pass_on(id) is some(onward) and choose_onward(who, onward, @floor) is some(ticket) {
+    @workers[who].bundle = @floor.pick_up_at(onward.operation, ticket, who)
   }
 
-  if @bundle_of(job).place == :finished {
-    @quality.record_escapes(@floor.ledger.route, @floor.ledger.bundles[job.bundle], @now_ms)
+  if @floor.ledger.bundles[id].place == :finished {
+    @quality.record_escapes(@floor.ledger.route, @floor.ledger.bundles[id], @now_ms)
   }
 }
 
@@ -549,7 +540,7 @@ fn Brigade.stop(edit self, who: Size) {
 
 // Stops an operator who is about to lose her bundle, which keeps any work that she has done on it.
 fn Brigade.interrupt(edit self, who: Size, id: BundleId) {
-  proved require who < @workers.size and @workers[who].job?.bundle == id
+  proved require who < @workers.size and @workers[who].bundle == id
 
   if @workers[who].is_working() {
     @floor.add_seam_work(id, (@now_ms - @workers[who].since_ms) * @speed(who))
@@ -580,7 +571,7 @@ fn Brigade.finish_piece(edit self, who: Size, id: BundleId) {
   @usage.machines[@workers[who].machine].pieces_credited += 1
 }
 
-fn Brigade.bundle_of(self, job: Job) -> read Bundle { @floor.ledger.bundles[job.bundle] }
+fn Brigade.has_machine(self, who: Size) -> Bool { @usage.has_machine(who, @workers[who]) }
 
 // In the units of a bundle's `seam_work`.
 fn Brigade.work_per_piece(self, bundle: Bundle) -> Int {

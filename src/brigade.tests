@@ -82,7 +82,7 @@ test "a handover takes the time that the plan gives it" {
 test "an operator waits until her neighbor reaches work that she's trained for" {
   var brigade = started(plan_of(seams(3), [all_rounder(3), trained_for([2])]), [2])
   brigade.run_until(3999)
-  expect brigade.workers[1].job is none
+  expect brigade.workers[1].bundle is none
 
   brigade.run_until_idle()
   expect brigade.floor.ledger.credits == [[2, 0], [2, 0], [0, 2]]
@@ -124,11 +124,11 @@ test "at every moment, each operator has her own bundle and machine, and is trai
     var machines_in_use = Set<Int>()
     for who, worker in brigade.workers {
       expect bundles.count(bundle => bundle.place == :held(who))
-        == (if worker.job is none { 0 } else { 1 })
-      job = worker.job else continue
-      expect bundles[job.bundle].place == :held(who) and worker.at == bundles[job.bundle].station()
+        == (if worker.bundle is none { 0 } else { 1 })
+      id = worker.bundle else continue
+      expect bundles[id].place == :held(who) and worker.at == bundles[id].station()
       expect story.plan.operators[who].skills.any(skill => skill.operation == worker.at)
-      if worker.is_working() or job.has_machine {
+      if worker.is_working() or brigade.has_machine(who) {
         operation = story.plan.operations[worker.at]
         expect worker.machine == operation.machine or operation.spares.has(worker.machine)
         expect machines_in_use.add(worker.machine)
@@ -172,7 +172,8 @@ test "a step that skips the round of moves misses none" (seed: Int) {
 }
 
 fn identical_workers(one: Brigade, other: Brigade) -> Bool {
-  one.workers.map(worker => (worker.at, worker.job, worker.activity, worker.until_ms))
-      == other.workers.map(worker => (worker.at, worker.job, worker.activity, worker.until_ms))
+  one.workers.map(worker => (worker.at, worker.bundle, worker.activity, worker.until_ms))
+      == other.workers.map(worker => (worker.at, worker.bundle, worker.activity, worker.until_ms))
     and one.workers.map(worker => worker.machine) == other.workers.map(worker => worker.machine)
+    and one.usage.machines == other.usage.machines
 }

@@ -4,6 +4,7 @@
 
 import ./floor { Floor, Onward }
 import ./queue { Ticket }
+import ./usage { Usage }
 import ./worker { Worker }
 
 // Chooses what she goes on with at the very next operation, if she's trained for it. That's the
@@ -24,12 +25,12 @@ pub data Opening { operation: Size, holder: Size? }
 // Chooses the furthest-along work that she's trained for, on a pile or with someone earlier in the
 // chain. She leaves the piles ahead of her to those later in the chain, unless none of them is
 // trained for one, or she has nothing else to do.
-pub fn choose_opening(who: Size, workers: [Worker], floor: Floor) -> Opening? {
+pub fn choose_opening(who: Size, workers: [Worker], floor: Floor, usage: Usage) -> Opening? {
   claim if result?.holder is some(holder) { holder < who }
   claim if result is some(opening) { floor.ledger.crew.is_trained(who, opening.operation) }
 
   crew = floor.ledger.crew
-  takeover = furthest_takeover(who, workers, floor)
+  takeover = furthest_takeover(who, workers, floor, usage)
   var nearest_ahead: Opening? = none
   for operation in reverse 0..floor.ledger.route.end() {
     if takeover?.operation == operation { return takeover }
@@ -44,12 +45,12 @@ pub fn choose_opening(who: Size, workers: [Worker], floor: Floor) -> Opening? {
 }
 
 // Of two operators at one operation, one who has a machine is further along, or else the later.
-fn furthest_takeover(who: Size, workers: [Worker], floor: Floor) -> Opening? {
+fn furthest_takeover(who: Size, workers: [Worker], floor: Floor, usage: Usage) -> Opening? {
   var furthest: Opening? = none, furthest_place = (0, false)
   for holder in 0..who {
-    job = workers[holder].job else continue
-    operation = floor.ledger.bundles[job.bundle].station()
-    place = (operation, job.has_machine)
+    id = workers[holder].bundle else continue
+    operation = floor.ledger.bundles[id].station()
+    place = (operation, usage.has_machine(holder, workers[holder]))
     if floor.ledger.crew.is_trained(who, operation) and place >= furthest_place {
       (furthest, furthest_place) = (Opening { operation, holder }, place)
     }
@@ -59,8 +60,8 @@ fn furthest_takeover(who: Size, workers: [Worker], floor: Floor) -> Opening? {
 }
 
 // Returns the machine that an opening's bundle has, or else its operation's own.
-pub fn machine_for(opening: Opening, workers: [Worker], floor: Floor) -> Size {
-  if opening.holder is some(holder) and workers[holder].job?.has_machine == true {
+pub fn machine_for(opening: Opening, workers: [Worker], floor: Floor, usage: Usage) -> Size {
+  if opening.holder is some(holder) and usage.has_machine(holder, workers[holder]) {
     return workers[holder].machine
   }
 

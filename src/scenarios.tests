@@ -181,7 +181,7 @@ fn add_take_offs(edit rng: Rng, edit story: Scenario) {
     var chances = List<TakeOff>()
     _ = play(story, brigade => {
       for operator, worker in brigade.workers {
-        if worker.activity == activity and worker.job is not none {
+        if worker.activity == activity and worker.bundle is not none {
           at_ms = brigade.now_ms + pick(edit rng, [0, 1, 250])
           chances.push(TakeOff { at_ms, operator, operation: worker.at })
         }

@@ -20,7 +20,7 @@ pub data OperationReport {
   waiting_ms: F64 = 0.0,
 }
 
-// An activity's time is only added when it ends.
+// This is the only record of who has each machine. An activity's time is only added when it ends.
 pub data Usage { machines: List<MachineReport>, operations: List<OperationReport> }
 
 pub spec fn Usage.working_ms(self) -> Int { @machines.sum(report => report.working_ms) }
@@ -32,6 +32,12 @@ pub fn Usage.new(machine_count: Size, operation_count: Size) -> Usage {
     machines: List.filled_by(machine_count, _ => MachineReport {}),
     operations: List.filled(operation_count, OperationReport {}),
   }
+}
+
+// Returns whether an operator's bundle has the machine that she's at, or is walking to. It keeps it
+// until its last piece is done, or until it's put back.
+pub fn Usage.has_machine(self, who: Size, worker: Worker) -> Bool {
+  @machines.get(worker.machine)?.operator == who
 }
 
 spec fn Usage.is_free(self, machine: Int) -> Bool {
@@ -60,7 +66,7 @@ pub fn Usage.add_time(edit self, worker: Worker, now_ms: Int) {
   elapsed = now_ms - worker.since_ms
   if worker.is_working() {
     @machines[worker.machine].working_ms += elapsed
-  } else if worker.activity == :waiting and worker.job is not none {
+  } else if worker.activity == :waiting and worker.bundle is not none {
     @operations[worker.at].waiting_ms += F64(elapsed)
   }
 }

@@ -14,19 +14,13 @@ pub data Timesheet {
   repairing_ms: Int = 0,
 }
 
-// A bundle in someone's hands. A handover passes all of this on.
-pub data Job {
-  bundle: BundleId,
-  // If it has one, that's its holder's machine. It keeps it until its last piece is done.
-  has_machine: Bool = false,
-}
-
 pub type Worker {
   // The operation that she's at, or is walking to.
   pub at: Size = 0,
   // The machine that she's at, or is walking to.
   pub machine: Size,
-  pub job: Job? = none,
+  // The bundle in her hands.
+  pub bundle: BundleId? = none,
   pub readonly activity: Activity = :waiting,
   pub readonly since_ms: Int = 0,
   // When her activity will end. A wait has no set end.

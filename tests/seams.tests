@@ -74,16 +74,16 @@ fn Stopwatch.look(edit self, brigade: Brigade) {
 
   @now_ms = brigade.now_ms
   for who, worker in brigade.workers {
-    if worker.activity is :sewing | :repairing and worker.job is some(job) {
-      stage = stage_of(ledger.bundles[job.bundle])
+    if worker.activity is :sewing | :repairing and worker.bundle is some(id) {
+      stage = stage_of(ledger.bundles[id])
       expect (worker.activity == :repairing) == (stage.repairs > 0)
       @sittings.push(Sitting {
         who,
-        bundle: job.bundle,
+        bundle: id,
         operation: worker.at,
         machine: worker.machine,
         stage,
-        faults: ledger.bundles[job.bundle].pieces[stage.done].faults,
+        faults: ledger.bundles[id].pieces[stage.done].faults,
       })
     }
   }

@@ -17,9 +17,9 @@ fn reason_to_wait(story: Scenario, brigade: Brigade, who: Size) -> Reason? {
   operation = plan.operations[at]
   if bundles.first_where(bundle => bundle.place == :held(who)) is some(own) {
     are_all_in_use = ([operation.machine] + operation.spares).all(usable => {
-      brigade.workers.any(other => {
-        other.activity != :waiting and other.job?.has_machine == true and other.machine == usable
-      })
+      user = brigade.usage.machines[usable].operator else return false
+      other = brigade.workers[user]
+      other.activity != :waiting and other.bundle is not none and other.machine == usable
     })
 
     is_at_pile = station_of(own) == at and machine == operation.machine
