@@ -371,7 +371,8 @@ fn Brigade.make_move(edit self, who: Size) -> Bool {
 
   machine = machine_for(opening, @workers, @floor, @usage)
   if not @workers[who].is_at(opening.operation, machine) {
-    return @walk(who, opening.operation, machine)
+    @walk(who, opening.operation, machine)
+    return true
   }
 
   if opening.holder is some(holder) { return @take_over(who, holder) }
@@ -389,16 +390,21 @@ fn Brigade.seek_machine(edit self, who: Size, id: BundleId) -> Bool {
 
   operation = @floor.ledger.bundles[id].station()
   own = @floor.ledger.route.own_machine(operation)
-  if not @workers[who].is_at(operation, own) { return @walk(who, operation, own) }
+  if not @workers[who].is_at(operation, own) {
+    @walk(who, operation, own)
+    return true
+  }
 
   machine = @usage.first_free(@floor.ledger.route.operations[operation]) else return false
+
+  // Her wait for a machine is over, and only `stop` adds it to the operation's waiting.
   @stop(who)
-  if machine != own { _ = @walk(who, operation, machine) }
+  if machine != own { @walk(who, operation, machine) }
   @usage.machines[machine].operator = who
   true
 }
 
-fn Brigade.walk(edit self, who: Size, operation: Size, machine: Size) -> Bool {
+fn Brigade.walk(edit self, who: Size, operation: Size, machine: Size) {
   proved require who < @workers.size and not @has_machine(who)
 
   // She arrives in the first millisecond by which she has covered the distance.
@@ -412,7 +418,6 @@ fn Brigade.walk(edit self, who: Size, operation: Size, machine: Size) -> Bool {
   distance_cm = @floor.ledger.route.cm_between_machines(worker.machine, machine)
   (worker.at, worker.machine) = (operation, machine)
   worker.begin(:walking, @now_ms, (distance_cm * 1000).ceil_div(@walking_cm_per_second))
-  true
 }
 
 // Takes a bundle just as it is, even in the middle of a seam. Returns false if its holder is still
@@ -532,7 +537,7 @@ fn Brigade.end_activity(edit self, who: Size) {
   }
 }
 
-// Ends an operator's activity, and adds its time to her machine's or her operation's.
+// Ends an operator's activity, even a wait, and adds its time to her machine's or her operation's.
 fn Brigade.stop(edit self, who: Size) {
   @usage.add_time(@workers[who], @now_ms)
   @workers[who].stop(@now_ms)
