@@ -46,12 +46,16 @@ pub fn choose_opening(who: Size, workers: [Worker], floor: Floor, usage: Usage) 
 
 // Of two operators at one operation, one who has a machine is further along, or else the later.
 fn furthest_takeover(who: Size, workers: [Worker], floor: Floor, usage: Usage) -> Opening? {
-  var furthest: Opening? = none, furthest_place = (0, false)
-  for holder in 0..who {
-    id = workers[holder].bundle else continue
+  var furthest: Opening? = none, furthest_place = (-1, false)
+
+  // Going backward usually finds the furthest first, so the others' machines needn't be looked up.
+  for holder, worker in reverse workers[..who] {
+    id = worker.bundle else continue
     operation = floor.ledger.bundles[id].station()
-    place = (operation, usage.has_machine(holder, workers[holder]))
-    if floor.ledger.crew.is_trained(who, operation) and place >= furthest_place {
+    if operation < furthest_place.0 or not floor.ledger.crew.is_trained(who, operation) { continue }
+
+    place = (operation, usage.has_machine(holder, worker))
+    if place > furthest_place {
       (furthest, furthest_place) = (Opening { operation, holder }, place)
     }
   }

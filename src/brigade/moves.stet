@@ -53,7 +53,16 @@ fn Brigade.make_move(edit self, who: Size) -> Bool {
     return true
   }
 
-  if @is_out_of_work[who] { return false }
+  not @is_out_of_work[who] and @seek_work(who)
+}
+
+// Walks to the best opening, or takes it if she's there. Returns false if she has to go on waiting.
+fn Brigade.seek_work(edit self, who: Size) -> Bool {
+  proved require who < @workers.size and @workers[who].activity == :waiting
+  proved require @workers[who].bundle is none
+  claim result or identical(self, Brigade { ..old self, is_out_of_work: @is_out_of_work })
+  claim @has_records_of(old self)
+
   opening = choose_opening(who, @workers, @floor, @usage) else {
     @is_out_of_work[who] = true
     return false
