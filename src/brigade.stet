@@ -68,7 +68,7 @@ pub type Brigade {
   }
   // **No two bundles ever have the same machine,** so two people never use one at once.
   claim every who, worker in @workers {
-    if @usage.has_machine(who, worker) { @has_machine_alone(who) }
+    if @usage.has_machine(who, worker) { @has_machine_alone(who, worker.machine) }
   }
   // **The machines agree with the operators,** on the work that has ended and on the credits.
   claim @usage.working_ms() == @workers.sum(worker => worker.worked_earlier())

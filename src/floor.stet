@@ -89,6 +89,10 @@ pub fn Floor.pick_up_at(edit self, operation: Size, ticket: Ticket, operator: Si
 
 // Puts a bundle in the hands of an operator who is trained for it.
 pub fn Floor.hand_over(edit self, id: BundleId, operator: Size) {
+  spec before = old @ledger.bundles
+  claim id < before.size
+    and @ledger.bundles == before.with_item_at(id, Bundle { ..before[id], place: :held(operator) })
+
   if not @ledger.hand_to(id, operator) { panic("she chose work that she's trained for") }
 }
 

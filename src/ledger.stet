@@ -251,6 +251,10 @@ pub fn Ledger.hand_to(edit self, id: BundleId, operator: Size) -> Bool {
 pub fn Ledger.add_seam_work(edit self, id: BundleId, work: Int) {
   require id < @bundles.size, @bundles[id].place is :held(_)
 
+  spec before = old @bundles[id]
+  claim @bundles
+    == (old @bundles).with_item_at(id, Bundle { ..before, seam_work: before.seam_work + work })
+
   @bundles[id].seam_work += work
 }
 

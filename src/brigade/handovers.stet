@@ -6,6 +6,7 @@ part of brigade
 // on her way to the machine, or is herself still taking it over.
 fn Brigade.take_over(edit self, who: Size, holder: Size) -> Bool {
   proved require holder < who < @workers.size and @workers[who].bundle is none
+  claim @has_records_of(old self)
 
   // **Each operation once.** The seam keeps all the work that it has had. A takeover that's refused
   // changes nothing.
@@ -27,11 +28,11 @@ fn Brigade.take_over(edit self, who: Size, holder: Size) -> Bool {
   if giver.activity is :walking | :taking_over { return false }
 
   @interrupt(holder, id)
+  @record_handover(holder, who, id)
   if @has_machine(holder) { @usage.machines[@workers[holder].machine].operator = who }
   @floor.hand_over(id, who)
   (@workers[holder].bundle, @workers[who].bundle) = (none, id)
   @workers[who].begin(:taking_over, @now_ms, @handover_ms)
-  @record_handover(holder, who, id)
   true
 }
 

@@ -107,6 +107,7 @@ fn Brigade.has_machine(self, who: Size) -> Bool { @usage.has_machine(who, @worke
 
 fn Brigade.walk(edit self, who: Size, operation: Size, machine: Size) {
   proved require who < @workers.size and not @has_machine(who)
+  claim @has_records_of(old self)
 
   // She arrives in the first millisecond by which she has covered the distance.
   spec cm = (old @floor.ledger.route).cm_between_machines(old @workers[who].machine, machine)

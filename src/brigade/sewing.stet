@@ -31,6 +31,9 @@ fn Brigade.begin_piece(edit self, who: Size, id: BundleId) {
 }
 
 fn Brigade.end_activity(edit self, who: Size) {
+  proved require who < @workers.size and @workers[who].activity != :waiting
+  claim if @workers[who].activity != :waiting { @busy_count() == (old self).busy_count() }
+
   // No machine comes free if she goes straight on to her next piece.
   claim if (old self).wastes_no_machine() and @workers[who].activity != :waiting {
     @wastes_no_machine()
@@ -55,9 +58,19 @@ fn Brigade.end_activity(edit self, who: Size) {
     }
   }
 
+  @finish_bundle(who, id, was_repair: activity == :repairing)
+}
+
+// Frees a bundle's machine and sends it on. Its holder may go on with other work at once.
+fn Brigade.finish_bundle(edit self, who: Size, id: BundleId, was_repair: Bool) {
+  proved require who < @workers.size and @workers[who].activity == :waiting
+  proved require @has_machine(who) and @workers[who].bundle == id
+  claim @workers[who].activity == :waiting
+  claim @floor.ledger.bundles.size >= (old @floor.ledger.bundles).size
+
   @workers[who].bundle = none
   @usage.machines[@workers[who].machine].operator = none
-  if activity == :repairing { return @floor.finish_repair(id) }
+  if was_repair { return @floor.finish_repair(id) }
 
   if @floor.pass_on(id) is some(onward) and choose_onward(who, onward, @floor) is some(ticket) {
     @workers[who].bundle = @floor.pick_up_at(onward.operation, ticket, who)
@@ -71,6 +84,10 @@ fn Brigade.end_activity(edit self, who: Size) {
 fn Brigade.finish_piece(edit self, who: Size, id: BundleId) {
   proved require is_at_her_bundle(self, who, id)
   claim is_at_her_bundle(self, who, id)
+  claim every machine, report in old @usage.machines {
+    @usage.machines.get(machine) is some(now) and now.operator == report.operator
+  }
+
   claim every other in 0..@workers.size {
     @waits_needlessly(other) == (old self).waits_needlessly(other)
   }
@@ -93,6 +110,7 @@ fn Brigade.finish_piece(edit self, who: Size, id: BundleId) {
 // Stops an operator who is about to lose her bundle, which keeps any work that she has done on it.
 fn Brigade.interrupt(edit self, who: Size, id: BundleId) {
   proved require who < @workers.size and @workers[who].bundle == id
+  claim @floor.ledger.bundles[id].seam_work == (old self).seam_work_now(who)
 
   if @workers[who].is_working() {
     @floor.add_seam_work(id, (@now_ms - @workers[who].since_ms) * @speed(who))

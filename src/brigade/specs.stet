@@ -19,10 +19,10 @@ spec fn Brigade.waits_needlessly(self, who: Int) -> Bool {
       or not @usage.has_none_free(operation))
 }
 
-// Says that nobody else has the machine where an operator stands, or works on it.
-spec fn Brigade.has_machine_alone(self, who: Size) -> Bool {
+// Says that nobody else has an operator's machine, or works on it.
+spec fn Brigade.has_machine_alone(self, who: Size, machine: Size) -> Bool {
   every other, worker in @workers {
-    if other != who and worker.machine == @workers[who].machine {
+    if other != who and worker.machine == machine {
       not @usage.has_machine(other, worker) and worker.activity is not :sewing | :repairing
     }
   }
