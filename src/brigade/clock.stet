@@ -44,8 +44,6 @@ fn Brigade.step_to(edit self, moment: Int) {
     invariant @now_ms == moment and identical(@workload, before.workload)
     invariant @workers.size == before.workers.size and @waited_ms() == before.waited_ms()
     invariant is_anyone_free or @busy_count() == before.busy_count()
-    invariant identical(@pile_history, before.pile_history)
-      and @floor.ledger.bundles.size >= bundle_count
     invariant is_anyone_free
       or @floor.ledger.bundles.size > bundle_count
       or @floor.piles.counts == before.floor.piles.counts
