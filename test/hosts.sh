@@ -1,5 +1,6 @@
 #!/bin/sh
-# Builds the library for C, and runs the C programs in hosts/c/. It runs in the package's folder.
+# Builds the library for C, and runs README.md's example and the C programs in hosts/c/. It runs in
+# the package's folder.
 set -eu
 
 stet build --lib c sewline.stet -o dist/c
@@ -8,14 +9,20 @@ for source in sewline_rt sewline_try; do
 done
 
 compile() {
-  cc -O2 -Wall -Wextra -Werror -iquote dist/c "hosts/c/$1.c" dist/sewline_rt.o dist/sewline_try.o \
-    dist/c/libsewline.a -pthread -lm -o "dist/$1"
+  cc -O2 -Wall -Wextra -Werror -iquote dist/c "$1" dist/sewline_rt.o dist/sewline_try.o \
+    dist/c/libsewline.a -pthread -lm -o "dist/$(basename "$1" .c)"
 }
 
-compile api_test
+# README.md's example has to print what README.md says that it does.
+sed -n '/^```c$/,/^```$/p' README.md | sed '1d;$d' > dist/example.c
+compile dist/example.c
+dist/example > dist/example.txt
+sed -n 's/^It prints `\(.*\)`\.$/\1/p' README.md | diff - dist/example.txt
+
+compile hosts/c/api_test.c
 dist/api_test
 
-compile planner
+compile hosts/c/planner.c
 dist/planner > dist/planner.txt
 sed -n 's/^  The last day: //p' dist/planner.txt > dist/verdicts.txt
 diff - dist/verdicts.txt <<'END'
@@ -44,5 +51,5 @@ END
 
 grep -qx '  A spare helps most at set sleeves' dist/planner.txt
 
-compile size_test
+compile hosts/c/size_test.c
 dist/size_test
