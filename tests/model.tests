@@ -1,6 +1,6 @@
 // A slow, plain sewing line, which tests/agreement.tests compares with the real one. It follows
-// NOTES.md, and borrows only the library's data types. Keep it that way, since a slip in a shared
-// function would be in both.
+// README.md and NOTES.md, and borrows only the library's data types. Keep it that way, since a slip
+// in a shared function would be in both.
 //
 // Three things are arbitrary, and done as the library does them so that the same dice fall on the
 // same pieces: the order of the throws, which piece takes a rejected one's place, and that a join
